@@ -1,0 +1,125 @@
+// An incremental mark-and-sweep collector, with the usual three colors.
+import ./heap { Heap }
+import ./paths { Id, Slot, chains_grow, chains_stay, leads }
+
+// `swept` is the pause after the sweep, while the survivors are still black.
+pub type Phase = idle | marking | swept
+
+pub type Color = white | gray | black
+
+// What the collector's next step would be.
+pub type Step = start | scan(Id) | sweep | finish
+
+pub type Collector {
+  pub readonly heap: Heap,
+  pub readonly phase: Phase = :idle,
+
+  // What has been found and is waiting to be scanned, oldest first.
+  pub readonly gray: List<Id> = [],
+
+  // What has been scanned. That includes the variables, as soon as a collection starts.
+  pub readonly black: List<Id> = [],
+
+  // What was unreachable when this collection started. No step looks at it to decide anything.
+  pub readonly doomed: List<Id> = [],
+}
+  claim if @phase == :idle { @black.is_empty() }
+  claim if @phase != :marking { @gray.is_empty() and @doomed.is_empty() }
+  claim if @phase != :idle {
+    every id in @heap.variables { @black.has(id) }
+  }
+  claim if @phase == :swept {
+    every id in @heap.objects { @black.has(id) }
+  }
+  claim every id in @gray { @heap.objects.has(id) and not @black.has(id) }
+  claim every id in @black { @heap.has(id) }
+  // Nothing black points at anything white.
+  claim every slot, target in @heap.links {
+    if @black.has(slot.holder) { @black.has(target) or @gray.has(target) }
+  }
+  // The doomed stay white, since only they point at each other.
+  claim every id in @doomed {
+    @heap.objects.has(id) and not @black.has(id) and not @gray.has(id)
+  }
+  claim every slot, target in @heap.links {
+    if @doomed.has(target) { @doomed.has(slot.holder) }
+  }
+
+pub fn Collector.new(take heap: Heap) -> Collector { Collector { heap } }
+
+pub fn Collector.color(self, id: Id) -> Color {
+  if @black.has(id) { :black } else if @gray.has(id) { :gray } else { :white }
+}
+
+pub fn Collector.next_step(self) -> Step {
+  match @phase {
+    :idle => :start
+    :marking => if @gray.first() is some(id) { :scan(id) } else { :sweep }
+    :swept => :finish
+  }
+}
+
+pub fn Collector.step(edit self) {
+  // No reachable object is freed.
+  claim every id in old @heap.objects {
+    if (old @heap).reaches(id) { @heap.objects.has(id) }
+  }
+
+  // A collection dooms what's unreachable as it starts, and frees all of that before it ends.
+  claim if old @phase == :idle {
+    every id in @heap.objects { @doomed.has(id) == not @heap.reaches(id) }
+  }
+
+  claim every id in old @doomed {
+    if @phase == :marking { @doomed.has(id) } else { not @heap.has(id) }
+  }
+
+  match @next_step() {
+    :start => @start()
+    :scan(id) => @scan(id)
+    :sweep => @sweep()
+    :finish => self = Collector { heap: @heap }
+  }
+}
+
+fn Collector.start(edit self) {
+  proved require @phase == :idle
+
+  proof chains_grow(@heap.links, @heap.variables, [])
+  @phase = :marking
+  @doomed = @heap.garbage()
+  @black = @heap.variables
+  shade(edit @gray, @black, @heap.targets(@heap.variables))
+}
+
+fn Collector.scan(edit self, id: Id) {
+  proved require @gray.has(id)
+
+  @gray.retain(other => other != id)
+  @black.push(id)
+  shade(edit @gray, @black, @heap.targets([id]))
+}
+
+fn Collector.sweep(edit self) {
+  proved require @phase == :marking and @gray.is_empty()
+  claim every id in old @heap.objects {
+    if (old @heap).reaches(id) { @heap.objects.has(id) }
+  }
+
+  proof chains_stay(@heap.links, @heap.variables, [], id => @black.has(id))
+  white = @heap.objects.filter(id => not @black.has(id))
+  @heap.remove(white)
+  @doomed.clear()
+  @phase = :swept
+}
+
+// Turns whichever of `found` are white to gray.
+fn shade(edit gray: List<Id>, black: [Id], found: [Id]) {
+  claim every id: Id {
+    gray.has(id) == (old gray.has(id) or (found.has(id) and not black.has(id)))
+  }
+
+  for id in found {
+    if not black.has(id) and not gray.has(id) { gray.push(id) }
+  }
+}
