@@ -2,6 +2,8 @@
 import ./heap { Heap }
 import ./paths { Id, Slot, chains_grow, chains_stay, leads }
 
+part changes
+
 // `swept` is the pause after the sweep, while the survivors are still black.
 pub type Phase = idle | marking | swept
 
@@ -12,6 +14,7 @@ pub type Step = start | scan(Id) | sweep | finish
 
 pub type Collector {
   pub readonly heap: Heap,
+  pub readonly has_barrier: Bool,
   pub readonly phase: Phase = :idle,
 
   // What has been found and is waiting to be scanned, oldest first.
@@ -33,9 +36,9 @@ pub type Collector {
   }
   claim every id in @gray { @heap.objects.has(id) and not @black.has(id) }
   claim every id in @black { @heap.has(id) }
-  // Nothing black points at anything white.
+  // With the barrier on, nothing black points at anything white.
   claim every slot, target in @heap.links {
-    if @black.has(slot.holder) { @black.has(target) or @gray.has(target) }
+    if @has_barrier and @black.has(slot.holder) { @black.has(target) or @gray.has(target) }
   }
   // The doomed stay white, since only they point at each other.
   claim every id in @doomed {
@@ -45,7 +48,9 @@ pub type Collector {
     if @doomed.has(target) { @doomed.has(slot.holder) }
   }
 
-pub fn Collector.new(take heap: Heap) -> Collector { Collector { heap } }
+pub fn Collector.new(take heap: Heap, has_barrier: Bool) -> Collector {
+  Collector { heap, has_barrier }
+}
 
 pub fn Collector.color(self, id: Id) -> Color {
   if @black.has(id) { :black } else if @gray.has(id) { :gray } else { :white }
@@ -60,9 +65,9 @@ pub fn Collector.next_step(self) -> Step {
 }
 
 pub fn Collector.step(edit self) {
-  // No reachable object is freed.
+  // With the barrier on, no reachable object is freed.
   claim every id in old @heap.objects {
-    if (old @heap).reaches(id) { @heap.objects.has(id) }
+    if old @has_barrier and (old @heap).reaches(id) { @heap.objects.has(id) }
   }
 
   // A collection dooms what's unreachable as it starts, and frees all of that before it ends.
@@ -78,7 +83,7 @@ pub fn Collector.step(edit self) {
     :start => @start()
     :scan(id) => @scan(id)
     :sweep => @sweep()
-    :finish => self = Collector { heap: @heap }
+    :finish => self = Collector(@heap, @has_barrier)
   }
 }
 
@@ -103,10 +108,13 @@ fn Collector.scan(edit self, id: Id) {
 fn Collector.sweep(edit self) {
   proved require @phase == :marking and @gray.is_empty()
   claim every id in old @heap.objects {
-    if (old @heap).reaches(id) { @heap.objects.has(id) }
+    if old @has_barrier and (old @heap).reaches(id) { @heap.objects.has(id) }
   }
 
-  proof chains_stay(@heap.links, @heap.variables, [], id => @black.has(id))
+  if @has_barrier {
+    proof chains_stay(@heap.links, @heap.variables, [], id => @black.has(id))
+  }
+
   white = @heap.objects.filter(id => not @black.has(id))
   @heap.remove(white)
   @doomed.clear()

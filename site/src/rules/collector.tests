@@ -7,7 +7,8 @@ fn sample() -> Collector {
       [0],
       [1, 2, 3, 4, 5],
       [(0, 0, 1), (1, 0, 2), (1, 1, 3), (3, 0, 1), (4, 0, 5), (5, 0, 4)],
-    )
+    ),
+    false,
   )
 }
 
@@ -35,7 +36,7 @@ test "a collection shades, scans in the order of discovery, sweeps and whitens" 
 }
 
 test "with no variables, everything is swept" {
-  var collector = Collector(heap_of([], [1], [(1, 0, 1)]))
+  var collector = Collector(heap_of([], [1], [(1, 0, 1)]), true)
   collector.step()
   collector.step()
   expect collector.heap.objects.is_empty()

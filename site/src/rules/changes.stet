@@ -1,0 +1,104 @@
+// What the teacher can do between the collector's steps.
+part of collector
+
+// What the running program does to its references.
+pub type Change =
+  | point(slot: Slot, target: Id)
+  | clear(slot: Slot)
+  | move(from: Slot, to: Slot)
+  | create(slot: Slot, object: Id)
+
+// What's drawn or rubbed out by hand, as no program could.
+pub type Sketch = add_variable(Id) | add_object(Id) | erase(Id)
+
+pub type Refusal =
+  | out_of_reach(Id)  // A program can't get hold of garbage, so it can't bring it back either.
+  | collecting
+  | senseless  // It names something that isn't there, or would change nothing.
+
+// Turning the barrier on in the middle of a collection has to make up for the changes that it
+// missed, or it couldn't keep its promise. So it shades whatever anything black points at.
+pub fn Collector.set_barrier(edit self, is_on: Bool) {
+  claim @has_barrier == is_on
+
+  if is_on { shade(edit @gray, @black, @heap.targets(@black)) }
+  @has_barrier = is_on
+}
+
+pub fn Collector.change(edit self, change: Change) {
+  claim if fails { identical(self, old self) }
+
+  match change {
+    :point(slot, target) => {
+      @check_holder(slot)
+      if not @heap.objects.has(target) or @heap.links.get(slot) == target { fail Refusal.senseless }
+      @check_reach(target)
+      @write(slot, target)
+    }
+    :clear(slot) => {
+      @check_holder(slot)
+      @heap.clear(slot)
+    }
+    :move(from, to) => {
+      @check_holder(from)
+      @check_holder(to)
+      target = @heap.links.get(from) else fail Refusal.senseless
+      if from == to { fail Refusal.senseless }
+      @write(to, target)
+      @heap.clear(from)
+    }
+    :create(slot, object) => {
+      @check_holder(slot)
+      if @heap.has(object) { fail Refusal.senseless }
+      @heap.add_object(object)
+
+      // A new object is born black, since the collector may be done with its holder.
+      if @phase != :idle { @black.push(object) }
+      @heap.point(slot, object)
+    }
+  }
+}
+
+pub fn Collector.sketch(edit self, sketch: Sketch) {
+  claim if fails { identical(self, old self) }
+
+  match sketch {
+    :add_variable(id) => {
+      if @heap.has(id) { fail Refusal.senseless }
+      @heap.add_variable(id)
+      if @phase != :idle { @black.push(id) }
+    }
+    :add_object(id) => {
+      if @phase != :idle { fail Refusal.collecting }
+      if @heap.has(id) { fail Refusal.senseless }
+      @heap.add_object(id)
+    }
+    :erase(id) => {
+      if @phase != :idle { fail Refusal.collecting }
+      if not @heap.has(id) { fail Refusal.senseless }
+      @heap.remove([id])
+    }
+  }
+}
+
+// Stores a reference, and then runs the write barrier, which is Dijkstra's.
+fn Collector.write(edit self, slot: Slot, target: Id) {
+  proved require @heap.has(slot.holder) and @heap.objects.has(target) and not @doomed.has(target)
+
+  @heap.point(slot, target)
+  if @has_barrier and @phase == :marking { shade(edit @gray, @black, [target]) }
+}
+
+fn Collector.check_holder(self, slot: Slot) {
+  if not @heap.has(slot.holder) { fail Refusal.senseless }
+  @check_reach(slot.holder)
+}
+
+// Between collections the teacher is only drawing, and may touch anything.
+fn Collector.check_reach(self, id: Id) {
+  claim fails == (@phase != :idle and not @heap.reaches(id))
+  claim if succeeds { not @doomed.has(id) }
+
+  proof chains_stay(@heap.links, @heap.variables, [], other => not @doomed.has(other))
+  if @phase != :idle and not @heap.reachable().has(id) { fail Refusal.out_of_reach(id) }
+}
