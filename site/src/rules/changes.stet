@@ -20,9 +20,13 @@ pub type Refusal =
 // missed, or it couldn't keep its promise. So it shades whatever anything black points at.
 pub fn Collector.set_barrier(edit self, is_on: Bool) {
   claim @has_barrier == is_on
+  claim hides_no_more(old self, self)
 
   if is_on { shade(edit @gray, @black, @heap.targets(@black)) }
   @has_barrier = is_on
+  if is_on {
+    proof hiding_takes_a_missed_reference(self)
+  }
 }
 
 pub fn Collector.change(edit self, change: Change) {
@@ -61,12 +65,15 @@ pub fn Collector.change(edit self, change: Change) {
 
 pub fn Collector.sketch(edit self, sketch: Sketch) {
   claim if fails { identical(self, old self) }
+  claim hides_no_more(old self, self)
 
   match sketch {
     :add_variable(id) => {
       if @heap.has(id) { fail Refusal.senseless }
       @heap.add_variable(id)
       if @phase != :idle { @black.push(id) }
+      proof empty_variable_reaches_nothing(old @heap, @heap, id)
+      proof scanning_loses_nothing(old self, self)
     }
     :add_object(id) => {
       if @phase != :idle { fail Refusal.collecting }

@@ -65,3 +65,13 @@ test "only a variable can be drawn during a collection" {
   collector.sketch(:add_variable(9))
   expect collector.heap.variables == [0, 9]
 }
+
+test "a copy into a black object hides nothing until the original is cleared" {
+  var collector = half_marked(false)
+  collector.change(:point(Slot { holder: 1, field: 1 }, 3))
+  expect collector.hidden().is_empty()
+  collector.change(:clear(Slot { holder: 2 }))
+  expect collector.hidden() == [3]
+  collector.change(:point(Slot { holder: 2, field: 1 }, 3))
+  expect collector.hidden().is_empty()
+}

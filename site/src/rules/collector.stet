@@ -2,7 +2,7 @@
 import ./heap { Heap }
 import ./paths { Id, Slot, chains_grow, chains_stay, leads }
 
-part changes
+part changes, hiding
 
 // `swept` is the pause after the sweep, while the survivors are still black.
 pub type Phase = idle | marking | swept
@@ -79,6 +79,16 @@ pub fn Collector.step(edit self) {
     if @phase == :marking { @doomed.has(id) } else { not @heap.has(id) }
   }
 
+  // No step hides anything, and a reachable object is only freed if it's hidden.
+  claim hides_no_more(old self, self)
+  claim every id in old @heap.objects {
+    if (old @heap).reaches(id) and not @heap.objects.has(id) { (old self).hides(id) }
+  }
+
+  if @has_barrier {
+    proof hiding_takes_a_missed_reference(self)
+  }
+
   match @next_step() {
     :start => @start()
     :scan(id) => @scan(id)
@@ -89,32 +99,33 @@ pub fn Collector.step(edit self) {
 
 fn Collector.start(edit self) {
   proved require @phase == :idle
+  claim every id: Id { not @hides(id) }
 
   proof chains_grow(@heap.links, @heap.variables, [])
   @phase = :marking
   @doomed = @heap.garbage()
   @black = @heap.variables
   shade(edit @gray, @black, @heap.targets(@heap.variables))
+  proof hiding_takes_a_missed_reference(self)
 }
 
 fn Collector.scan(edit self, id: Id) {
   proved require @gray.has(id)
+  claim hides_no_more(old self, self)
 
   @gray.retain(other => other != id)
   @black.push(id)
   shade(edit @gray, @black, @heap.targets([id]))
+  proof scanning_loses_nothing(old self, self)
 }
 
 fn Collector.sweep(edit self) {
   proved require @phase == :marking and @gray.is_empty()
   claim every id in old @heap.objects {
-    if old @has_barrier and (old @heap).reaches(id) { @heap.objects.has(id) }
+    if (old self).will_keep(id) { @heap.objects.has(id) }
   }
 
-  if @has_barrier {
-    proof chains_stay(@heap.links, @heap.variables, [], id => @black.has(id))
-  }
-
+  proof chains_stay(@heap.links, @gray, @black, _ => false)
   white = @heap.objects.filter(id => not @black.has(id))
   @heap.remove(white)
   @doomed.clear()

@@ -54,19 +54,19 @@ pub fn Heap.targets(self, holders: [Id]) -> List<Id> {
 }
 
 pub fn Heap.add_variable(edit self, id: Id) {
-  require not @has(id)
+  proved require not @has(id)
 
   @variables.push(id)
 }
 
 pub fn Heap.add_object(edit self, id: Id) {
-  require not @has(id)
+  proved require not @has(id)
 
   @objects.push(id)
 }
 
 pub fn Heap.point(edit self, slot: Slot, target: Id) {
-  require @has(slot.holder) and @objects.has(target)
+  proved require @has(slot.holder) and @objects.has(target)
 
   @links[slot] = target
 }
