@@ -1,0 +1,102 @@
+// A run of events and the moments between them. The rules about a whole collection are proved here.
+import ./collector { Change, Collector, Sketch, hides_no_more }
+import ./heap { Heap }
+import ./paths { Id, Slot }
+
+part blame
+
+pub type Event = step | barrier(is_on: Bool) | change(Change) | sketch(Sketch)
+
+// Event `n` leads from moment `n` to moment `n + 1`. Moment 0 is the drawing.
+pub type Timeline { pub readonly moments: List<Collector>, pub readonly events: List<Event> }
+  claim @moments.size == @events.size + 1 and @moments[0].phase == :idle
+  claim every n, event in @events { follows(@moments[n], event, @moments[n + 1]) }
+
+pub spec fn is_wrongly_freed(before: Collector, event: Event, after: Collector, id: Id) -> Bool {
+  event is not :sketch(:erase(_))
+    and before.heap.objects.has(id)
+    and before.heap.reaches(id)
+    and not after.heap.objects.has(id)
+}
+
+// All that the proofs below need to know of one event.
+spec fn follows(before: Collector, event: Event, after: Collector) -> Bool {
+  (if event is :change(_) {
+    after.has_barrier == before.has_barrier
+  } else {
+    hides_no_more(before, after)
+  })
+    and (every id: Id {
+      if is_wrongly_freed(before, event, after, id) { before.hides(id) }
+    })
+    and (if before.phase == :idle and event == :step {
+      after.phase == :marking
+        and every id in before.heap.objects { before.heap.reaches(id) or after.doomed.has(id) }
+    })
+    and (every id in before.doomed {
+      if after.phase == :marking { after.doomed.has(id) } else { not after.heap.has(id) }
+    })
+}
+
+// Gives the moment after `event`, or fails with the reason that it can't happen.
+pub fn apply(before: Collector, event: Event) -> Collector {
+  claim if succeeds { follows(before, event, result) }
+  claim if event is :step | :barrier(_) { never fails }
+
+  var after = before
+  match event {
+    :step => after.step()
+    :barrier(is_on) => after.set_barrier(is_on)
+    :change(change) => after.change(change)
+    :sketch(sketch) => after.sketch(sketch)
+  }
+
+  after
+}
+
+// Plays `events` on a drawing, and stops at the first that can't happen.
+pub fn Timeline.new(drawing: Heap, has_barrier: Bool, events: [Event]) -> Timeline {
+  var timeline = Timeline { moments: [Collector(drawing, has_barrier)], events: [] }
+  for event in events {
+    timeline.add(event) catch _ { break }
+  }
+
+  timeline
+}
+
+fn Timeline.add(edit self, event: Event) {
+  next = apply(@moments[@events.size], event)
+  @moments.push(next)
+  @events.push(event)
+}
+
+// The first rule: with the barrier on, no reachable object is ever freed.
+pub proof fn barrier_keeps_the_reachable(timeline: Timeline, n: Size) {
+  require n < timeline.events.size and timeline.moments[n].has_barrier
+  claim every id: Id {
+    not is_wrongly_freed(timeline.moments[n], timeline.events[n], timeline.moments[n + 1], id)
+  }
+
+  collector.hiding_takes_a_missed_reference(timeline.moments[n])
+}
+
+// The second rule: what's unreachable when a collection starts has gone when its marking is over,
+// whatever is changed meanwhile, and with the barrier or without.
+pub proof fn garbage_is_freed(timeline: Timeline, start: Size, end: Size, id: Id) {
+  spec moments = timeline.moments
+
+  require start < end < moments.size
+  require moments[start].phase == :idle and timeline.events[start] == :step
+  require every n in start + 1..end { moments[n].phase == :marking }
+  require moments[start].heap.objects.has(id) and not moments[start].heap.reaches(id)
+
+  claim if moments[end].phase == :marking {
+    moments[end].doomed.has(id)
+  } else {
+    not moments[end].heap.has(id)
+  }
+
+  decreases end
+
+  if start + 1 < end { garbage_is_freed(timeline, start, end - 1, id) }
+}
