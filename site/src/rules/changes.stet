@@ -19,7 +19,7 @@ pub type Refusal =
 // Turning the barrier on in the middle of a collection has to make up for the changes that it
 // missed, or it couldn't keep its promise. So it shades whatever anything black points at.
 pub fn Collector.set_barrier(edit self, is_on: Bool) {
-  claim @has_barrier == is_on
+  claim @has_barrier == is_on and @unscanned() == (old self).unscanned()
   claim hides_no_more(old self, self)
 
   if is_on { shade(edit @gray, @black, @heap.targets(@black)) }
@@ -31,6 +31,7 @@ pub fn Collector.set_barrier(edit self, is_on: Bool) {
 
 pub fn Collector.change(edit self, change: Change) {
   claim if fails { identical(self, old self) }
+  claim if @phase == :marking { @unscanned() <= (old self).unscanned() }
 
   match change {
     :point(slot, target) => {
@@ -59,12 +60,14 @@ pub fn Collector.change(edit self, change: Change) {
       // A new object is born black, since the collector may be done with its holder.
       if @phase != :idle { @black.push(object) }
       @heap.point(slot, object)
+      proof less_to_scan(old @heap.objects, old @black, @black)
     }
   }
 }
 
 pub fn Collector.sketch(edit self, sketch: Sketch) {
   claim if fails { identical(self, old self) }
+  claim if @phase == :marking { @unscanned() <= (old self).unscanned() }
   claim hides_no_more(old self, self)
 
   match sketch {
@@ -74,6 +77,7 @@ pub fn Collector.sketch(edit self, sketch: Sketch) {
       if @phase != :idle { @black.push(id) }
       proof empty_variable_reaches_nothing(old @heap, @heap, id)
       proof scanning_loses_nothing(old self, self)
+      proof less_to_scan(@heap.objects, old @black, @black)
     }
     :add_object(id) => {
       if @phase != :idle { fail Refusal.collecting }

@@ -64,7 +64,12 @@ pub fn Collector.next_step(self) -> Step {
   }
 }
 
+pub spec fn Collector.unscanned(self) -> Int { @heap.objects.count(id => not @black.has(id)) }
+
 pub fn Collector.step(edit self) {
+  // Marking can't go on forever, since each step leaves less to scan, and no change leaves more.
+  claim if old @phase == :marking { @phase == :swept or @unscanned() < (old self).unscanned() }
+
   // With the barrier on, no reachable object is freed.
   claim every id in old @heap.objects {
     if old @has_barrier and (old @heap).reaches(id) { @heap.objects.has(id) }
@@ -111,12 +116,14 @@ fn Collector.start(edit self) {
 
 fn Collector.scan(edit self, id: Id) {
   proved require @gray.has(id)
+  claim @unscanned() < (old self).unscanned()
   claim hides_no_more(old self, self)
 
   @gray.retain(other => other != id)
   @black.push(id)
   shade(edit @gray, @black, @heap.targets([id]))
   proof scanning_loses_nothing(old self, self)
+  proof less_to_scan(@heap.objects, old @black, @black)
 }
 
 fn Collector.sweep(edit self) {
@@ -141,4 +148,15 @@ fn shade(edit gray: List<Id>, black: [Id], found: [Id]) {
   for id in found {
     if not black.has(id) and not gray.has(id) { gray.push(id) }
   }
+}
+
+proof fn less_to_scan(objects: [Id], before: [Id], after: [Id]) {
+  require every id in before { after.has(id) }
+
+  spec was = objects.count(id => not before.has(id))
+  spec now = objects.count(id => not after.has(id))
+  claim now <= was
+  claim if any id in objects { after.has(id) and not before.has(id) } { now < was }
+
+  if objects.size > 0 { less_to_scan(objects[..objects.size - 1], before, after) }
 }
