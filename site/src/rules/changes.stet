@@ -11,6 +11,9 @@ pub type Change =
 // What's drawn or rubbed out by hand, as no program could.
 pub type Sketch = add_variable(Id) | add_object(Id) | erase(Id)
 
+pub Change is Json
+pub Sketch is Json
+
 pub type Refusal =
   | out_of_reach(Id)  // A program can't get hold of garbage, so it can't bring it back either.
   | collecting

@@ -1,4 +1,5 @@
 // An incremental mark-and-sweep collector, with the usual three colors.
+import json { Json }
 import ./heap { Heap }
 import ./paths { Id, Slot, chains_grow, chains_stay, leads }
 

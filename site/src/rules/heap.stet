@@ -1,4 +1,5 @@
 // The program's memory: its variables, its objects and the references between them.
+import json { Json }
 import ./paths { Id, Links, Slot, leads }
 
 pub type Heap {
@@ -10,6 +11,8 @@ pub type Heap {
   claim every slot, target in @links {
     (@variables.has(slot.holder) or @objects.has(slot.holder)) and @objects.has(target)
   }
+
+pub Heap is Json
 
 pub fn Heap.new() -> Heap { Heap {} }
 

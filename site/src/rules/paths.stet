@@ -1,4 +1,5 @@
 // What it means for references to lead somewhere, and a search that finds where they lead.
+import json { Json }
 
 // Names an object or a variable.
 pub type Id = Int
@@ -8,6 +9,7 @@ pub type Field = Int where 0 <= it < most_fields
 
 // A place that can hold a reference. A variable has just one, which is its field 0.
 pub data Slot { holder: Id, field: Field = 0 }
+pub Slot is Json
 
 // Where each slot points. A slot that isn't here points at no object.
 pub type Links = Map<Slot, Id>

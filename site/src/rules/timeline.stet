@@ -1,4 +1,5 @@
 // A run of events and the moments between them. The rules about a whole collection are proved here.
+import json { Json }
 import ./collector { Change, Collector, Sketch, hides_no_more }
 import ./heap { Heap }
 import ./paths { Id, Slot }
@@ -6,6 +7,7 @@ import ./paths { Id, Slot }
 part blame
 
 pub type Event = step | barrier(is_on: Bool) | change(Change) | sketch(Sketch)
+pub Event is Json
 
 // Event `n` leads from moment `n` to moment `n + 1`. Moment 0 is the drawing.
 pub type Timeline { pub readonly moments: List<Collector>, pub readonly events: List<Event> }

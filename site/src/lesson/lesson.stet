@@ -1,0 +1,82 @@
+// All that the teacher has made for one lesson.
+import json { Json }
+import ../rules/heap { Heap }
+import ../rules/paths { Id, Slot, most_fields }
+import ../rules/timeline { Event }
+import ./figure { Figure, Name, unused_name }
+import ./tape { Tape, is_drawn }
+
+pub data Lesson {
+  title: Text,
+
+  // An Id is a position in this list, which only grows. Names and places are kept apart from the
+  // tape, so that tidying the drawing tidies every moment.
+  figures: List<Figure> = [],
+  tape: Tape,
+
+  // The moment that's being shown.
+  now: Size = 0,
+} where now <= tape.events.size
+
+pub Lesson is Json
+
+pub fn Lesson.blank(title: Str) -> Lesson {
+  Lesson { title, tape: Tape { drawing: Heap(), has_barrier: true } }
+}
+
+// The tape as far as the moment that's being shown.
+pub fn Lesson.so_far(self) -> Tape { @tape.up_to(@now) }
+
+// What going forward does: the next thing on the tape, or at its end a step of the collector.
+pub fn Lesson.next_event(self) -> Event { @tape.events.get(@now) else :step }
+
+// Makes `event` happen now, or fails with the reason that it can't.
+pub fn Lesson.act(edit self, event: Event) {
+  claim if fails { identical(self, old self) }
+
+  if @tape.events.get(@now) == event { return @go_to(@now + 1) }
+  tape = @tape.branch(@now, event)
+  @load(tape, if is_drawn(@now, event) { 0 } else { @now + 1 })
+}
+
+pub fn Lesson.go_to(edit self, moment: Size) { @now = min(moment, @tape.events.size) }
+
+pub fn Lesson.drop_later_moments(edit self) { @load(@so_far(), @now) }
+
+fn Lesson.load(edit self, take tape: Tape, now: Size) { self = Lesson { ..self, tape, now } }
+
+// Draws a new object or variable, or makes a new object for `slot` to point at.
+pub fn Lesson.add(edit self, take figure: Figure, slot: Slot? = none) -> Id {
+  id = @figures.size
+  @act(
+    if slot is some(holder) {
+      :change(:create(holder, id))
+    } else {
+      :sketch(if figure.is_variable { :add_variable(id) } else { :add_object(id) })
+    }
+  )
+
+  @figures.push(figure)
+  id
+}
+
+pub fn Lesson.unused_name(self, is_variable: Bool) -> Name {
+  letters = if is_variable { "xyzwpq" } else { "ABCDEFGHJKLMNPQRSTUVWXYZ" }
+  unused_name(letters, @tape.ids().map(id => @figures[id].name))
+}
+
+pub fn Lesson.add_field(edit self, id: Id) {
+  if @figures[id].slot_count() == most_fields or @figures[id].is_variable { return }
+  name = unused_name("abcd", @figures[id].fields)
+  @figures[id].fields.push(name)
+}
+
+// An object has the same fields at every moment, so one that's ever used has to stay.
+pub fn Lesson.can_remove_field(self, id: Id) -> Bool {
+  count = @figures[id].fields.size
+  count > 0 and not @tape.slots().has(Slot { holder: id, field: count - 1 })
+}
+
+pub fn Lesson.remove_field(edit self, id: Id) {
+  if @can_remove_field(id) { @figures[id].fields.pop() }
+}

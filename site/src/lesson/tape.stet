@@ -1,0 +1,70 @@
+// A recording: a drawing, and all that has happened to it since.
+import json { Json }
+import ../rules/heap { Heap }
+import ../rules/paths { Id, Slot }
+import ../rules/timeline { Event, Timeline }
+
+pub data Tape { drawing: Heap, has_barrier: Bool, events: List<Event> = [] }
+pub Tape is Json
+
+pub fn Tape.timeline(self) -> Timeline { Timeline(@drawing, @has_barrier, @events) }
+
+pub fn Tape.up_to(self, moment: Size) -> Tape {
+  require moment <= @events.size
+
+  Tape { drawing: @drawing, has_barrier: @has_barrier, events: @events[..moment] }
+}
+
+// Whether playing this tape passes through the moment at which `other` ends.
+pub fn Tape.passes(self, other: Tape) -> Bool {
+  other.events.size <= @events.size and @up_to(other.events.size) == other
+}
+
+// Leaves off the collector's last steps, which anyone can get back by stepping again.
+pub fn Tape.handmade(self) -> Tape {
+  last = @events.find_last_where(event => event != :step) else return @up_to(0)
+  @up_to(last + 1)
+}
+
+// Gives the tape on which `event` happens at `moment`, or fails with the reason that it can't.
+// What came later is dropped, except that switching the barrier keeps the teacher's later changes,
+// as far as they still make sense, so that the same story can be told both ways.
+pub fn Tape.branch(self, moment: Size, event: Event) -> Tape {
+  var branch = @up_to(moment)
+  after = timeline.apply(branch.timeline().moments[moment], event)
+  if is_drawn(moment, event) {
+    branch = Tape { drawing: after.heap, has_barrier: after.has_barrier }
+  } else {
+    branch.events.push(event)
+  }
+
+  if event is not :barrier(_) { return branch }
+  var retold = copy branch
+  retold.events.extend(@events[moment..].filter(later => later is not :barrier(_)))
+  retold.events = retold.timeline().events
+  if retold.handmade().events.size > branch.events.size { retold.handmade() } else { branch }
+}
+
+// Before the collector's first step, a change becomes part of the drawing, and takes no time.
+pub fn is_drawn(moment: Size, event: Event) -> Bool { moment == 0 and event != :step }
+
+// Lists every slot that's used at some moment.
+pub fn Tape.slots(self) -> List<Slot> { @drawing.links.keys() + @events.flat_map(slots_written) }
+
+// Lists every object and variable that's there at some moment.
+pub fn Tape.ids(self) -> List<Id> {
+  added = @events.filter_map(event => match event {
+    :change(:create(_, id)) | :sketch(:add_object(id)) | :sketch(:add_variable(id)) => some(id)
+    else => none
+  })
+
+  @drawing.variables + @drawing.objects + added
+}
+
+pub fn slots_written(event: Event) -> List<Slot> {
+  match event {
+    :change(:point(slot, _)) | :change(:clear(slot)) | :change(:create(slot, _)) => [slot]
+    :change(:move(from, to)) => [from, to]
+    else => []
+  }
+}
