@@ -6,6 +6,8 @@ import ../rules/timeline { Event }
 import ./figure { Figure, Name, unused_name }
 import ./tape { Tape, is_drawn }
 
+part bookmarks
+
 pub data Lesson {
   title: Text,
 
@@ -16,6 +18,7 @@ pub data Lesson {
 
   // The moment that's being shown.
   now: Size = 0,
+  bookmarks: List<Bookmark> = [],
 } where now <= tape.events.size
 
 pub Lesson is Json
@@ -33,6 +36,7 @@ pub fn Lesson.next_event(self) -> Event { @tape.events.get(@now) else :step }
 // Makes `event` happen now, or fails with the reason that it can't.
 pub fn Lesson.act(edit self, event: Event) {
   claim if fails { identical(self, old self) }
+  claim identical(@bookmarks, old @bookmarks)
 
   if @tape.events.get(@now) == event { return @go_to(@now + 1) }
   tape = @tape.branch(@now, event)
@@ -71,10 +75,12 @@ pub fn Lesson.add_field(edit self, id: Id) {
   @figures[id].fields.push(name)
 }
 
+fn Lesson.tapes(self) -> List<Tape> { [@tape] + @bookmarks.map(bookmark => bookmark.tape) }
+
 // An object has the same fields at every moment, so one that's ever used has to stay.
 pub fn Lesson.can_remove_field(self, id: Id) -> Bool {
   count = @figures[id].fields.size
-  count > 0 and not @tape.slots().has(Slot { holder: id, field: count - 1 })
+  count > 0 and not @tapes().any(tape => tape.slots().has(Slot { holder: id, field: count - 1 }))
 }
 
 pub fn Lesson.remove_field(edit self, id: Id) {

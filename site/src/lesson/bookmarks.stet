@@ -1,0 +1,80 @@
+// Bookmarks, which are the lesson's slides.
+part of lesson
+
+// Each has its own tape, which ends at its moment. So the teacher can go back and try something
+// else without harming it, and one lesson can show a story both with the barrier and without.
+pub data Bookmark { key id: Int, tape: Tape, caption: Text = "" }
+pub Bookmark is Json
+
+// The position of the bookmark for the moment that's being shown.
+pub fn Lesson.bookmark_here(self) -> Size? {
+  here = @so_far()
+  @bookmarks.find_where(bookmark => bookmark.tape == here)
+}
+
+// The position of the latest bookmark on the way to this moment.
+pub fn Lesson.bookmark_passed(self) -> Size? {
+  here = @so_far()
+  var latest: Size? = none
+  for position, bookmark in @bookmarks {
+    if not here.passes(bookmark.tape) { continue }
+    if latest is some(other) and @bookmarks[other].tape.passes(bookmark.tape) { continue }
+    latest = position
+  }
+
+  latest
+}
+
+pub fn Lesson.next_bookmark(self) -> Size? {
+  next = if @bookmark_passed() is some(passed) { passed + 1 } else { 0 }
+  if next < @bookmarks.size { next } else { none }
+}
+
+pub fn Lesson.previous_bookmark(self) -> Size? {
+  here = @bookmark_here() else return @bookmark_passed()
+  if here > 0 { here - 1 } else { none }
+}
+
+// Bookmarks this moment if it isn't already, and gives the bookmark's position. A new one goes
+// before the first that comes later in the same story, or else last.
+pub fn Lesson.add_bookmark(edit self) -> ignorable Size {
+  if @bookmark_here() is some(position) { return position }
+  tape = @so_far()
+  position = @bookmarks.find_where(bookmark => bookmark.tape.passes(tape)) else @bookmarks.size
+  var id = 0
+  while @bookmarks.any(bookmark => bookmark.id == id) { id += 1 }
+  @bookmarks.insert(position, Bookmark { id, tape })
+  position
+}
+
+// Shows a bookmark's moment. Stepping on from there leads toward the next bookmarks, unless that
+// would drop changes that no bookmark has.
+pub fn Lesson.visit(edit self, position: Size) {
+  require position < @bookmarks.size
+  claim identical(@bookmarks, old @bookmarks)
+
+  target = @bookmarks[position].tape
+  story = @story_from(position)
+  is_kept = @tape.passes(story) or (@tape.passes(target) and not @has_bookmarked(@tape.handmade()))
+  @load(if is_kept { @tape } else { story }, target.events.size)
+}
+
+// The tape that goes through a bookmark, and as many of the next ones as follow on from it.
+fn Lesson.story_from(self, position: Size) -> Tape {
+  var last = position
+  while @bookmarks.get(last + 1) is some(next) and next.tape.passes(@bookmarks[last].tape) {
+    last += 1
+  }
+
+  @bookmarks[last].tape
+}
+
+fn Lesson.has_bookmarked(self, tape: Tape) -> Bool {
+  @bookmarks.any(bookmark => bookmark.tape.passes(tape))
+}
+
+// Whether all that the teacher did on `tape` can still be found in this lesson.
+pub fn Lesson.remembers(self, tape: Tape) -> Bool {
+  handmade = tape.handmade()
+  @tape.passes(handmade) or @has_bookmarked(handmade)
+}

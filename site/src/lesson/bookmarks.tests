@@ -1,0 +1,58 @@
+const let_go = Event.change(:clear(Slot { holder: 1 }))
+
+// The first two bookmarks are at moments 1 and 3. The third goes back to 1, and lets B go.
+fn told_twice() -> Lesson {
+  var lesson = sample()
+  lesson.act(:step)
+  lesson.add_bookmark()
+  lesson.act(:step)
+  lesson.act(:step)
+  lesson.add_bookmark()
+  lesson.go_to(1)
+  lesson.act(let_go)
+  lesson.add_bookmark()
+  lesson
+}
+
+test "a bookmark outlives the tape that it was made on" {
+  var lesson = told_twice()
+  lesson.visit(1)
+  expect lesson.so_far().events == [:step, :step, :step] and lesson.bookmark_here() == 1
+  lesson.visit(2)
+  expect lesson.so_far().events == [:step, let_go] and lesson.next_bookmark() is none
+}
+
+test "stepping on from a bookmark leads to the next" {
+  var lesson = told_twice()
+  lesson.visit(0)
+  expect lesson.previous_bookmark() is none
+  lesson.act(lesson.next_event())
+  expect lesson.bookmark_here() is none
+  expect lesson.previous_bookmark() == 0 and lesson.next_bookmark() == 1
+}
+
+test "a new bookmark goes where it belongs in the story, and a moment has just one" {
+  var lesson = told_twice()
+  lesson.visit(1)
+  lesson.go_to(2)
+  expect lesson.add_bookmark() == 1 and lesson.add_bookmark() == 1
+  expect lesson.bookmarks.map(bookmark => bookmark.id) == [0, 3, 1, 2]
+}
+
+test "changes that no bookmark has are only dropped to go to another story" {
+  var lesson = told_twice()
+  lesson.act(:barrier(false))
+  experiment = lesson.tape
+  lesson.visit(0)
+  expect lesson.remembers(experiment)
+  lesson.visit(1)
+  expect not lesson.remembers(experiment)
+}
+
+test "a field stays if only a bookmark uses it" {
+  var lesson = sample()
+  lesson.act(:change(:point(Slot { holder: 2 }, 1)))
+  lesson.add_bookmark()
+  lesson.act(:change(:clear(Slot { holder: 2 })))
+  expect not lesson.can_remove_field(2)
+}
