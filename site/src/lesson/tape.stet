@@ -49,7 +49,9 @@ pub fn Tape.branch(self, moment: Size, event: Event) -> Tape {
 pub fn is_drawn(moment: Size, event: Event) -> Bool { moment == 0 and event != :step }
 
 // Lists every slot that's used at some moment.
-pub fn Tape.slots(self) -> List<Slot> { @drawing.links.keys() + @events.flat_map(slots_written) }
+pub fn Tape.slots(self) -> List<Slot> {
+  @drawing.links.keys() + @events.flat_map(event => event.slots())
+}
 
 // Lists every object and variable that's there at some moment.
 pub fn Tape.ids(self) -> List<Id> {
@@ -59,12 +61,4 @@ pub fn Tape.ids(self) -> List<Id> {
   })
 
   @drawing.variables + @drawing.objects + added
-}
-
-pub fn slots_written(event: Event) -> List<Slot> {
-  match event {
-    :change(:point(slot, _)) | :change(:clear(slot)) | :change(:create(slot, _)) => [slot]
-    :change(:move(from, to)) => [from, to]
-    else => []
-  }
 }

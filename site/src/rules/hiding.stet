@@ -18,6 +18,13 @@ pub fn Collector.hidden(self) -> List<Id> {
   @heap.reachable().filter(id => not @black.has(id) and not findable.has(id))
 }
 
+// Whether this is a reference from black to white, which the collector will never follow.
+pub fn Collector.is_missed(self, slot: Slot) -> Bool {
+  @heap.links.get(slot) is some(target)
+    and @color(slot.holder) == :black
+    and @color(target) == :white
+}
+
 pub spec fn hides_no_more(before: Collector, after: Collector) -> Bool {
   every id: Id {
     if after.hides(id) { before.hides(id) }

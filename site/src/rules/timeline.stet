@@ -2,12 +2,21 @@
 import json { Json }
 import ./collector { Change, Collector, Sketch, hides_no_more }
 import ./heap { Heap }
-import ./paths { Id, Slot }
+import ./paths { Id, Links, Slot }
 
-part blame
+part blame, aftermath
 
 pub type Event = step | barrier(is_on: Bool) | change(Change) | sketch(Sketch)
 pub Event is Json
+
+// The slots that an event writes to.
+pub fn Event.slots(self) -> List<Slot> {
+  match self {
+    :change(:point(slot, _)) | :change(:clear(slot)) | :change(:create(slot, _)) => [slot]
+    :change(:move(from, to)) => [from, to]
+    else => []
+  }
+}
 
 // Event `n` leads from moment `n` to moment `n + 1`. Moment 0 is the drawing.
 pub type Timeline { pub readonly moments: List<Collector>, pub readonly events: List<Event> }

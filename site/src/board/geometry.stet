@@ -1,0 +1,120 @@
+// Points, boxes and curves, in the board's own units.
+
+pub data Point { x: F64, y: F64 }
+
+pub fn Point.plus(self, dx: F64, dy: F64) -> Point { Point { x: @x + dx, y: @y + dy } }
+
+pub fn Point.distance(self, other: Point) -> F64 {
+  ((@x - other.x) * (@x - other.x) + (@y - other.y) * (@y - other.y)).sqrt()
+}
+
+pub fn Point.svg(self) -> Text { "{@x.to_fixed(0)} {@y.to_fixed(0)}" }
+
+// `dx` and `dy` point out of a box, through that side.
+pub table Side | dx: F64 | dy: F64 {
+  left         | -1.0    | 0.0
+  right        | 1.0     | 0.0
+  top          | 0.0     | -1.0
+  bottom       | 0.0     | 1.0
+}
+
+pub data Frame { left: F64, top: F64, width: F64, height: F64 }
+
+pub fn Frame.right(self) -> F64 { @left + @width }
+pub fn Frame.bottom(self) -> F64 { @top + @height }
+pub fn Frame.center(self) -> Point { Point { x: @left + @width / 2.0, y: @top + @height / 2.0 } }
+
+pub fn Frame.grown(self, margin: F64) -> Frame {
+  Frame {
+    left: @left - margin,
+    top: @top - margin,
+    width: @width + 2.0 * margin,
+    height: @height + 2.0 * margin,
+  }
+}
+
+pub fn Frame.contains(self, point: Point) -> Bool {
+  @left <= point.x <= @right() and @top <= point.y <= @bottom()
+}
+
+pub fn Frame.overlaps(self, other: Frame) -> Bool {
+  @left < other.right()
+    and other.left < @right()
+    and @top < other.bottom()
+    and other.top < @bottom()
+}
+
+// The point on a side that's level with `inner`, or straight above or below it.
+pub fn Frame.edge(self, side: Side, inner: Point) -> Point {
+  match side {
+    :left => Point { x: @left, y: inner.y }
+    :right => Point { x: @right(), y: inner.y }
+    :top => Point { x: inner.x, y: @top }
+    :bottom => Point { x: inner.x, y: @bottom() }
+  }
+}
+
+// A cubic Bézier curve.
+pub data Curve { start: Point, first: Point, second: Point, end: Point }
+
+// A curve that leaves one box and comes to another, each at a right angle to its side.
+pub fn Curve.between(start: Point, leaves: Side, end: Point, enters: Side) -> Curve {
+  pull = if leaves == enters { 80.0 } else { (start.distance(end) * 0.42).clamp(30.0, 150.0) }
+  Curve {
+    start,
+    first: start.plus(leaves.dx * pull, leaves.dy * pull),
+    second: end.plus(enters.dx * pull, enters.dy * pull),
+    end,
+  }
+}
+
+pub fn Curve.at(self, t: F64) -> Point {
+  u = 1.0 - t
+  (a, b, c, d) = (u * u * u, 3.0 * u * u * t, 3.0 * u * t * t, t * t * t)
+  Point {
+    x: a * @start.x + b * @first.x + c * @second.x + d * @end.x,
+    y: a * @start.y + b * @first.y + c * @second.y + d * @end.y,
+  }
+}
+
+pub fn Curve.stays_in(self, frame: Frame) -> Bool { @samples().all(point => frame.contains(point)) }
+pub fn Curve.crosses(self, frame: Frame) -> Bool { @samples().any(point => frame.contains(point)) }
+
+fn Curve.samples(self) -> List<Point> { List.filled_by(19, i => @at(F64(i + 1) / 20.0)) }
+
+// Bows the curve down or up, as little as it takes to miss the obstacles and stay in bounds. If
+// nothing does, it's left as it is.
+pub fn Curve.around(self, obstacles: [Frame], bounds: Frame) -> Curve {
+  for bow in [0.0, 50.0, -50.0, 100.0, -100.0, 150.0, -150.0, 210.0, -210.0] {
+    bowed = Curve { ..self, first: @first.plus(0.0, bow), second: @second.plus(0.0, bow) }
+    if bowed.stays_in(bounds) and not obstacles.any(frame => bowed.crosses(frame)) { return bowed }
+  }
+
+  self
+}
+
+const head_length = 20.0
+
+// The line stops inside the head, so that it doesn't blunt the tip.
+pub fn Curve.line_svg(self) -> Text {
+  "M {@start.svg()} C {@first.svg()} {@second.svg()} {@behind_tip(head_length - 4.0, 0.0).svg()}"
+}
+
+pub fn Curve.head_svg(self) -> Text {
+  "M {@end.svg()} L {@behind_tip(head_length, 9.0).svg()} L {@behind_tip(head_length, -9.0).svg()} Z"
+}
+
+pub fn Curve.behind_tip(self, back: F64, aside: F64) -> Point {
+  length = max(@second.distance(@end), 1.0)
+  (dx, dy) = ((@second.x - @end.x) / length, (@second.y - @end.y) / length)
+  @end.plus(dx * back - dy * aside, dy * back + dx * aside)
+}
+
+test "a curve goes round a box that's in its way, and is otherwise straight" {
+  straight = Curve.between(Point { x: 0.0, y: 300.0 }, :right, Point { x: 600.0, y: 300.0 }, :left)
+  obstacle = Frame { left: 220.0, top: 240.0, width: 160.0, height: 110.0 }
+  bounds = Frame { left: 0.0, top: 0.0, width: 600.0, height: 600.0 }
+  expect straight.crosses(obstacle) and not straight.around([obstacle], bounds).crosses(obstacle)
+  expect straight.around([], bounds) == straight
+  expect straight.head_svg() == "M 600 300 L 580 291 L 580 309 Z"
+}

@@ -1,0 +1,68 @@
+// What a sweep leaves behind, which the heap forgets and a lesson has to show.
+part of timeline
+
+pub data Aftermath {
+  // The freed objects that are still worth drawing.
+  ghosts: List<Id> = [],
+
+  // The references that still point at a freed object.
+  dangling: Links = Map(),
+
+  // The references that the ghosts held, until the collection is over.
+  severed: Links = Map(),
+
+  // Which of the ghosts were wrongly freed.
+  losses: List<Loss> = [],
+}
+
+pub fn Timeline.aftermath(self, now: Size) -> Aftermath {
+  var left = Aftermath {}
+  for n, event in @events[..now] {
+    (before, after) = (@moments[n], @moments[n + 1])
+    if before.phase == :marking and after.phase == :swept {
+      left.add_sweep(before.heap, after.heap)
+      left.losses.extend(@losses(n))
+    }
+
+    left.dangling.retain((slot, _) => after.heap.has(slot.holder) and not event.slots().has(slot))
+    if after.phase == :idle { left.tidy() }
+  }
+
+  left
+}
+
+fn Aftermath.add_sweep(edit self, before: Heap, after: Heap) {
+  @ghosts.extend(before.objects.filter(id => not after.has(id)))
+  for slot, target in before.links {
+    if not after.has(slot.holder) {
+      @severed[slot] = target
+    } else if not after.has(target) {
+      @dangling[slot] = target
+    }
+  }
+}
+
+// Between collections, a ghost only stays while something points at it.
+fn Aftermath.tidy(edit self) {
+  pointed_at = @dangling.values()
+  @ghosts.retain(id => pointed_at.has(id))
+  @losses.retain(loss => pointed_at.has(loss.object))
+  @severed.clear()
+}
+
+// It takes two things to lose an object: a black holder has to gain a way to it, and the gray ones
+// have to lose theirs. This finds the moment of the first, which is what a barrier would have seen.
+pub fn Timeline.missed_write(self, loss: Loss) -> Size? {
+  hiding = @moments[loss.hidden_at]
+  reachable = hiding.heap.reachable()
+  var latest: Size? = none
+  for slot, target in hiding.heap.links {
+    if not hiding.is_missed(slot) or not reachable.has(slot.holder) { continue }
+    if not paths.search(hiding.heap.links, [target], hiding.black).has(loss.object) { continue }
+    written =
+      @events[..loss.hidden_at].find_last_where(event => event.slots().has(slot)) else continue
+    latest = max(latest else 0, written + 1)
+  }
+
+  latest
+}
