@@ -7,7 +7,9 @@ pub type Heap {
   pub readonly objects: List<Id> = [],
   pub readonly links: Links = Map(),
 }
+  // allow(slow-guard): A heap has to fit on the board, so it's small.
   claim every id in @variables { not @objects.has(id) }
+  // allow(slow-guard): A heap has to fit on the board, so it's small.
   claim every slot, target in @links {
     (@variables.has(slot.holder) or @objects.has(slot.holder)) and @objects.has(target)
   }

@@ -1,0 +1,26 @@
+// Reading the board back, for the page's tests.
+import test_tabs { BrowserTab, css }
+
+// The names of the objects that are drawn with this fill, as in "A B".
+pub fn filled(tab: BrowserTab, fill: Str) -> Text {
+  tab.texts(css(".board .object[data-fill={fill}] .name")).sorted().join(" ")
+}
+
+pub fn fated(tab: BrowserTab, fate: Str) -> Text {
+  tab.texts(css(".board .object[data-fate={fate}] .name")).sorted().join(" ")
+}
+
+// The white, gray and black objects, as in "C D | B | A".
+pub fn colors(tab: BrowserTab) -> Text {
+  ["white", "gray", "black"].map(fill => filled(tab, fill)).join(" | ")
+}
+
+// How the arrow with a label such as "A.next → B" is drawn, if it is.
+pub fn stroke(tab: BrowserTab, label: Str) -> Text? {
+  arrow = css(".board .arrow[aria-label='{label}']")
+  if tab.count(arrow) == 0 { none } else { tab.attribute(arrow, "data-stroke") }
+}
+
+pub fn click_times(tab: BrowserTab, label: Str, count: Int) {
+  for _ in 0..count { tab.click(label) }
+}
