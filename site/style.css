@@ -22,3 +22,10 @@
   flex-direction: column;
   height: 100dvh;
 }
+
+[data-actor="teacher"] { --actor: #6b6354 }
+[data-actor="collector"] { --actor: #0a7853 }
+[data-actor="program"] { --actor: var(--program) }
+[data-actor="barrier"] { --actor: #96590a }
+
+.toolbar { display: flex; flex-wrap: wrap; align-items: center; gap: 0.5rem; padding: 0.5rem 1rem }

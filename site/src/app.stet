@@ -1,15 +1,19 @@
 import site
-import ./state/desk
+import widgets/tooltips
 import ./views/board { Board }
+import ./views/commentary { Commentary, LossReport }
+import ./views/status { Status }
+import ./views/transport { Transport }
 
 const config = site.Config { base: "./" }
 
 view Page() {
   <main class="stage">
+    <div class="toolbar"><Status/></div>
     <Board/>
-    <div class="row">
-      <button disabled={desk.now == 0} on.click={desk.go_to(desk.now - 1)}>"Back"</button>
-      <button class="primary" on.click={desk.go_forward()}>"Next"</button>
-    </div>
+    <LossReport/>
+    <Commentary/>
+    <Transport/>
+    <tooltips.Tooltips/>
   </main>
 }

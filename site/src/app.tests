@@ -1,4 +1,4 @@
-import test_tabs { css, open_tab }
+import test_tabs { css, open_tab, wait }
 import ./screen { click_times, colors, fated, stroke }
 
 with test_tabs
@@ -17,4 +17,40 @@ test "stepping through the first lesson shades the heap, and loses C" {
   expect stroke(tab, "A.last → C") == "dangling"
   tab.click("Back")
   expect colors(tab) == "C D E |  | A B"
+}
+
+test "a lost object is traced to its change, which is a click away" {
+  tab = open_tab("/")
+  click_times(tab, "Next", 5)
+  expect tab.count(css(".losses")) == 0
+  tab.click("Next")
+  expect tab.texts(css(".losses li")) == [
+    "C was freed while still reachable. Hidden by B.next = null (moment 4). The collector never saw A.last = C (moment 3).",
+  ]
+  tab.click("B.next = null (moment 4)")
+  expect tab.texts(css("[aria-current=step]")) == ["4"] and fated(tab, "hidden") == "C"
+}
+
+test "replaying with the barrier on makes the same changes, and keeps C" {
+  tab = open_tab("/")
+  click_times(tab, "Next", 6)
+  tab.click("Replay with the barrier on")
+  expect tab.is_checked("Write barrier") and colors(tab) == "C D E | B | A"
+  click_times(tab, "Next", 2)
+  expect tab.texts(css(".queue li")) == ["B", "C"] and stroke(tab, "B.next → C") is none
+  click_times(tab, "Next", 3)
+  expect colors(tab) == " |  | A B C" and tab.count(css(".losses")) == 0
+}
+
+test "playing stops at the sweep, or as soon as the teacher takes over" {
+  tab = open_tab("/")
+  tab.click("Play")
+  wait(1m)
+  expect tab.texts(css(".phase")) == ["Swept"] and tab.is_visible("Play")
+  tab.click("Moment 0: The drawing")
+  tab.click("Play")
+  wait(1500ms)
+  tab.click("Back")
+  wait(1m)
+  expect tab.texts(css("[aria-current=step]")) == ["1"]
 }

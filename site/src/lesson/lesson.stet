@@ -43,6 +43,10 @@ pub fn Lesson.act(edit self, event: Event) {
   @load(tape, if is_drawn(@now, event) { 0 } else { @now + 1 })
 }
 
+pub fn Lesson.go_forward(edit self) {
+  @act(@next_event()) catch _ { panic("the collector can always take a step") }
+}
+
 pub fn Lesson.go_to(edit self, moment: Size) { @now = min(moment, @tape.events.size) }
 
 pub fn Lesson.drop_later_moments(edit self) { @load(@so_far(), @now) }

@@ -1,0 +1,66 @@
+// The words under the board: what has just happened, and why anything was lost.
+import icons { Icon }
+import messages
+import ../lesson/narration { account_at, actor_at, headline_at, names }
+import ../rules/timeline { Loss }
+import ../state/desk
+
+table Say                       | text: Literal? {
+  lost(count: Int, names: Text) | `{count, plural, one {{names} was freed while still reachable.} other {{names} were freed while still reachable.}}`
+  hidden_by                     | `Hidden by`
+  missed                        | `The collector never saw`
+  moment(number: Int)           | `moment {number}`
+  replay                        | `Replay with the barrier on`
+}
+
+Say is translated
+
+pub view Commentary() {
+  <p class="commentary" role="status">
+    <strong data-actor={actor_at(desk.timeline, desk.now).name}>
+      {headline_at(desk.figures, desk.timeline, desk.now)}
+    </strong>
+    <span>{account_at(desk.figures, desk.timeline, desk.now)}</span>
+  </p>
+}
+
+// Objects that one change hid are reported together.
+pub view LossReport() {
+  live losses = desk.timeline.aftermath(desk.now).losses
+  live culprits = Set.of(@losses.map(loss => loss.hidden_at)).keys()
+
+  if not @losses.is_empty() {
+    <div class="losses" role="alert">
+      <Icon name={icons.triangle_alert}/>
+      <ul>
+        for culprit in @culprits {
+          <Trace losses={@losses.filter(loss => loss.hidden_at == culprit)}/>
+        }
+      </ul>
+      <button on.click={desk.replay_with_barrier(@losses)}>
+        <Icon name={icons.shield_check}/>{say(:replay)}
+      </button>
+    </div>
+  }
+}
+
+view Trace(losses: List<Loss>) {
+  first = losses.first() else return
+
+  <li>
+    <strong>{say(:lost(losses.size, names(desk.figures, losses.map(loss => loss.object))))}</strong>
+    " "
+    <span>"{say(:hidden_by)} " <MomentLink moment={first.hidden_at}/> "."</span>
+    if desk.timeline.missed_write(first) is some(missed) and missed != first.hidden_at {
+      " "
+      <span>"{say(:missed)} " <MomentLink moment={missed}/> "."</span>
+    }
+  </li>
+}
+
+view MomentLink(moment: Size) {
+  <button class="link" on.click={desk.go_to(moment)}>
+    <code>{headline_at(desk.figures, desk.timeline, moment)}</code>
+    " ({say(:moment(moment))})"
+  </button>
+}
