@@ -50,3 +50,67 @@ pub fn landing(target: Figure, side: Side, position: Int, count: Int) -> Point {
     y: frame.top + header_height / 2.0 + offset,
   })
 }
+
+const grid = 10
+const margin = 20.0
+
+// Leaves room under a card for the word that says it's unreachable, hidden or freed.
+const bottom_margin = 40.0
+
+// Moves a figure to the place on the grid that's nearest to `corner`, and wholly on the board.
+pub fn placed(figure: Figure, corner: Point) -> Figure {
+  frame = frame_of(figure)
+  x = snap(corner.x, bounds.width - margin - frame.width)
+  y = snap(corner.y, bounds.height - bottom_margin - frame.height)
+  Figure { ..figure, place: Place { x, y } }
+}
+
+fn snap(position: F64, most: F64) -> Int {
+  (position.clamp(margin, most) / F64(grid)).round().to_int_clamped(0, board_width) * grid
+}
+
+pub fn centered(figure: Figure, center: Point) -> Figure {
+  frame = frame_of(figure)
+  placed(figure, center.plus(-frame.width / 2.0, -frame.height / 2.0))
+}
+
+// Finds a figure some room of its own, if there is any. Variables fill the board in columns from
+// the left, and objects in rows that start further in.
+pub fn in_free_space(figure: Figure, taken: [Frame]) -> Figure? {
+  var corners = List<Point>()
+  for row in 0..13 {
+    for column in 0..25 {
+      corners.push(Point { x: 40.0 + 40.0 * F64(column), y: 40.0 + 40.0 * F64(row) })
+    }
+  }
+
+  if figure.is_variable {
+    corners.sort_by(corner => corner.x)
+  } else {
+    corners.sort_by(corner => corner.x < 240.0)
+  }
+
+  for room in [70.0, 25.0] {
+    for corner in corners {
+      candidate = placed(figure, corner)
+      if not taken.any(frame => frame.grown(room).overlaps(frame_of(candidate))) {
+        return candidate
+      }
+    }
+  }
+
+  none
+}
+
+test "new cards never overlap or leave the board, until it's full" {
+  var taken = List<Frame>()
+  figure = Figure { name: "A", place: Place { x: 0, y: 0 }, fields: ["a", "b"] }
+  while in_free_space(figure, taken) is some(found) {
+    frame = frame_of(found)
+    expect not taken.any(other => other.overlaps(frame))
+    expect bounds.contains(Point { x: frame.right(), y: frame.bottom() })
+    taken.push(frame)
+  }
+
+  expect taken.size >= 12
+}

@@ -13,10 +13,17 @@ pub type Fate = in_use | garbage | hidden | freed | lost
 
 pub data Card { key id: Id, figure: Figure, fill: Fill, fate: Fate, is_scanned_now: Bool }
 
+pub fn Card.slots(self) -> List<Slot> {
+  List.filled_by(@figure.slot_count(), field => Slot { holder: @id, field })
+}
+
 // An arrow is `followed` or `written` if that has only just happened.
 pub type Stroke = plain | followed | written | missed | dangling | severed
 
 pub data Arrow { key slot: Slot, target: Id, stroke: Stroke, curve: Curve }
+
+// The middle of its head.
+pub fn Arrow.grab_point(self) -> Point { @curve.behind_tip(12.0, 0.0) }
 
 pub data Scene { cards: List<Card>, arrows: List<Arrow> }
 

@@ -3,7 +3,7 @@ import ../rules/heaps { heap_of }
 import ../rules/timeline { Event }
 
 // Variable 0 holds the list 1, 2, 3, from left to right. Object 4 is garbage, and points at 3.
-fn scene_after(events: [Event]) -> Scene {
+pub fn scene_after(events: [Event]) -> Scene {
   figures = List.filled_by(5, id => Figure {
     name: "N{id}",
     place: if id == 4 { Place { x: 600, y: 400 } } else { Place { x: 300 * id, y: 100 } },
@@ -15,7 +15,7 @@ fn scene_after(events: [Event]) -> Scene {
   Scene(figures, Timeline(drawing, false, events), events.size)
 }
 
-const hide = Event.change(:move(Slot { holder: 2 }, Slot { holder: 1, field: 1 }))
+pub const hide = Event.change(:move(Slot { holder: 2 }, Slot { holder: 1, field: 1 }))
 
 fn fates(scene: Scene) -> List<Fate> {
   scene.cards.sorted_by(card => card.id).map(card => card.fate)

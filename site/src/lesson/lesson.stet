@@ -3,7 +3,7 @@ import json { Json }
 import ../rules/heap { Heap }
 import ../rules/paths { Id, Slot, most_fields }
 import ../rules/timeline { Event }
-import ./figure { Figure, Name, unused_name }
+import ./figure { Figure, Place, unused_name }
 import ./tape { Tape, is_drawn }
 
 part bookmarks
@@ -68,9 +68,16 @@ pub fn Lesson.add(edit self, take figure: Figure, slot: Slot? = none) -> Id {
   id
 }
 
-pub fn Lesson.unused_name(self, is_variable: Bool) -> Name {
+// A figure that has a name of its own, and has yet to be given a place.
+pub fn Lesson.new_figure(self, is_variable: Bool) -> Figure {
   letters = if is_variable { "xyzwpq" } else { "ABCDEFGHJKLMNPQRSTUVWXYZ" }
-  unused_name(letters, @tape.ids().map(id => @figures[id].name))
+  name = unused_name(letters, @tape.ids().map(id => @figures[id].name))
+  Figure {
+    name,
+    place: Place { x: 0, y: 0 },
+    is_variable,
+    fields: if is_variable { [] } else { ["a", "b"] },
+  }
 }
 
 pub fn Lesson.add_field(edit self, id: Id) {

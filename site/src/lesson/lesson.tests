@@ -1,9 +1,7 @@
-import ./figure { Place }
-
 fn add_figure(edit lesson: Lesson, is_variable: Bool, slot: Slot? = none) -> Id {
-  name = lesson.unused_name(is_variable)
-  fields: List<Name> = if is_variable { [] } else { ["next"] }
-  lesson.add(Figure { name, place: Place { x: 0, y: 0 }, is_variable, fields }, slot: slot)
+  var figure = lesson.new_figure(is_variable)
+  if not is_variable { figure.fields = ["next"] }
+  lesson.add(figure, slot: slot)
 }
 
 // Variable x holds A, which holds B.
