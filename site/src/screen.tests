@@ -21,6 +21,22 @@ pub fn stroke(tab: BrowserTab, label: Str) -> Text? {
   if tab.count(arrow) == 0 { none } else { tab.attribute(arrow, "data-stroke") }
 }
 
+pub fn dot(slot: Str) -> Text { css(".board [data-slot='{slot}'] .handle") }
+pub fn head(slot: Str) -> Text { css(".board [data-head='{slot}']") }
+pub fn card(name: Str) -> Text { css(".board [data-name='{name}'] .name") }
+
+// Presses the pointer on the middle of something, and holds it down.
+pub fn grab(tab: BrowserTab, target: Str) {
+  tab.hover(target)
+  tab.pointer_down()
+}
+
+// Moves the pointer to a part of the first lesson's board that has nothing on it.
+pub fn point_at_empty_space(tab: BrowserTab) {
+  box = tab.bounding_box(card("C"))
+  tab.point_at(card("C"), box.width / 2.0, box.height * 7.0)
+}
+
 pub fn click_times(tab: BrowserTab, label: Str, count: Int) {
   for _ in 0..count { tab.click(label) }
 }

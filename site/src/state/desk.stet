@@ -1,11 +1,13 @@
-// The lesson that's open, and every way to change it.
+// The lesson that's open, the way through its moments, and Undo.
+import extra/undo
+import ../board/scene { Scene }
 import ../lesson/examples { Example }
 import ../lesson/lesson { Lesson }
-import ../rules/timeline { Event, Loss }
 
 const time_per_step = 1100ms
 
 pub var lesson = Example.lost_object.lesson()
+pub var history = undo.History<Lesson>.new(max_steps: 200)
 pub var is_playing = false
 
 pub live tape = @lesson.tape
@@ -13,40 +15,57 @@ pub live now = @lesson.now
 pub live figures = @lesson.figures
 pub live timeline = @tape.timeline()
 pub live collector = @timeline.moments[@now]
+pub live scene = Scene(@figures, @timeline, @now)
 
-pub fn act(event: Event) {
-  @is_playing = false
-  @lesson.act(event) catch _ {}
+// Replaces the lesson, as one step that can be undone.
+pub fn commit(changed: Lesson) {
+  if changed != @lesson { @history.record(@lesson) }
+  show(changed)
 }
 
-pub fn go_forward() {
+// Replaces the lesson with one that has only moved in time.
+pub fn show(moved: Lesson) {
   @is_playing = false
-  @lesson.go_forward()
+  @lesson = moved
 }
+
+pub fn undo() {
+  var earlier = copy @lesson
+  if @history.undo(edit earlier) { show(earlier) }
+}
+
+pub fn redo() {
+  var later = copy @lesson
+  if @history.redo(edit later) { show(later) }
+}
+
+pub fn go_forward() { show(one_further()) }
 
 pub fn go_to(moment: Int) {
-  @is_playing = false
-  @lesson.go_to(max(moment, 0))
+  var moved = copy @lesson
+  moved.go_to(max(moment, 0))
+  show(moved)
+}
+
+fn one_further() -> Lesson {
+  var moved = copy @lesson
+  moved.go_forward()
+  moved
 }
 
 pub fn play_or_pause() { @is_playing = not @is_playing }
+
+pub fn pause() { @is_playing = false }
 
 // Playing goes on to the next sweep, so that there's time to look at what was freed.
 task play {
   run while @is_playing
 
   loop {
-    @lesson.go_forward()
+    @lesson = one_further()
     if @collector.phase == :swept { break }
     await sleep(time_per_step)
   }
 
   @is_playing = false
-}
-
-// Goes back to just before the first write that led to these losses, and turns the barrier on.
-pub fn replay_with_barrier(losses: [Loss]) {
-  first = losses.map(loss => @timeline.missed_write(loss) else loss.hidden_at).min() else return
-  go_to(first - 1)
-  act(:barrier(true))
 }

@@ -12,8 +12,12 @@ svg {
   width: 100%;
   height: 100%;
   user-select: none;
+  touch-action: none;
 }
 
-.dot circle { fill: var(--ink); stroke: var(--paper); stroke-width: 2.5 }
-.dot.empty-slot circle { fill: var(--paper); stroke: var(--ink) }
-.dot.faded { opacity: 0.3 }
+.handle { fill: var(--program); opacity: 0; cursor: crosshair; transition: opacity 120ms }
+.handle:hover, .dot:hover .handle { opacity: 0.3 }
+.aiming .dot .handle { opacity: 0.14 }
+
+.pin { fill: var(--ink); stroke: var(--paper); stroke-width: 2.5; pointer-events: none }
+.vacant .pin { fill: var(--paper); stroke: var(--ink) }

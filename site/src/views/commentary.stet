@@ -4,6 +4,7 @@ import messages
 import ../lesson/narration { account_at, actor_at, headline_at, names }
 import ../rules/timeline { Loss }
 import ../state/desk
+import ../state/edits
 
 table Say                       | text: Literal? {
   lost(count: Int, names: Text) | `{count, plural, one {{names} was freed while still reachable.} other {{names} were freed while still reachable.}}`
@@ -37,7 +38,7 @@ pub view LossReport() {
           <Trace losses={@losses.filter(loss => loss.hidden_at == culprit)}/>
         }
       </ul>
-      <button on.click={desk.replay_with_barrier(@losses)}>
+      <button on.click={edits.replay_with_barrier(@losses)}>
         <Icon name={icons.shield_check}/>{say(:replay)}
       </button>
     </div>

@@ -3,6 +3,7 @@
   --text: var(--ink);
   --edge: var(--ink);
   outline: none;
+  cursor: grab;
 }
 
 .figure[data-fill="gray"] { --fill: var(--heap-gray); --text: #101112 }
@@ -48,9 +49,10 @@ text {
 
 .halo { fill: none; stroke: transparent; stroke-width: 5; transition: stroke 300ms }
 .scanned .halo { stroke: var(--collector) }
+.selected .halo, .figure:focus-visible .halo { stroke: var(--program) }
 [data-fate="hidden"] .halo { stroke: var(--alarm); stroke-dasharray: 12 8 }
 
-.arrow { --color: var(--ink); --width: 3 }
+.arrow { --color: var(--ink); --width: 3; pointer-events: none }
 .arrow[data-stroke="followed"] { --color: var(--collector); --width: 5 }
 .arrow[data-stroke="written"] { --color: var(--program); --width: 5 }
 .arrow:is([data-stroke="missed"], [data-stroke="dangling"]) { --color: var(--alarm); --width: 5 }

@@ -2,8 +2,7 @@
 import messages
 import ../board/geometry { Curve }
 import ../board/layout { frame_of, header_height, row_height }
-import ../board/scene { Card, Fate, Fill, Scene, Stroke }
-import ../rules/paths { Slot }
+import ../board/scene { Card, Fate, Fill, Stroke }
 
 table Say                        | text: Literal? {
   object(name: Text, fill: Fill) | `{name}, {fill, select, white {white} gray {gray} black {black} other {freed}}`
@@ -13,12 +12,13 @@ table Say                        | text: Literal? {
 
 Say is translated
 
-pub view CardShape(card: Card, scene: Scene, ...g) {
+pub view CardShape(card: Card, is_selected: Bool, ...g) {
   live frame = frame_of(card.figure)
   live name = card.figure.name
 
   <g
     class="figure {if card.figure.is_variable { "variable" } else { "object" }}"
+    class.selected={is_selected}
     class.scanned={card.is_scanned_now}
     data-name={@name}
     data-fill={card.fill.name}

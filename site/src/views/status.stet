@@ -3,6 +3,7 @@ import icons { Icon }
 import messages
 import ../rules/collector { Phase }
 import ../state/desk
+import ../state/edits
 
 table Say             | text: Literal? {
   phase(phase: Phase) | `{phase, select, idle {Not collecting} marking {Marking} other {Swept}}`
@@ -34,7 +35,7 @@ pub view Status() {
         role="switch"
         aria-label={say(:barrier)}
         checked={is_on}
-        on.change={desk.act(:barrier(checked))}
+        on.change={edits.act(:barrier(checked))}
       />
     </label>
   </div>

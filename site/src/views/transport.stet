@@ -3,12 +3,14 @@ import icons { Icon }
 import messages
 import ../lesson/narration { actor_at, headline, headline_at }
 import ../state/desk
+import ../state/edits
 
 table Say                         | text: Literal? {
   back                            | `Back`
   next                            | `Next`
   play                            | `Play`
   pause                           | `Pause`
+  cut                             | `Drop the later moments`
   moments                         | `Moments`
   moment(number: Int, what: Text) | `Moment {number}: {what}`
 }
@@ -43,6 +45,16 @@ pub view Transport() {
       <span>{headline(desk.figures, desk.collector, desk.lesson.next_event())}</span>
     </button>
     <Beads/>
+    if desk.now < desk.tape.events.size {
+      <button
+        class="ghost icon"
+        aria-label={say(:cut)}
+        data-tip={say(:cut)}
+        on.click={edits.drop_later_moments()}
+      >
+        <Icon name={icons.scissors}/>
+      </button>
+    }
   </div>
 }
 

@@ -1,0 +1,79 @@
+import test_tabs { css, open_tab }
+import ./screen { card, click_times, colors, dot, fated, grab, head, point_at_empty_space, stroke }
+
+with test_tabs
+
+test "a reference that's moved by hand is lost without the barrier, and traced to that move" {
+  tab = open_tab("/")
+  click_times(tab, "Next", 2)
+  grab(tab, dot("B.next"))
+  tab.hover(dot("A.last"))
+  expect tab.texts(css(".preview text")) == ["A.last = B.next; B.next = null"]
+  tab.pointer_up()
+  expect stroke(tab, "A.last → C") == "missed" and stroke(tab, "B.next → C") is none
+  click_times(tab, "Next", 2)
+  expect tab.texts(css(".losses li"))
+    == ["C was freed while still reachable. Hidden by A.last = B.next; B.next = null (moment 3)."]
+}
+
+test "with the barrier on, the same move shades its object" {
+  tab = open_tab("/")
+  click_times(tab, "Next", 2)
+  tab.click("Write barrier")
+  tab.drag(dot("B.next"), dot("A.last"))
+  expect colors(tab) == "D E | B C | A"
+}
+
+test "empty space makes an object for an empty dot, and clears an arrow" {
+  tab = open_tab("/")
+  grab(tab, dot("C.next"))
+  point_at_empty_space(tab)
+  tab.pointer_up()
+  expect stroke(tab, "C.next → F") == "plain"
+  tab.click("Undo")
+  grab(tab, head("A.next"))
+  point_at_empty_space(tab)
+  tab.pointer_up()
+  expect fated(tab, "garbage") == "B C D E"
+  tab.click("Undo")
+  expect fated(tab, "garbage") == "D E" and tab.is_disabled("Undo")
+  tab.click("Redo")
+  expect fated(tab, "garbage") == "B C D E"
+}
+
+test "garbage can be linked to between collections, and not during one" {
+  tab = open_tab("/")
+  tab.click("Next")
+  grab(tab, dot("C.next"))
+  tab.hover(card("E"))
+  expect tab.texts(css(".preview text")) == ["E is unreachable"]
+  tab.pointer_up()
+  expect tab.has_text(css(".toast"), "can't reach E") and stroke(tab, "C.next → E") is none
+  tab.click("Back")
+  tab.drag(dot("C.next"), card("E"))
+  expect stroke(tab, "C.next → E") == "plain" and fated(tab, "garbage") == ""
+}
+
+test "a drag comes to nothing if it ends off the board, or the touch is canceled" {
+  tab = open_tab("/")
+  tab.drag(head("A.next"), "Add a variable")
+  tab.finger_down(head("A.next"), 15.0, 15.0)
+  tab.finger_move(card("E"), 15.0, 15.0)
+  expect tab.texts(css(".preview text")) == ["A.next = E"]
+  tab.cancel_touch()
+  expect stroke(tab, "A.next → B") == "plain" and tab.is_disabled("Undo")
+  expect tab.count(css(".preview")) == 0
+}
+
+test "a card that's moved stays moved at every moment" {
+  tab = open_tab("/")
+  figure = css(".board [data-name=E]")
+  before = tab.attribute(figure, "transform")
+  grab(tab, card("E"))
+  point_at_empty_space(tab)
+  tab.pointer_up()
+  after = tab.attribute(figure, "transform")
+  click_times(tab, "Next", 3)
+  expect after != before and tab.attribute(figure, "transform") == after
+  expect stroke(tab, "A.last → C") == "missed"
+}

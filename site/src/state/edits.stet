@@ -1,0 +1,86 @@
+// The teacher's changes to the heap, and what he's told when one can't be made.
+import messages
+import widgets/toasts
+import ../board/geometry { Point }
+import ../board/layout
+import ../lesson/figure { Figure }
+import ../lesson/lesson { Lesson }
+import ../rules/collector { Refusal }
+import ../rules/paths { Id, Slot }
+import ../rules/timeline { Event, Loss }
+import ./desk
+
+table Say                  | text: Literal? {
+  out_of_reach(name: Text) | `The program can't reach {name}, so it can't be used until this collection is over.`
+  collecting               | `That has to wait until this collection is over. To make an object now, drag from an empty dot.`
+  senseless                | `That wouldn't change anything.`
+  full                     | `The board is full. Move or erase something first.`
+  dropped                  | `Your later changes were dropped. Undo brings them back.`
+}
+
+Say is translated
+
+pub fn act(event: Event) {
+  var changed = copy desk.lesson
+  changed.act(event) catch refusal { return explain(refusal) }
+  if event is :barrier(_) { desk.commit(changed) } else { commit_branch(changed) }
+}
+
+// Draws an object or a variable, at a point or wherever there's room. An object that's made for a
+// slot is the program's doing, and so can be made during a collection.
+pub fn add(is_variable: Bool, at: Point? = none, slot: Slot? = none) -> ignorable Id? {
+  figure = place(desk.lesson.new_figure(is_variable), at) else {
+    toasts.show(say(:full), kind: :warning)
+    return none
+  }
+
+  var changed = copy desk.lesson
+  id = changed.add(figure, slot: slot) catch refusal {
+    explain(refusal)
+    return none
+  }
+
+  commit_branch(changed)
+  id
+}
+
+fn place(figure: Figure, at: Point?) -> Figure? {
+  if at is some(center) { return layout.centered(figure, center) }
+  layout.in_free_space(figure, desk.scene.cards.map(card => layout.frame_of(card.figure)))
+}
+
+pub fn redraw(id: Id, figure: Figure) {
+  var changed = copy desk.lesson
+  changed.figures[id] = figure
+  desk.commit(changed)
+}
+
+pub fn drop_later_moments() {
+  var changed = copy desk.lesson
+  changed.drop_later_moments()
+  desk.commit(changed)
+}
+
+// Goes back to just before the first write that led to these losses, and turns the barrier on.
+pub fn replay_with_barrier(losses: [Loss]) {
+  first = losses.map(loss => desk.timeline.missed_write(loss) else loss.hidden_at).min() else return
+  var changed = copy desk.lesson
+  changed.go_to(first - 1)
+  changed.act(:barrier(true)) catch refusal { return explain(refusal) }
+  desk.commit(changed)
+}
+
+// A change in the past drops what came after it, which is worth a word if it was made by hand.
+fn commit_branch(changed: Lesson) {
+  was_made_by_hand = not desk.tape.handmade().events.is_empty()
+  if was_made_by_hand and not changed.remembers(desk.tape) { toasts.show(say(:dropped)) }
+  desk.commit(changed)
+}
+
+fn explain(refusal: Refusal) {
+  toasts.show(say(match refusal {
+    :out_of_reach(id) => Say.out_of_reach(desk.figures[id].name)
+    :collecting => Say.collecting
+    :senseless => Say.senseless
+  }))
+}
