@@ -17,11 +17,16 @@
   --font-code: ui-monospace, "SF Mono", "Cascadia Mono", Menlo, Consolas, "DejaVu Sans Mono", monospace;
 }
 
-.stage {
-  display: flex;
-  flex-direction: column;
+.editor {
+  display: grid;
+  grid-template: "top top" auto "stage side" minmax(0, 1fr) / minmax(0, 1fr) clamp(19rem, 25vw, 25rem);
   height: 100dvh;
+  min-height: 34rem;
 }
+
+.top-bar { grid-area: top }
+.stage { display: flex; flex-direction: column; grid-area: stage }
+.side-panel { display: flex; flex-direction: column; grid-area: side; border-left: 1px solid var(--border) }
 
 [data-actor="teacher"] { --actor: #6b6354 }
 [data-actor="collector"] { --actor: #0a7853 }

@@ -3,6 +3,7 @@ import widgets/toasts
 import widgets/tooltips
 import ./views/board { Board }
 import ./views/commentary { Commentary, LossReport }
+import ./views/side_panel { SidePanel }
 import ./views/toolbar { Toolbar }
 import ./views/top_bar { TopBar }
 import ./views/transport { Transport }
@@ -10,14 +11,17 @@ import ./views/transport { Transport }
 const config = site.Config { base: "./" }
 
 view Page() {
-  <main class="stage">
+  <div class="editor">
     <TopBar/>
-    <Toolbar/>
-    <Board/>
-    <LossReport/>
-    <Commentary/>
-    <Transport/>
+    <main class="stage">
+      <Toolbar/>
+      <Board/>
+      <LossReport/>
+      <Commentary/>
+      <Transport/>
+    </main>
+    <SidePanel/>
     <toasts.ToastList/>
     <tooltips.Tooltips/>
-  </main>
+  </div>
 }

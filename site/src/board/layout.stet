@@ -65,6 +65,11 @@ pub fn placed(figure: Figure, corner: Point) -> Figure {
   Figure { ..figure, place: Place { x, y } }
 }
 
+// Keeps a figure on the board after it has grown.
+pub fn settled(figure: Figure) -> Figure {
+  placed(figure, Point { x: F64(figure.place.x), y: F64(figure.place.y) })
+}
+
 fn snap(position: F64, most: F64) -> Int {
   (position.clamp(margin, most) / F64(grid)).round().to_int_clamped(0, board_width) * grid
 }

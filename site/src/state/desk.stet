@@ -10,6 +10,9 @@ pub var lesson = Example.lost_object.lesson()
 pub var history = undo.History<Lesson>.new(max_steps: 200)
 pub var is_playing = false
 
+// Names the text that the latest change was typed into.
+var typing_in: Text? = none
+
 pub live tape = @lesson.tape
 pub live now = @lesson.now
 pub live figures = @lesson.figures
@@ -23,9 +26,16 @@ pub fn commit(changed: Lesson) {
   show(changed)
 }
 
+// The same for a key that's typed in a field, where a run of keys is undone together.
+pub fn commit_typing(field: Str, changed: Lesson) {
+  if @typing_in == field { show(changed) } else { commit(changed) }
+  @typing_in = field
+}
+
 // Replaces the lesson with one that has only moved in time.
 pub fn show(moved: Lesson) {
   @is_playing = false
+  @typing_in = none
   @lesson = moved
 }
 

@@ -3,7 +3,7 @@ import messages
 import widgets/toasts
 import ../board/geometry { Point }
 import ../board/layout
-import ../lesson/figure { Figure }
+import ../lesson/figure { Figure, Name }
 import ../lesson/lesson { Lesson }
 import ../rules/collector { Refusal }
 import ../rules/paths { Id, Slot }
@@ -52,6 +52,31 @@ fn place(figure: Figure, at: Point?) -> Figure? {
 pub fn redraw(id: Id, figure: Figure) {
   var changed = copy desk.lesson
   changed.figures[id] = figure
+  desk.commit(changed)
+}
+
+pub fn rename(id: Id, name: Name) {
+  var changed = copy desk.lesson
+  changed.figures[id] = layout.settled(Figure { ..changed.figures[id], name })
+  desk.commit_typing("name {id}", changed)
+}
+
+pub fn rename_field(slot: Slot, name: Name) {
+  var changed = copy desk.lesson
+  changed.figures[slot.holder].fields[slot.field] = name
+  desk.commit_typing("field {slot.holder} {slot.field}", changed)
+}
+
+pub fn add_field(id: Id) {
+  var changed = copy desk.lesson
+  changed.add_field(id)
+  changed.figures[id] = layout.settled(changed.figures[id])
+  desk.commit(changed)
+}
+
+pub fn remove_field(id: Id) {
+  var changed = copy desk.lesson
+  changed.remove_field(id)
   desk.commit(changed)
 }
 

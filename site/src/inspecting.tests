@@ -1,0 +1,84 @@
+import test_tabs { BrowserTab, css, open_tab }
+import ./screen { click_times, colors, fated, stroke }
+
+with test_tabs
+
+fn select(tab: BrowserTab, name: Str) { tab.press_in(css(".board [data-name='{name}']"), "enter") }
+
+test "a heap is drawn and changed with no pointer" {
+  tab = open_tab("/")
+  tab.click("Add a variable")
+  tab.type("Name", "ring")
+  tab.type("What ring points at", "D")
+  expect stroke(tab, "ring → D") == "plain" and fated(tab, "garbage") == ""
+  select(tab, "C")
+  tab.type("What C.next points at", "a new object")
+  tab.click("Move the reference in C.next")
+  tab.click("Move to A.last")
+  expect stroke(tab, "A.last → F") == "plain" and stroke(tab, "C.next → F") is none
+  tab.click("Erase C")
+  expect colors(tab) == "A B D E F |  | " and stroke(tab, "B.next → C") is none
+}
+
+test "a new name shows at every moment, is undone whole, and can't be blank" {
+  tab = open_tab("/")
+  select(tab, "C")
+  tab.type("Name", "Jo")
+  tab.type("Name", "João")
+  tab.type("Name", " ")
+  select(tab, "A")
+  tab.type("Name of field 2", "último")
+  click_times(tab, "Next", 3)
+  expect tab.texts(css(".commentary strong")) == ["A.último = João"]
+  click_times(tab, "Undo", 2)
+  expect colors(tab) == "A B C D E |  | " and tab.is_disabled("Undo")
+}
+
+test "a choice that's refused goes back to what's true, and says why" {
+  tab = open_tab("/")
+  tab.click("Next")
+  select(tab, "B")
+  before = tab.value("What B.next points at")
+  tab.type("What B.next points at", "E")
+  expect tab.value("What B.next points at") == before
+    and tab.has_text(css(".toast"), "can't reach E")
+  tab.click("Erase B")
+  tab.click("Add an object")
+  expect colors(tab) == "B C D E | A | " and tab.count(css(".toast"), showing: "has to wait") > 0
+}
+
+test "an object has up to four fields, and keeps those that are used" {
+  tab = open_tab("/")
+  select(tab, "A")
+  expect tab.is_disabled("Remove the last field")
+  click_times(tab, "Add a field", 2)
+  expect tab.is_disabled("Add a field")
+  tab.click("Remove the last field")
+  expect tab.texts(css(".board [data-name=A] .field")) == ["next", "last", "a"]
+}
+
+test "a dangling reference can be cleared, which lays its ghost" {
+  tab = open_tab("/")
+  click_times(tab, "Next", 7)
+  expect fated(tab, "lost") == "C" and fated(tab, "freed") == ""
+  select(tab, "A")
+  tab.type("What A.last points at", "null")
+  expect fated(tab, "lost") == "" and tab.count(css(".losses")) == 0
+}
+
+test "a change in the past says that it has dropped later ones, and Undo brings them back" {
+  tab = open_tab("/")
+  tab.click("Next")
+  select(tab, "C")
+  tab.type("What C.next points at", "A")
+  tab.click("Back")
+  expect tab.count(css(".toast")) == 0
+  tab.type("What C.next points at", "B")
+  expect tab.is_visible("Your later changes were dropped. Undo brings them back.")
+  tab.click("Undo")
+  tab.click("Next")
+  expect stroke(tab, "C.next → A") == "written"
+  tab.click("Back")
+  tab.click("Drop the later moments")
+  expect tab.texts(css(".beads button")) == ["0", "1"]
+}

@@ -1,0 +1,142 @@
+// A form for whatever is selected. It can do all that dragging can, from the keyboard.
+import icons { Icon }
+import messages
+import widgets/menus
+import ../lesson/code { slot_code }
+import ../lesson/figure { Name, longest_name }
+import ../rules/paths { Id, Slot, most_fields }
+import ../state/desk
+import ../state/edits
+
+table Say                 | text: Literal? {
+  name                    | `Name`
+  field_name(number: Int) | `Name of field {number}`
+  target(slot: Text)      | `What {slot} points at`
+  new_object              | `a new object`
+  dangling(name: Text)    | `{name} (freed)`
+  move(slot: Text)        | `Move the reference in {slot}`
+  move_to(slot: Text)     | `Move to {slot}`
+  add_field               | `Add a field`
+  remove_field            | `Remove the last field`
+  field_in_use            | `The last field stays while any moment or bookmark uses it.`
+  erase(name: Text)       | `Erase {name}`
+}
+
+Say is translated
+
+pub view Inspector(id: Id) {
+  live figure = desk.figures[id]
+
+  <div class="inspector stack">
+    <label>
+      {say(:name)}
+      <NameField name={@figure.name} on.rename={edits.rename(id, value)}/>
+    </label>
+    for field in 0..@figure.slot_count() { <SlotRow slot={Slot { holder: id, field }}/> }
+    if not @figure.is_variable {
+      can_remove = desk.lesson.can_remove_field(id)
+      <div class="row">
+        <button
+          class="small"
+          disabled={@figure.fields.size == most_fields}
+          on.click={edits.add_field(id)}
+        >
+          {say(:add_field)}
+        </button>
+        <button class="small" disabled={not can_remove} on.click={edits.remove_field(id)}>
+          {say(:remove_field)}
+        </button>
+      </div>
+      if not can_remove and not @figure.fields.is_empty() {
+        <small class="muted">{say(:field_in_use)}</small>
+      }
+    }
+    <button class="danger small" on.click={edits.act(:sketch(:erase(id)))}>
+      <Icon name={icons.eraser}/>
+      {say(:erase(@figure.name))}
+    </button>
+  </div>
+}
+
+// The board follows each letter that's typed. A name can't be blank, so an empty field changes
+// nothing, and goes back to the name when it's left.
+view NameField(name: Text, on.rename: Name, ...input) {
+  var draft: Text? = none
+
+  <input
+    value={@draft else name}
+    maxlength={longest_name}
+    autocomplete="off"
+    spellcheck="false"
+    on.input={
+      @draft = value
+      if Name.of(value.trim()) is some(valid) { on.rename(valid) }
+    }
+    on.blur={@draft = none}
+    ...
+  />
+}
+
+view SlotRow(slot: Slot) {
+  live holder = desk.figures[slot.holder]
+  live code = slot_code(desk.figures, slot)
+  live target = desk.scene.arrow(slot)?.target
+  live is_dangling = desk.scene.arrow(slot)?.stroke == :dangling
+
+  <div class="slot">
+    if @holder.is_variable {
+      <code>{@code}</code>
+    } else {
+      <NameField
+        name={@holder.fields[slot.field]}
+        aria-label={say(:field_name(slot.field + 1))}
+        on.rename={edits.rename_field(slot, value)}
+      />
+    }
+    "="
+    <select
+      aria-label={say(:target(@code))}
+      value={if @target is some(target) { "{target}" } else { "null" }}
+      on.change={choose(slot, value)}
+    >
+      <option value="null">"null"</option>
+      if @is_dangling and @target is some(target) {
+        <option value="{target}" disabled>{say(:dangling(desk.figures[target].name))}</option>
+      }
+      for object in desk.collector.heap.objects {
+        <option value="{object}">{desk.figures[object].name}</option>
+      }
+      <option value="new">{say(:new_object)}</option>
+    </select>
+    <menus.Menu
+      class="ghost icon"
+      aria-label={say(:move(@code))}
+      data-tip={say(:move(@code))}
+      disabled={@target is none or @is_dangling}
+    >
+      view label() { <Icon name={icons.arrow_right_left}/> }
+      for other in other_slots(slot) key other {
+        <menus.MenuItem on.click={edits.act(:change(:move(slot, other)))}>
+          {say(:move_to(slot_code(desk.figures, other)))}
+        </menus.MenuItem>
+      }
+    </menus.Menu>
+  </div>
+}
+
+fn choose(slot: Slot, choice: Str) {
+  if choice.to_int() is some(target) {
+    edits.act(:change(:point(slot, target)))
+  } else if choice == "new" {
+    edits.add(false, slot: slot)
+  } else {
+    edits.act(:change(:clear(slot)))
+  }
+}
+
+fn other_slots(slot: Slot) -> List<Slot> {
+  desk.scene.cards
+    .filter(card => card.fill != :freed)
+    .flat_map(card => card.slots())
+    .filter(other => other != slot)
+}
