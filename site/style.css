@@ -28,6 +28,10 @@
 .stage { display: flex; flex-direction: column; grid-area: stage }
 .side-panel { display: flex; flex-direction: column; grid-area: side; border-left: 1px solid var(--border) }
 
+.side-panel [role="tablist"] { flex: none; margin: 0; padding: 0.35rem 1rem 0 }
+.side-panel [role="tabpanel"] { flex: 1; min-height: 0; margin: 0; padding: 1rem; overflow-y: auto }
+.side-panel [data-panel="bookmarks"] { display: flex; flex-direction: column; padding: 0 }
+
 [data-actor="teacher"] { --actor: #6b6354 }
 [data-actor="collector"] { --actor: #0a7853 }
 [data-actor="program"] { --actor: var(--program) }

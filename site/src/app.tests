@@ -1,5 +1,5 @@
 import test_tabs { css, open_tab, wait }
-import ./screen { click_times, colors, fated, stroke }
+import ./reading { click_times, colors, fated, stroke }
 
 with test_tabs
 

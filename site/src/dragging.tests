@@ -1,5 +1,5 @@
 import test_tabs { css, open_tab }
-import ./screen { card, click_times, colors, dot, fated, grab, head, point_at_empty_space, stroke }
+import ./reading { card, click_times, colors, dot, fated, grab, head, point_at_empty_space, stroke }
 
 with test_tabs
 

@@ -1,9 +1,7 @@
-import test_tabs { BrowserTab, css, open_tab }
-import ./screen { click_times, colors, fated, stroke }
+import test_tabs { css, open_tab }
+import ./reading { click_times, colors, fated, select, stroke }
 
 with test_tabs
-
-fn select(tab: BrowserTab, name: Str) { tab.press_in(css(".board [data-name='{name}']"), "enter") }
 
 test "a heap is drawn and changed with no pointer" {
   tab = open_tab("/")

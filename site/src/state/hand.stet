@@ -5,6 +5,7 @@ import ../lesson/lesson { Lesson }
 import ../rules/paths { Id }
 import ./desk
 import ./edits
+import ./screen
 
 // A press that moves less than this is a click.
 const slack = 8.0
@@ -39,7 +40,10 @@ pub live drop: Drop = if @drag is some(drag) and (drag.is_on_board or drag.grip 
 // What's chosen only counts at the moments when it exists.
 pub live selected: Id? = if @chosen is some(id) and desk.collector.heap.has(id) { id } else { none }
 
-pub fn select(id: Id?) { @chosen = id }
+pub fn select(id: Id?) {
+  @chosen = id
+  if id is not none { screen.show_panel(:editing) }
+}
 
 pub fn press(pointer_id: Int, at: Point) {
   if @held is some(other) and other.pointer_id != pointer_id { return }

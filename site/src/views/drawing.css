@@ -35,7 +35,6 @@ text {
 .name { font-size: 30px; font-weight: 700 }
 .name.long, .variable .name { font-size: 24px }
 .field { font-size: 21px }
-[data-fill="freed"] .name { text-decoration: line-through }
 
 .fate {
   fill: var(--faint-ink);

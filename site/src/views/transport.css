@@ -49,6 +49,9 @@
 .beads .later button { background: var(--background); color: var(--foreground) }
 .beads button[aria-current="step"] { box-shadow: 0 0 0 2px var(--background), 0 0 0 5px var(--foreground); z-index: 1 }
 
+.flag { position: absolute; top: -1.2rem; right: 0.45rem; color: #c98a00; line-height: 1 }
+.flag :global(svg) { width: 0.85rem; height: 0.85rem; fill: currentColor }
+
 @media (max-width: 52rem) {
   .transport { flex-wrap: wrap; padding-top: 0.7rem }
   .transport > .next { flex: 1; width: 10rem }

@@ -4,6 +4,7 @@ import messages
 import ../lesson/narration { actor_at, headline, headline_at }
 import ../state/desk
 import ../state/edits
+import ../state/slides
 
 table Say                         | text: Literal? {
   back                            | `Back`
@@ -61,6 +62,10 @@ pub view Transport() {
 view Beads() {
   live hidden_counts = desk.timeline.moments.map(collector => collector.hidden().size)
 
+  live bookmarked = slides.all
+    .filter(bookmark => desk.tape.passes(bookmark.tape))
+    .map(bookmark => bookmark.tape.events.size)
+
   task keep_now_in_view {
     restart on desk.now
 
@@ -83,6 +88,7 @@ view Beads() {
         >
           "{moment}"
         </button>
+        if @bookmarked.has(moment) { <span class="flag"><Icon name={icons.bookmark}/></span> }
       </li>
     }
   </ol>

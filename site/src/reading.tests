@@ -37,6 +37,12 @@ pub fn point_at_empty_space(tab: BrowserTab) {
   tab.point_at(card("C"), box.width / 2.0, box.height * 7.0)
 }
 
+pub fn select(tab: BrowserTab, name: Str) {
+  tab.press_in(css(".board [data-name='{name}']"), "enter")
+}
+
+pub fn moment(tab: BrowserTab) -> Text { tab.texts(css(".beads [aria-current=step]")).join(" ") }
+
 pub fn click_times(tab: BrowserTab, label: Str, count: Int) {
   for _ in 0..count { tab.click(label) }
 }

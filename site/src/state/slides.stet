@@ -1,0 +1,52 @@
+// Making bookmarks, and going between them.
+import messages
+import extra/sortable
+import widgets/toasts
+import ./desk
+
+table Say     | text: Literal? {
+  left_behind | `You left changes that weren't bookmarked. Undo brings them back.`
+}
+
+Say is translated
+
+pub live all = desk.lesson.bookmarks
+
+// These are positions in `all`.
+pub live here = desk.lesson.bookmark_here()
+pub live next = desk.lesson.next_bookmark()
+pub live previous = desk.lesson.previous_bookmark()
+
+pub fn add() {
+  var changed = copy desk.lesson
+  changed.add_bookmark()
+  desk.commit(changed)
+}
+
+pub fn write_caption(id: Int, caption: Str) {
+  var changed = copy desk.lesson
+  edit bookmark = changed.bookmarks.first_where(bookmark => bookmark.id == id) else return
+  bookmark.caption = caption
+  desk.commit_typing("caption {id}", changed)
+}
+
+pub fn remove(id: Int) {
+  var changed = copy desk.lesson
+  changed.bookmarks.retain(bookmark => bookmark.id != id)
+  desk.commit(changed)
+}
+
+pub fn reorder(move: sortable.Move<Int>) {
+  var changed = copy desk.lesson
+  move.apply(edit changed.bookmarks, bookmark => bookmark.id)
+  desk.commit(changed)
+}
+
+// Going to a bookmark only counts as a change if it leaves something behind.
+pub fn visit(position: Size?) {
+  var moved = copy desk.lesson
+  moved.visit(position else return)
+  if moved.remembers(desk.tape) { return desk.show(moved) }
+  desk.commit(moved)
+  toasts.show(say(:left_behind))
+}
