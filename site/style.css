@@ -14,8 +14,12 @@
   --program: #1d56c4;
   --collector: #0b8a5f;
   --alarm: #c9231a;
+  --slate: #10342b;
+  --chalk: #ffd95e;
   --font-code: ui-monospace, "SF Mono", "Cascadia Mono", Menlo, Consolas, "DejaVu Sans Mono", monospace;
 }
+
+#page { outline: none }
 
 .editor {
   display: grid;

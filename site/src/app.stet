@@ -1,8 +1,12 @@
 import site
 import widgets/toasts
 import widgets/tooltips
+import ./state/keys
+import ./state/screen
 import ./views/board { Board }
 import ./views/commentary { Commentary, LossReport }
+import ./views/key_sheet { KeySheet }
+import ./views/presentation { Presentation }
 import ./views/side_panel { SidePanel }
 import ./views/toolbar { Toolbar }
 import ./views/top_bar { TopBar }
@@ -11,6 +15,15 @@ import ./views/transport { Transport }
 const config = site.Config { base: "./" }
 
 view Page() {
+  <div id="page" tabindex="-1" on.keydown={keys.press(event)}>
+    if screen.is_presenting { <Presentation/> } else { <Editor/> }
+    if screen.shows_keys { <KeySheet/> }
+    <toasts.ToastList/>
+    <tooltips.Tooltips/>
+  </div>
+}
+
+view Editor() {
   <div class="editor">
     <TopBar/>
     <main class="stage">
@@ -21,7 +34,5 @@ view Page() {
       <Transport/>
     </main>
     <SidePanel/>
-    <toasts.ToastList/>
-    <tooltips.Tooltips/>
   </div>
 }

@@ -33,6 +33,13 @@ pub fn Frame.grown(self, margin: F64) -> Frame {
   }
 }
 
+// The smallest frame round these points, if there are any.
+pub fn Frame.around(points: [Point]) -> Frame? {
+  (xs, ys) = (points.map(point => point.x), points.map(point => point.y))
+  (left, top) = (try xs.min(), try ys.min())
+  Frame { left, top, width: (try xs.max()) - left, height: (try ys.max()) - top }
+}
+
 pub fn Frame.contains(self, point: Point) -> Bool {
   @left <= point.x <= @right() and @top <= point.y <= @bottom()
 }
@@ -80,7 +87,7 @@ pub fn Curve.at(self, t: F64) -> Point {
 pub fn Curve.stays_in(self, frame: Frame) -> Bool { @samples().all(point => frame.contains(point)) }
 pub fn Curve.crosses(self, frame: Frame) -> Bool { @samples().any(point => frame.contains(point)) }
 
-fn Curve.samples(self) -> List<Point> { List.filled_by(19, i => @at(F64(i + 1) / 20.0)) }
+pub fn Curve.samples(self) -> List<Point> { List.filled_by(19, i => @at(F64(i + 1) / 20.0)) }
 
 // Bows the curve down or up, as little as it takes to miss the obstacles and stay in bounds. If
 // nothing does, it's left as it is.

@@ -86,7 +86,7 @@ pub fn Lesson.add_field(edit self, id: Id) {
   @figures[id].fields.push(name)
 }
 
-fn Lesson.tapes(self) -> List<Tape> { [@tape] + @bookmarks.map(bookmark => bookmark.tape) }
+pub fn Lesson.tapes(self) -> List<Tape> { [@tape] + @bookmarks.map(bookmark => bookmark.tape) }
 
 // An object has the same fields at every moment, so one that's ever used has to stay.
 pub fn Lesson.can_remove_field(self, id: Id) -> Bool {

@@ -3,6 +3,7 @@ import messages
 import extra/sortable
 import widgets/toasts
 import ./desk
+import ./screen
 
 table Say     | text: Literal? {
   left_behind | `You left changes that weren't bookmarked. Undo brings them back.`
@@ -12,15 +13,16 @@ Say is translated
 
 pub live all = desk.lesson.bookmarks
 
-// These are positions in `all`.
+// The position in `all` of this moment's bookmark.
 pub live here = desk.lesson.bookmark_here()
-pub live next = desk.lesson.next_bookmark()
-pub live previous = desk.lesson.previous_bookmark()
 
+// Bookmarks this moment, and puts the cursor in its caption.
 pub fn add() {
   var changed = copy desk.lesson
   changed.add_bookmark()
   desk.commit(changed)
+  screen.show_panel(:bookmarks)
+  Window.focus("caption")
 }
 
 pub fn write_caption(id: Int, caption: Str) {
@@ -43,10 +45,21 @@ pub fn reorder(move: sortable.Move<Int>) {
 }
 
 // Going to a bookmark only counts as a change if it leaves something behind.
-pub fn visit(position: Size?) {
+pub fn visit(position: Size) {
   var moved = copy desk.lesson
-  moved.visit(position else return)
+  moved.visit(position)
   if moved.remembers(desk.tape) { return desk.show(moved) }
   desk.commit(moved)
-  toasts.show(say(:left_behind))
+  if not screen.is_presenting { toasts.show(say(:left_behind)) }
+}
+
+// A lesson with no bookmarks is presented a step at a time.
+pub fn go_forward() {
+  if @all.is_empty() { return desk.go_forward() }
+  visit(desk.lesson.next_bookmark() else return)
+}
+
+pub fn go_back() {
+  if @all.is_empty() { return desk.go_to(desk.now - 1) }
+  visit(desk.lesson.previous_bookmark() else return)
 }

@@ -1,6 +1,6 @@
 // The board, with the heap as it is at this moment.
 import messages
-import ../board/geometry { Point }
+import ../board/geometry { Frame, Point }
 import ../board/gesture
 import ../board/layout { bounds }
 import ../board/scene { Scene }
@@ -18,7 +18,8 @@ table Say | text: Literal? {
 
 Say is translated
 
-pub view Board() {
+// `window` is the part of the board to show.
+pub view Board(window: Frame = bounds) {
   live scene = if hand.drop is :place(id, figure) { scene_with(id, figure) } else { desk.scene }
   live held_slot = match hand.drag?.grip {
     some(:dot(slot)) | some(:head(slot)) => some(slot)
@@ -27,14 +28,14 @@ pub view Board() {
 
   <div class="board" class.aiming={@held_slot is not none}>
     <svg
-      viewBox="0 0 {bounds.width} {bounds.height}"
+      viewBox="{window.left} {window.top} {window.width} {window.height}"
       role="group"
       aria-label={say(:heap)}
-      on.pointerdown={if event.button == 0 { hand.press(event.id, board_point(event)) }}
-      on.pointermove={hand.move(event.id, board_point(event), is_inside(event))}
+      on.pointerdown={if event.button == 0 { hand.press(event.id, board_point(event, window)) }}
+      on.pointermove={hand.move(event.id, board_point(event, window), is_inside(event))}
       on.pointerup={hand.release(event.id)}
       on.pointercancel={hand.cancel()}
-      on.dblclick={add_object_at(board_point(event))}
+      on.dblclick={add_object_at(board_point(event, window))}
     >
       for card in @scene.cards {
         <CardShape
@@ -100,9 +101,9 @@ fn add_object_at(point: Point) {
 }
 
 // The drawing keeps its shape and is centered, so it may not fill the element.
-fn board_point(event: PointerEvent) -> Point {
-  scale = max(min(event.width / bounds.width, event.height / bounds.height), 0.01)
-  bounds.center()
+fn board_point(event: PointerEvent, window: Frame) -> Point {
+  scale = max(min(event.width / window.width, event.height / window.height), 0.01)
+  window.center()
     .plus((event.x - event.width / 2.0) / scale, (event.y - event.height / 2.0) / scale)
 }
 

@@ -37,7 +37,7 @@ pub view Bookmarks() {
         ></textarea>
       </label>
     } else {
-      <button on.click={add_with_caption()}><Icon name={icons.bookmark_plus}/>{say(:add)}</button>
+      <button on.click={slides.add()}><Icon name={icons.bookmark_plus}/>{say(:add)}</button>
       <small class="muted">{say(:add_hint)}</small>
     }
   </div>
@@ -54,11 +54,6 @@ pub view Bookmarks() {
       view row(bookmark) { <Row bookmark={bookmark}/> }
     </Sortable>
   </div>
-}
-
-pub fn add_with_caption() {
-  slides.add()
-  Window.focus("caption")
 }
 
 // A bookmark with no caption goes by what happened at its moment.

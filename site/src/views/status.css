@@ -1,7 +1,7 @@
 .collector-status { display: flex; flex: 1; align-items: center; gap: 0.6em; min-width: 0 }
 
 .phase { display: flex; flex: none; align-items: center; gap: 0.45em; font-weight: 600 }
-.phase::before { content: ""; width: 0.7em; height: 0.7em; border: 2px solid var(--ink); border-radius: 50%; background: var(--heap-white) }
+.phase::before { content: ""; width: 0.7em; height: 0.7em; border: 1.5px solid currentColor; border-radius: 50%; background: var(--heap-white) }
 .phase[data-phase="marking"]::before { background: var(--heap-gray) }
 .phase[data-phase="swept"]::before { background: var(--heap-black) }
 

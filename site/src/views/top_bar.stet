@@ -2,16 +2,19 @@
 import icons { Icon }
 import messages
 import ../state/desk
+import ../state/screen
 
 table Say | text: Literal? {
   undo    | `Undo`
   redo    | `Redo`
+  keys    | `Keyboard shortcuts`
+  present | `Present`
 }
 
 Say is translated
 
 pub view TopBar() {
-  <header class="top-bar">
+  <header class="top-bar dark">
     <button
       class="ghost icon"
       aria-label={say(:undo)}
@@ -29,6 +32,18 @@ pub view TopBar() {
       on.click={desk.redo()}
     >
       <Icon name={icons.redo_2}/>
+    </button>
+    <button
+      class="ghost icon wide-only"
+      aria-label={say(:keys)}
+      data-tip={say(:keys)}
+      data-tip-keys="?"
+      on.click={screen.show_keys(true)}
+    >
+      <Icon name={icons.keyboard}/>
+    </button>
+    <button id="present" class="present" on.click={screen.present()}>
+      <Icon name={icons.presentation}/>{say(:present)}
     </button>
   </header>
 }

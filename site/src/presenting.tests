@@ -1,0 +1,100 @@
+import test_tabs { BrowserTab, css, open_tab }
+import ./reading { card, click_times, colors, fated, grab, head, moment, stroke }
+
+with test_tabs
+
+fn caption(tab: BrowserTab) -> Text { tab.texts(css(".caption")).join("") }
+fn position(tab: BrowserTab) -> Text { tab.texts(css(".position")).join("") }
+
+fn press_all(tab: BrowserTab, keys: [Str]) {
+  for key in keys { tab.press(key) }
+}
+
+test "a presentation goes through the bookmarks by key, and stops at each end" {
+  tab = open_tab("/")
+  tab.click("Present")
+  tab.press("left")
+  expect position(tab) == "1 / 7" and caption(tab).starts_with("The program can reach A, B and C")
+  press_all(tab, ["right", "space", "pagedown", "down"])
+  expect position(tab) == "5 / 7" and tab.has_text(css(".losses"), "Hidden by B.next = null")
+  tab.press("right")
+  expect colors(tab) == "D E | B C | A" and tab.is_checked("Write barrier")
+  press_all(tab, ["end", "right"])
+  expect position(tab) == "7 / 7"
+    and caption(tab) == "This time C survives, and only the garbage goes."
+  press_all(tab, ["pageup", "left"])
+  expect fated(tab, "lost") == "C"
+  press_all(tab, ["home", "escape"])
+  expect moment(tab) == "0" and tab.is_focused("Present")
+}
+
+test "single steps between bookmarks show no caption, and don't lose the place" {
+  tab = open_tab("/")
+  press_all(tab, ["p", "shift+right"])
+  expect colors(tab) == "B C D E | A | " and caption(tab) == "" and position(tab) == "1 / 7"
+  tab.press("right")
+  expect position(tab) == "2 / 7"
+  press_all(tab, ["b", "right"])
+  expect position(tab) == "3 / 7" and not tab.is_checked("Write barrier")
+}
+
+test "a lesson with no bookmarks is presented a step at a time" {
+  tab = open_tab("/")
+  click_times(tab, "Remove bookmark 1", 7)
+  press_all(tab, ["p", "right", "right", "left", "home", "end"])
+  expect colors(tab) == "B C D E | A | "
+}
+
+test "a lesson is made from the keyboard, and a caption's letters aren't commands" {
+  tab = open_tab("/")
+  press_all(tab, ["right", "m", "b", "o", "p", "escape", "right"])
+  expect moment(tab) == "2" and not tab.is_checked("Write barrier")
+  tab.press("up")
+  expect moment(tab) == "1" and tab.value("Caption") == "bop"
+  press_all(tab, ["home", "o", "v", "delete"])
+  expect fated(tab, "garbage") == "D E F" and tab.count(css(".board .variable")) == 1
+  press_all(tab, ["ctrl+z"])
+  expect tab.count(css(".board .variable")) == 2
+}
+
+test "the arrow keys belong to the tabs while those have the focus" {
+  tab = open_tab("/")
+  tab.press_in(css("[role=tab]", text: "Bookmarks"), "right")
+  expect moment(tab) == "0" and tab.is_visible("The colors")
+}
+
+test "the help sheet has the keys of the view that it's opened from" {
+  tab = open_tab("/")
+  tab.press("?")
+  expect tab.has_text(css("dialog"), "Add an object")
+  press_all(tab, ["escape", "p", "?"])
+  expect tab.has_text(css("dialog"), "Full screen")
+    and not tab.has_text(css("dialog"), "Add an object")
+  tab.press("escape")
+  expect position(tab) == "1 / 7"
+}
+
+test "a key calls off a drag, and Escape does nothing else" {
+  tab = open_tab("/")
+  tab.press("p")
+  for (key, then) in [("escape", "1 / 7"), ("right", "2 / 7")] {
+    grab(tab, head("A.next"))
+    tab.hover(card("C"))
+    tab.press(key)
+    tab.pointer_up()
+    expect stroke(tab, "A.next → B") is not none and position(tab) == then
+  }
+}
+
+test "the board is larger in a presentation, and holds still from one bookmark to the next" {
+  tab = open_tab("/")
+  tab.resize(1280, 720)
+  small = tab.bounding_box(card("A"))
+  tab.press("p")
+  large = tab.bounding_box(card("A"))
+  expect large.height > small.height * 1.2
+  for _ in 0..6 {
+    tab.press("right")
+    expect tab.bounding_box(card("A")) == large
+  }
+}

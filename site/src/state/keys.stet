@@ -1,0 +1,110 @@
+// The keyboard. One list of commands runs the keys and fills the help sheet.
+import browser
+import messages
+import widgets/shortcuts { Command, Keys }
+import ./desk
+import ./edits
+import ./hand
+import ./screen
+import ./slides
+
+pub table Action    | text: Literal? {
+  next_moment       | `Next step`
+  previous_moment   | `Step back`
+  play              | `Play or pause`
+  next_bookmark     | `Next bookmark`
+  previous_bookmark | `Previous bookmark`
+  first_bookmark    | `First bookmark`
+  last_bookmark     | `Last bookmark`
+  switch_barrier    | `Switch the write barrier`
+  add_bookmark      | `Bookmark this moment`
+  add_object        | `Add an object`
+  add_variable      | `Add a variable`
+  erase             | `Erase what's selected`
+  deselect          | `Let go of the selection or the drag`
+  undo              | `Undo`
+  redo              | `Redo`
+  present           | `Present`
+  full_screen       | `Full screen`
+  stop_presenting   | `Stop presenting`
+  show_keys         | `Keyboard shortcuts`
+}
+
+Action is translated
+
+const editing_keys: List<(Action, Keys)> = [
+  (:next_moment, "right"), (:previous_moment, "left"), (:play, "k"),
+  (:next_bookmark, "down"), (:previous_bookmark, "up"), (:add_bookmark, "m"),
+  (:add_object, "o"), (:add_variable, "v"), (:erase, "delete"), (:deselect, "escape"),
+  (:present, "p"),
+]
+
+const presenting_keys: List<(Action, Keys)> = [
+  (:next_bookmark, "right"), (:previous_bookmark, "left"),
+  (:next_moment, "shift+right"), (:previous_moment, "shift+left"), (:play, "k"),
+  (:full_screen, "f"), (:stop_presenting, "escape"),
+]
+
+const shared_keys: List<(Action, Keys)> = [
+  (:first_bookmark, "home"), (:last_bookmark, "end"), (:switch_barrier, "b"),
+  (:undo, "mod+z"), (:redo, "mod+shift+z"), (:show_keys, "?"),
+]
+
+// These aren't worth a line of help. A presenter's remote sends Page Down and Page Up.
+const editing_synonyms: List<(Action, Keys)> = [
+  (:next_bookmark, "pagedown"), (:previous_bookmark, "pageup"), (:erase, "backspace"),
+]
+
+const presenting_synonyms: List<(Action, Keys)> = [
+  (:next_bookmark, "pagedown"), (:next_bookmark, "down"), (:next_bookmark, "space"),
+  (:previous_bookmark, "pageup"), (:previous_bookmark, "up"),
+]
+
+pub live commands =
+  commands_for((if screen.is_presenting { presenting_keys } else { editing_keys }) + shared_keys)
+
+live synonyms =
+  commands_for(if screen.is_presenting { presenting_synonyms } else { editing_synonyms })
+
+var listener = shortcuts.Listener()
+
+fn commands_for(bindings: [(Action, Keys)]) -> List<Command<Action>> {
+  bindings.map(((id, keys)) => Command { id, label: say(id), keys })
+}
+
+pub fn press(key: KeyEvent) {
+  // The tabs, the menus and the list of bookmarks have their own uses for the arrow keys.
+  if browser.event_of(key.handle)?.default_prevented == true { return }
+  if @listener.press(key, @commands + @synonyms) is some(id) { run(id) }
+}
+
+fn run(id: Action) {
+  was_dragging = hand.drag is not none
+  hand.cancel()
+  if was_dragging and id is :deselect | :stop_presenting { return }
+
+  match id {
+    :next_moment => desk.go_forward()
+    :previous_moment => desk.go_to(desk.now - 1)
+    :play => desk.play_or_pause()
+    :next_bookmark => slides.go_forward()
+    :previous_bookmark => slides.go_back()
+    :first_bookmark => if not slides.all.is_empty() { slides.visit(0) }
+    :last_bookmark => if not slides.all.is_empty() { slides.visit(slides.all.size - 1) }
+    :switch_barrier => edits.act(:barrier(not desk.collector.has_barrier))
+    :add_bookmark => slides.add()
+    :add_object => hand.select(edits.add(false))
+    :add_variable => hand.select(edits.add(true))
+    :erase => if hand.selected is some(selected) { edits.act(:sketch(:erase(selected))) }
+    :deselect => {
+      hand.select(none)
+      Window.focus("page")
+    }
+    :undo => desk.undo()
+    :redo => desk.redo()
+    :present => screen.present()
+    :full_screen => screen.toggle_full_screen()
+    :stop_presenting => screen.stop_presenting()
+    :show_keys => screen.show_keys(true)
+  }
+}

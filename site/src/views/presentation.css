@@ -1,0 +1,69 @@
+/* Everything is sized by the window, and each band has a fixed height, so that the board holds
+   still for the recording. */
+.presentation {
+  position: relative;
+  display: flex;
+  flex-direction: column;
+  height: 100dvh;
+  outline: none;
+  background: var(--slate);
+  color: #fff;
+  font-size: max(14px, min(1.4vw, 2.5vh));
+}
+
+header { display: flex; align-items: center; gap: 0.4em 1.2em; padding: 0.35em 1.1em }
+h1 { overflow: hidden; margin: 0; color: var(--chalk); font-size: 1.2em; text-overflow: ellipsis; white-space: nowrap }
+
+.account { display: grid; flex: none; min-height: 3.7em; background: #00000038 }
+.account :global(.commentary) { min-height: 0; padding-block: 0.2em }
+.account :global(.losses) { padding-block: 0.2em; line-height: 1.4 }
+
+.caption {
+  display: grid;
+  flex: none;
+  align-content: safe center;
+  margin: 0;
+  overflow-y: auto;
+  overflow-wrap: anywhere;
+  --size: 1.85;
+  height: calc(5.4em / var(--size));
+  padding: 0 4vw;
+  font-size: calc(1em * var(--size));
+  font-weight: 600;
+  line-height: 1.22;
+  text-align: center;
+  text-wrap: balance;
+  white-space: pre-line;
+}
+
+.caption.long { --size: 1.35 }
+
+.controls { display: flex; align-items: center; margin-right: -0.6em; color: #a9c7bc; font-size: 0.8em }
+.controls button { color: inherit }
+.position { font-variant-numeric: tabular-nums; white-space: nowrap }
+
+.screen { position: relative; display: flex; flex: 1; flex-direction: column; min-height: 0 }
+
+/* The hint is for the teacher, and bows out before he starts to record. */
+.hint {
+  position: absolute;
+  right: 0.8em;
+  bottom: 0.6em;
+  margin: 0;
+  padding: 0.3em 0.9em;
+  border-radius: 2em;
+  background: var(--slate);
+  font-size: 0.75em;
+  pointer-events: none;
+  animation: bow-out 1s 4s forwards;
+}
+
+@keyframes bow-out { to { opacity: 0 } }
+
+@media (max-width: 52rem) and (orientation: portrait) {
+  header { flex-direction: column; align-items: stretch }
+  .account { min-height: 8.5em }
+  .caption, .caption.long { --size: 1.3; height: 8em }
+  .controls { justify-content: space-between }
+  .hint { display: none }
+}
