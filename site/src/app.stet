@@ -1,6 +1,9 @@
+import messages
 import site
+import widgets/dialog
 import widgets/toasts
 import widgets/tooltips
+import ./state/desk
 import ./state/keys
 import ./state/screen
 import ./views/board { Board }
@@ -14,10 +17,17 @@ import ./views/transport { Transport }
 
 const config = site.Config { base: "./" }
 
+table Say    | text: Literal? {
+  unreadable | `The lessons that were saved in this browser can't be read, so this is a fresh start.`
+}
+
+Say is translated
+
 view Page() {
   <div id="page" tabindex="-1" on.keydown={keys.press(event)}>
     if screen.is_presenting { <Presentation/> } else { <Editor/> }
     if screen.shows_keys { <KeySheet/> }
+    <dialog.ConfirmDialog/>
     <toasts.ToastList/>
     <tooltips.Tooltips/>
   </div>
@@ -27,6 +37,9 @@ view Editor() {
   <div class="editor">
     <TopBar/>
     <main class="stage">
+      if desk.is_unreadable {
+        <p class="alert warning" role="alert">{say(:unreadable)}</p>
+      }
       <Toolbar/>
       <Board/>
       <LossReport/>

@@ -1,18 +1,30 @@
-// The lesson that's open, the way through its moments, and Undo.
+// The saved lessons, the one that's open, the way through its moments, and Undo.
+import storage
 import extra/undo
 import ../board/scene { Scene }
 import ../lesson/examples { Example }
 import ../lesson/lesson { Lesson }
+import ../lesson/shelf { Shelf, read_shelf }
 
 const time_per_step = 1100ms
 
-pub var lesson = Example.lost_object.lesson()
+live saved = storage.slot(
+  "gc-lessons",
+  Shelf.of(Example.lost_object.lesson()),
+  from_text: read_shelf,
+  on.outside_change: start_afresh(),
+)
+
 pub var history = undo.History<Lesson>.new(max_steps: 200)
 pub var is_playing = false
 
 // Names the text that the latest change was typed into.
 var typing_in: Text? = none
 
+pub live shelf = @saved.value
+pub live is_unreadable = @saved.is_unreadable
+pub live lesson_id = @shelf.open().id
+pub live lesson = @shelf.open().lesson
 pub live tape = @lesson.tape
 pub live now = @lesson.now
 pub live figures = @lesson.figures
@@ -36,7 +48,35 @@ pub fn commit_typing(field: Str, changed: Lesson) {
 pub fn show(moved: Lesson) {
   @is_playing = false
   @typing_in = none
-  @lesson = moved
+  save(moved)
+}
+
+fn save(changed: Lesson) {
+  id = @lesson_id
+  @saved.change(it => it.save(id, changed))
+}
+
+pub fn open_lesson(id: Int) {
+  if id == @lesson_id { return }
+  @saved.change(it => it.open_id = id)
+  start_afresh()
+}
+
+pub fn add_lesson(added: Lesson) {
+  @saved.change(it => it.add(added))
+  start_afresh()
+}
+
+pub fn remove_lesson(id: Int) {
+  @saved.change(it => it.remove(id, Lesson.blank("")))
+  start_afresh()
+}
+
+// Undo mustn't put one lesson in another's place, or erase what another tab has done.
+fn start_afresh() {
+  @history.clear()
+  @is_playing = false
+  @typing_in = none
 }
 
 pub fn undo() {
@@ -72,7 +112,7 @@ task play {
   run while @is_playing
 
   loop {
-    @lesson = one_further()
+    save(one_further())
     if @collector.phase == :swept { break }
     await sleep(time_per_step)
   }

@@ -83,3 +83,9 @@ pub fn release(pointer_id: Int) {
 }
 
 pub fn cancel() { @held = none }
+
+task let_go_in_another_lesson {
+  restart on desk.lesson_id
+
+  select(none)
+}

@@ -1,20 +1,46 @@
 // The bar along the top of the page.
 import icons { Icon }
 import messages
+import uploads
 import ../state/desk
+import ../state/library
 import ../state/screen
+import ./lesson_menu { LessonMenu }
 
-table Say | text: Literal? {
-  undo    | `Undo`
-  redo    | `Redo`
-  keys    | `Keyboard shortcuts`
-  present | `Present`
+table Say  | text: Literal? {
+  undo     | `Undo`
+  redo     | `Redo`
+  title    | `Title of the lesson`
+  untitled | `Untitled lesson`
+  open     | `Open a lesson from a file`
+  name     | `Garbage Collection for Lessons`
+  keys     | `Keyboard shortcuts`
+  present  | `Present`
 }
 
 Say is translated
 
 pub view TopBar() {
   <header class="top-bar dark">
+    <h1><Icon name={icons.recycle}/><span>{say(:name)}</span></h1>
+    <LessonMenu/>
+    <input
+      class="title"
+      aria-label={say(:title)}
+      placeholder={say(:untitled)}
+      maxlength="80"
+      value={desk.lesson.title}
+      on.input={library.retitle(value)}
+    />
+    <uploads.FileButton
+      class="ghost icon"
+      aria-label={say(:open)}
+      data-tip={say(:open)}
+      accept=".json,application/json"
+      on.files={for file in value { library.open_file(file) }}
+    >
+      <Icon name={icons.folder_open}/>
+    </uploads.FileButton>
     <button
       class="ghost icon"
       aria-label={say(:undo)}

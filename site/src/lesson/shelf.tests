@@ -1,0 +1,90 @@
+import messages
+import ../board/scene { Scene }
+import ./examples { Example }
+import ./narration { account_at, headline_at }
+
+with Intl = messages.English {}
+
+test "a lesson that has been tampered with isn't read" {
+  lesson = Example.lost_object.lesson()
+  text = json.encode(lesson)
+  expect read_lesson(text) == lesson
+  for (from, to) in [
+    (`"now":0`, `"now":7`),
+    (`["next","last"]`, `["next"]`),
+    (`"is_variable":true`, `"is_variable":false`),
+    (`"objects":[1,2,3,4,5]`, `"objects":[1,2,3,4,5,6]`),
+    (`"objects":[1,2,3,4,5]`, `"objects":[1,2,3,4,5,5]`),
+    (`"objects":[1,2,3,4,5]`, `"objects":[1,2,3,4]`),
+    (`{"clear":{"holder":2`, `{"clear":{"holder":4`),
+    (`"id":1,`, `"id":0,`),
+    (`"name":"A"`, `"name":" "`),
+  ] {
+    expect text.contains(from) and read_lesson(text.replace(from, to)) is none
+  }
+}
+
+test "removing the last lesson leaves the spare one" {
+  var shelf = Shelf.of(Lesson.blank("One"))
+  shelf.add(Lesson.blank("Two"))
+  expect shelf.open().lesson.title == "Two"
+  shelf.remove(1, Lesson.blank("Spare"))
+  expect shelf.open().lesson.title == "One"
+  shelf.remove(0, Lesson.blank("Spare"))
+  expect shelf.entries.map(entry => entry.lesson.title) == ["Spare"]
+}
+
+// Numbers are taken modulo what there is to choose from.
+type Deed =
+  | forward
+  | go_to(u8)
+  | flip
+  | point(u8, u8)
+  | clear(u8)
+  | move(u8, u8)
+  | create(u8)
+  | add(Bool)
+  | erase(u8)
+  | add_field(u8)
+  | remove_field(u8)
+  | bookmark
+  | visit(u8)
+  | drop_later
+
+fn pick<T: Copy>(choices: [T], number: u8) -> T { choices[Int(number) % choices.size] }
+
+fn perform(edit lesson: Lesson, deed: Deed) {
+  now = lesson.tape.timeline().moments[lesson.now]
+  cards = Scene(lesson.figures, lesson.tape.timeline(), lesson.now).cards
+  (ids, slots) = (cards.map(card => card.id), cards.flat_map(card => card.slots()))
+  if cards.is_empty() or slots.is_empty() { return }
+  match deed {
+    :forward => lesson.go_forward()
+    :go_to(n) => lesson.go_to(Int(n) % (lesson.tape.events.size + 1))
+    :flip => lesson.act(:barrier(not now.has_barrier))
+    :point(slot, id) => lesson.act(:change(:point(pick(slots, slot), pick(ids, id))))
+    :clear(slot) => lesson.act(:change(:clear(pick(slots, slot))))
+    :move(from, to) => lesson.act(:change(:move(pick(slots, from), pick(slots, to))))
+    :create(slot) => _ = lesson.add(lesson.new_figure(false), slot: pick(slots, slot))
+    :add(is_variable) => _ = lesson.add(lesson.new_figure(is_variable))
+    :erase(id) => lesson.act(:sketch(:erase(pick(ids, id))))
+    :add_field(id) => lesson.add_field(pick(ids, id))
+    :remove_field(id) => lesson.remove_field(pick(ids, id))
+    :bookmark => lesson.add_bookmark()
+    :visit(n) => lesson.visit(Int(n) % lesson.bookmarks.size)
+    :drop_later => lesson.drop_later_moments()
+  }
+}
+
+test "whatever the teacher does, every moment can be told and the lesson reads back" (
+  deeds: List<Deed>,
+) {
+  var lesson = Example.lost_object.lesson()
+  for deed in deeds[..min(deeds.size, 30)] {
+    perform(edit lesson, deed) catch _ {}
+    expect not headline_at(lesson.figures, lesson.tape.timeline(), lesson.now).is_empty()
+    expect not account_at(lesson.figures, lesson.tape.timeline(), lesson.now).is_empty()
+  }
+
+  expect read_lesson(json.encode(lesson)) == lesson
+}

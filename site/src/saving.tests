@@ -1,0 +1,85 @@
+import test_tabs { BrowserTab, css, open_tab, role }
+import ./reading { click_times, colors, fated, moment }
+
+with test_tabs
+
+fn choose(tab: BrowserTab, item: Str) {
+  tab.click("Lessons")
+  tab.click(item)
+}
+
+test "a lesson is as it was left after a reload" {
+  tab = open_tab("/")
+  click_times(tab, "Next", 6)
+  tab.type("Caption", "Perdemos o C.")
+  tab.type("Title of the lesson", "Aula 3")
+  tab.reload()
+  expect fated(tab, "lost") == "C" and tab.value("Caption") == "Perdemos o C."
+  expect tab.value("Title of the lesson") == "Aula 3"
+}
+
+test "a new lesson leaves the others alone, and so does its Undo" {
+  tab = open_tab("/")
+  tab.type("Caption", "Mine")
+  choose(tab, "New blank lesson")
+  expect colors(tab) == " |  | " and tab.is_disabled("Undo") and tab.is_visible("The colors")
+  tab.click("Add an object")
+  choose(tab, "The lost object")
+  tab.click(role(:tab, "Bookmarks"))
+  expect tab.value("Caption") == "Mine"
+  choose(tab, "Untitled lesson")
+  expect colors(tab) == "A |  | "
+}
+
+test "a lesson is only deleted after a yes" {
+  tab = open_tab("/")
+  choose(tab, "Delete this lesson…")
+  tab.click("Cancel")
+  expect colors(tab) == "A B C D E |  | "
+  choose(tab, "Delete this lesson…")
+  tab.click("Delete")
+  tab.reload()
+  expect colors(tab) == " |  | "
+}
+
+test "a downloaded lesson opens in another browser, and a file that isn't one is refused" {
+  tab = open_tab("/")
+  tab.click("Go to bookmark 5")
+  tab.type("Title of the lesson", "Aula 3")
+  choose(tab, "Download this lesson")
+  [file] = tab.downloads() else panic("there should be one download")
+  expect file.name == "Aula 3.json"
+
+  other = open_tab("/", browser: "school")
+  other.add_file("notes.json", "application/json", "[1, 2]".bytes)
+  other.type(css("input[type=file]"), "notes.json")
+  expect other.is_visible("notes.json isn't a lesson that this page can open.")
+  other.add_file(file.name, "application/json", file.body)
+  other.type(css("input[type=file]"), file.name)
+  expect fated(other, "lost") == "C" and other.count(css(".bookmark")) == 7
+}
+
+test "two tabs share a lesson, and neither's Undo erases the other's work" {
+  (first, second) = (open_tab("/"), open_tab("/"))
+  first.click("Add an object")
+  second.click("Add an object")
+  first.click("Next")
+  expect colors(second) == "B C D E F G | A | " and moment(second) == "1"
+  expect first.is_disabled("Undo") and second.is_disabled("Undo")
+}
+
+test "saved text that can't be read is reported, and set aside" {
+  tab = open_tab("/")
+  tab.store(:local, "gc-lessons", "[broken")
+  tab.reload()
+  expect tab.has_text(role(:alert), "can't be read")
+  tab.click("Next")
+  expect tab.stored(:local, "gc-lessons.unread") == "[broken"
+}
+
+test "the page goes on working when nothing can be saved" {
+  tab = open_tab("/")
+  tab.set_storage_full(true)
+  click_times(tab, "Next", 2)
+  expect colors(tab) == "C D E | B | A"
+}
