@@ -30,6 +30,7 @@ pub live now = @lesson.now
 pub live figures = @lesson.figures
 pub live timeline = @tape.timeline()
 pub live collector = @timeline.moments[@now]
+pub live has_just_swept = @collector.phase == :swept and @timeline.events[@now - 1] == :step
 pub live scene = Scene(@figures, @timeline, @now)
 
 // Replaces the lesson, as one step that can be undone.

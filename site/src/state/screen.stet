@@ -1,7 +1,7 @@
 // Which parts of the page are showing.
 import browser
 
-pub type Panel = bookmarks | editing
+pub type Panel = bookmarks | editing | code
 
 pub var panel = Panel.bookmarks
 

@@ -21,3 +21,17 @@ svg {
 
 .pin { fill: var(--ink); stroke: var(--paper); stroke-width: 2.5; pointer-events: none }
 .vacant .pin { fill: var(--paper); stroke: var(--ink) }
+
+.broom {
+  position: absolute;
+  inset: 0 auto 0 -30%;
+  width: 30%;
+  background: linear-gradient(to right, transparent, #ffffffb0 92%, var(--collector) 99%, transparent);
+  pointer-events: none;
+}
+
+@media (prefers-reduced-motion: no-preference) {
+  .broom { animation: sweep 800ms ease-in-out }
+}
+
+@keyframes sweep { to { left: 100% } }

@@ -58,6 +58,7 @@ pub view Board(window: Frame = bounds) {
       <Handles scene={@scene}/>
       <Preview/>
     </svg>
+    if desk.has_just_swept { <div class="broom"></div> }
   </div>
 }
 

@@ -28,7 +28,7 @@ pub view Presentation() {
     ""
   }
 
-  live has_just_lost = desk.now > 0 and not desk.timeline.losses(desk.now - 1).is_empty()
+  live has_just_lost = desk.has_just_swept and not desk.timeline.losses(desk.now - 1).is_empty()
 
   <main id="presentation" class="presentation dark" tabindex="-1">
     <header>

@@ -3,13 +3,14 @@ import messages
 import widgets/tabs
 import ../state/hand
 import ../state/screen { Panel }
+import ./algorithm { Algorithm }
 import ./bookmarks { Bookmarks }
 import ./guide { Guide }
 import ./inspector { Inspector }
 
 table Say             | text: Literal? {
   panels              | `Panels`
-  panel(panel: Panel) | `{panel, select, bookmarks {Bookmarks} other {Edit}}`
+  panel(panel: Panel) | `{panel, select, bookmarks {Bookmarks} editing {Edit} other {Code}}`
 }
 
 Say is translated
@@ -28,6 +29,7 @@ pub view SidePanel() {
     <tabs.Panel id="side" data-panel={screen.panel.name}>
       match screen.panel {
         :bookmarks => <Bookmarks/>
+        :code => <Algorithm/>
         :editing => if hand.selected is some(id) { <Inspector id={id} key={id}/> } else { <Guide/> }
       }
     </tabs.Panel>
