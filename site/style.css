@@ -7,7 +7,7 @@
   --paper: #f1e4c3;
   --paper-dot: #dccba0;
   --ink: #2b2a26;
-  --faint-ink: #75694c;
+  --faint-ink: #6a5e42;
   --heap-white: #ffffff;
   --heap-gray: #999da1;
   --heap-black: #17181a;
@@ -42,3 +42,13 @@
 [data-actor="barrier"] { --actor: #96590a }
 
 .toolbar { display: flex; flex-wrap: wrap; align-items: center; gap: 0.5rem; padding: 0.5rem 1rem }
+.toolbar .phase { margin-left: 1rem }
+
+/* On a narrow screen the panel goes under the board, and the page scrolls. */
+@media (max-width: 52rem) {
+  .editor { display: block; height: auto }
+  .editor .board { flex: none; aspect-ratio: 2 }
+  .side-panel { border-top: 1px solid var(--border); border-left: none }
+  .toolbar > :last-child { flex-basis: 20rem }
+  .toolbar .phase { margin-left: 0 }
+}

@@ -54,3 +54,19 @@ test "playing stops at the sweep, or as soon as the teacher takes over" {
   wait(1m)
   expect tab.texts(css("[aria-current=step]")) == ["1"]
 }
+
+test "the editor and the presentation fit a phone" {
+  tab = open_tab("/")
+  tab.resize(360, 740)
+  click_times(tab, "Next", 6)
+  expect tab.bounding_box(css(".board")).y > 0.0
+  expect not tab.overflows_horizontally(css("html"))
+  tab.click("Present")
+  expect not tab.overflows_horizontally(css("html"))
+}
+
+test "random clicking breaks nothing" {
+  set_time_limit(120s)
+  tab = open_tab("/")
+  tab.run_random_steps(100)
+}

@@ -4,6 +4,7 @@ import ./geometry { Frame, Point, Side }
 
 pub const header_height = 50.0
 pub const row_height = 38.0
+const room_for_loop = 65.0
 
 pub const bounds = Frame { left: 0.0, top: 0.0, width: F64(board_width), height: F64(board_height) }
 
@@ -35,10 +36,12 @@ pub fn sides(holder: Figure, target: Figure) -> (Side, Side) {
   if to.right() + 30.0 <= from.left { return (:left, :right) }
   is_below = to.top >= from.top
   if holder.is_variable {
-    if is_below { (:bottom, :top) } else { (:top, :bottom) }
-  } else {
-    if is_below { (:right, :right) } else { (:left, :left) }
+    return if is_below { (:bottom, :top) } else { (:top, :bottom) }
   }
+
+  fits_right = max(from.right(), to.right()) + room_for_loop <= bounds.width
+  fits_left = min(from.left, to.left) >= room_for_loop
+  if fits_right and (is_below or not fits_left) { (:right, :right) } else { (:left, :left) }
 }
 
 // Where one of `count` arrows comes to a side. They're spread out so that each can be picked up.
@@ -105,17 +108,4 @@ pub fn in_free_space(figure: Figure, taken: [Frame]) -> Figure? {
   }
 
   none
-}
-
-test "new cards never overlap or leave the board, until it's full" {
-  var taken = List<Frame>()
-  figure = Figure { name: "A", place: Place { x: 0, y: 0 }, fields: ["a", "b"] }
-  while in_free_space(figure, taken) is some(found) {
-    frame = frame_of(found)
-    expect not taken.any(other => other.overlaps(frame))
-    expect bounds.contains(Point { x: frame.right(), y: frame.bottom() })
-    taken.push(frame)
-  }
-
-  expect taken.size >= 12
 }

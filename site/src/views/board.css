@@ -17,10 +17,23 @@ svg {
 
 .handle { fill: var(--program); opacity: 0; cursor: crosshair; transition: opacity 120ms }
 .handle:hover, .dot:hover .handle { opacity: 0.3 }
-.aiming .dot .handle { opacity: 0.14 }
+.moving .dot .handle { opacity: 0.14 }
 
 .pin { fill: var(--ink); stroke: var(--paper); stroke-width: 2.5; pointer-events: none }
 .vacant .pin { fill: var(--paper); stroke: var(--ink) }
+
+.tip {
+  position: absolute;
+  inset: auto 1rem 0.35rem;
+  margin: 0;
+  color: var(--faint-ink);
+  font-size: 0.85rem;
+  pointer-events: none;
+}
+
+@media (max-width: 52rem) {
+  .tip { display: none }
+}
 
 .broom {
   position: absolute;

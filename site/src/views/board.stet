@@ -9,11 +9,13 @@ import ../lesson/figure { Figure }
 import ../state/desk
 import ../state/edits
 import ../state/hand
+import ../state/screen
 import ./drawing { ArrowShape, CardShape }
 import ./preview { Preview }
 
 table Say | text: Literal? {
   heap    | `The heap`
+  tip     | `Drag a dot or an arrow's head to change a reference, even between the collector's steps.`
 }
 
 Say is translated
@@ -26,7 +28,10 @@ pub view Board(window: Frame = bounds) {
     else => none
   }
 
-  <div class="board" class.aiming={@held_slot is not none}>
+  <div
+    class="board"
+    class.moving={hand.drag?.grip is some(:dot(slot)) and desk.collector.heap.links.has(slot)}
+  >
     <svg
       viewBox="{window.left} {window.top} {window.width} {window.height}"
       role="group"
@@ -40,7 +45,7 @@ pub view Board(window: Frame = bounds) {
       for card in @scene.cards {
         <CardShape
           card={card}
-          is_selected={hand.selected == card.id}
+          is_selected={hand.selected == card.id and not screen.is_presenting}
           role="button"
           tabindex={if card.fill == :freed { -1 } else { 0 }}
           on.keydown.enter={hand.select(card.id)}
@@ -58,6 +63,7 @@ pub view Board(window: Frame = bounds) {
       <Handles scene={@scene}/>
       <Preview/>
     </svg>
+    if not screen.is_presenting { <p class="tip">{say(:tip)}</p> }
     if desk.has_just_swept { <div class="broom"></div> }
   </div>
 }

@@ -69,6 +69,8 @@ view Row(bookmark: Bookmark) {
   task stay_in_view {
     run while @is_here
 
+    // On a narrow screen the whole page would scroll, and take the board out of sight.
+    if Window.matches_media("(max-width: 52rem)") { return }
     await next_draw()
     Window.scroll_into_view("bookmark-{bookmark.id}")
   }

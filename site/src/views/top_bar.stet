@@ -22,7 +22,7 @@ Say is translated
 
 pub view TopBar() {
   <header class="top-bar dark">
-    <h1><Icon name={icons.recycle}/><span>{say(:name)}</span></h1>
+    <h1 aria-label={say(:name)}><Icon name={icons.recycle}/><span>{say(:name)}</span></h1>
     <LessonMenu/>
     <input
       class="title"
