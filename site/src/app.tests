@@ -70,3 +70,15 @@ test "random clicking breaks nothing" {
   tab = open_tab("/")
   tab.run_random_steps(100)
 }
+
+test "the page and its example are in Portuguese too" {
+  tab = open_tab("/")
+  tab.click("Português")
+  expect tab.value("Título da aula") == "O objeto perdido"
+  click_times(tab, "Avançar", 6)
+  expect tab.texts(css(".commentary span"))
+    == ["Não há mais cinza, então tudo o que continua branco é liberado: C, D e E."]
+  expect tab.has_text(css(".losses"), "Quem escondeu foi B.next = null (momento 4)")
+  tab.click("English")
+  expect tab.has_text(css(".losses"), "Hidden by B.next = null (moment 4)")
+}

@@ -9,8 +9,8 @@ table Say        | text: Literal? {
   lost_heap      | `The program can reach A, B and C through list. D and E only hold each other.`
   lost_colors    | `Black is finished, gray is waiting to be scanned, and white hasn't been seen.`
   lost_copy      | `The program gives A a reference to C. But A is black, and won't be scanned again.`
-  lost_hidden    | `Now B lets go. The program can still reach C, but the collector can't find it.`
-  lost_freed     | `The sweep rightly frees the cycle. It frees C too, and A points at nothing.`
+  lost_hidden    | `Now B lets go, and the only way to C is through an object that's already black.`
+  lost_freed     | `The sweep rightly frees the cycle. It frees C too, and leaves A.last dangling.`
   lost_barrier   | `Once more, with the write barrier on. The same write turns C gray.`
   lost_saved     | `This time C survives, and only the garbage goes.`
 

@@ -33,7 +33,7 @@ table Say                                      | text: Literal? {
   shaded(names: Text)                          | `The write barrier tells the collector, which shades {names} gray.`
   nothing_to_shade                             | `The write barrier has nothing white to shade.`
   unheard                                      | `The barrier is off, so the collector isn't told.`
-  hid(count: Int, names: Text)                 | `{count, plural, one {{names} is now hidden: the program can reach it, but no gray object leads there.} other {{names} are now hidden: the program can reach them, but no gray object leads there.}}`
+  hid(count: Int, names: Text)                 | `{count, plural, one {{names} is now hidden: the program can reach it, but the collector can't find it.} other {{names} are now hidden: the program can reach them, but the collector can't find them.}}`
   revealed(names: Text)                        | `Luckily, the collector can find {names} again.`
   sketched                                     | `The drawing is changed by hand.`
 }

@@ -11,7 +11,7 @@ import ../rules/timeline { Event, Loss }
 import ./desk
 
 table Say                  | text: Literal? {
-  out_of_reach(name: Text) | `The program can't reach {name}, so it can't be used until this collection is over.`
+  out_of_reach(name: Text) | `The program can't reach {name}. During a collection, you can only use what it can reach.`
   collecting               | `That has to wait until this collection is over. To make an object now, drag from an empty dot.`
   senseless                | `That wouldn't change anything.`
   full                     | `The board is full. Move or erase something first.`

@@ -1,5 +1,6 @@
 // The bar along the top of the page.
 import icons { Icon }
+import locale
 import messages
 import uploads
 import ../state/desk
@@ -68,8 +69,20 @@ pub view TopBar() {
     >
       <Icon name={icons.keyboard}/>
     </button>
+    <LanguageLink/>
     <button id="present" class="present" on.click={screen.present()}>
       <Icon name={icons.presentation}/>{say(:present)}
     </button>
   </header>
+}
+
+// A host that only serves files goes by the file's name, and Stet's own server by the query.
+view LanguageLink() {
+  if locale.language() == "pt-BR" {
+    <a class="button ghost" lang="en" aria-label="English" href="index.html?lang=en">"EN"</a>
+  } else {
+    <a class="button ghost" lang="pt-BR" aria-label="Português" href="index.pt-BR.html?lang=pt-BR">
+      "PT"
+    </a>
+  }
 }
