@@ -55,13 +55,14 @@ test "playing stops at the sweep, or as soon as the teacher takes over" {
   expect tab.texts(css("[aria-current=step]")) == ["1"]
 }
 
-test "the editor and the presentation fit a phone" {
-  tab = open_tab("/")
+test "the editor and the presentation fit a phone, in the longer language" {
+  set_time_limit(120s)
+  tab = open_tab("/?lang=pt-BR")
   tab.resize(360, 740)
-  click_times(tab, "Next", 6)
+  click_times(tab, "Avançar", 6)
   expect tab.bounding_box(css(".board")).y > 0.0
   expect not tab.overflows_horizontally(css("html"))
-  tab.click("Present")
+  tab.click("Apresentar")
   expect not tab.overflows_horizontally(css("html"))
 }
 

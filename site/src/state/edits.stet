@@ -57,7 +57,7 @@ pub fn redraw(id: Id, figure: Figure) {
 
 pub fn rename(id: Id, name: Name) {
   var changed = copy desk.lesson
-  changed.figures[id] = layout.settled(Figure { ..changed.figures[id], name })
+  changed.figures[id] = layout.settled(Figure { ..desk.figures[id], name })
   desk.commit_typing("name {id}", changed)
 }
 

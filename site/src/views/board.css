@@ -31,8 +31,11 @@ svg {
   pointer-events: none;
 }
 
+svg:has(~ .tip) { height: calc(100% - 1.3rem) }
+
 @media (max-width: 52rem) {
   .tip { display: none }
+  svg:has(~ .tip) { height: 100% }
 }
 
 .broom {

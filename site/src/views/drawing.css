@@ -65,7 +65,7 @@ text {
 
 @media (prefers-reduced-motion: no-preference) {
   :is([data-stroke="followed"], [data-stroke="written"]) .line { animation: flow 700ms linear }
-  [data-fate="hidden"] .halo { animation: march 1.2s linear infinite }
+  [data-fate="hidden"] .halo { animation: throb 500ms 6 alternate }
 }
 
 @keyframes flow {
@@ -73,4 +73,4 @@ text {
   to { stroke-dasharray: 24 0; stroke-dashoffset: 0 }
 }
 
-@keyframes march { to { stroke-dashoffset: -20 } }
+@keyframes throb { to { opacity: 0.35 } }

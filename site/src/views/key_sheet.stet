@@ -14,8 +14,10 @@ Say is translated
 
 pub view KeySheet() {
   <dialog.Dialog aria-label={say(:title)} on.close={screen.show_keys(false)}>
-    <h2>{say(:title)}</h2>
+    <header class="row">
+      <h2>{say(:title)}</h2>
+      <button class="end" on.click={screen.show_keys(false)}>{say(:close)}</button>
+    </header>
     <shortcuts.Sheet commands={keys.commands}/>
-    <footer><button on.click={screen.show_keys(false)}>{say(:close)}</button></footer>
   </dialog.Dialog>
 }

@@ -34,3 +34,7 @@
 .barrier.is-on { background: #cfeedd; color: #07503a }
 .barrier b { text-transform: uppercase }
 .barrier input { margin: 0 0 0 0.2em }
+
+@media (max-width: 40rem) {
+  .barrier b { display: none }
+}
