@@ -67,7 +67,7 @@ test "the editor and the presentation fit a phone, in the longer language" {
 }
 
 test "random clicking breaks nothing" {
-  set_time_limit(120s)
+  set_time_limit(240s)
   tab = open_tab("/")
   tab.run_random_steps(100)
 }

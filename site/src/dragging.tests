@@ -77,3 +77,19 @@ test "a card that's moved stays moved at every moment" {
   expect after != before and tab.attribute(figure, "transform") == after
   expect stroke(tab, "A.last → C") == "missed"
 }
+
+test "a click selects a card and changes nothing, and a double click in open space draws one" {
+  tab = open_tab("/")
+  tab.click(dot("C.next"))
+  expect tab.value("Name") == "C" and tab.is_disabled("Undo")
+  tab.double_click(css(".board svg"))
+  expect tab.value("Name") == "F" and fated(tab, "garbage") == "D E F"
+}
+
+test "a reference can be moved in the middle of a presentation" {
+  tab = open_tab("/")
+  tab.press("p")
+  tab.press("right")
+  tab.drag(dot("B.next"), dot("A.last"))
+  expect fated(tab, "hidden") == "C"
+}

@@ -80,3 +80,9 @@ test "a change in the past says that it has dropped later ones, and Undo brings 
   tab.click("Drop the later moments")
   expect tab.texts(css(".beads button")) == ["0", "1"]
 }
+
+test "a board that's full says so" {
+  tab = open_tab("/")
+  click_times(tab, "Add an object", 16)
+  expect tab.has_text(css(".toasts"), "The board is full.")
+}

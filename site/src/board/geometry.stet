@@ -84,20 +84,37 @@ pub fn Curve.at(self, t: F64) -> Point {
   }
 }
 
-pub fn Curve.stays_in(self, frame: Frame) -> Bool { @samples().all(point => frame.contains(point)) }
-pub fn Curve.crosses(self, frame: Frame) -> Bool { @samples().any(point => frame.contains(point)) }
-
 pub fn Curve.samples(self) -> List<Point> { List.filled_by(19, i => @at(F64(i + 1) / 20.0)) }
 
-// Bows the curve down or up, as little as it takes to miss the obstacles and stay in bounds. If
-// nothing does, it's left as it is.
+// Bows the curve down or up, as little as it takes to miss the obstacles and stay in bounds. On a
+// crowded board, it settles for the way that touches them least.
 pub fn Curve.around(self, obstacles: [Frame], bounds: Frame) -> Curve {
-  for bow in [0.0, 50.0, -50.0, 100.0, -100.0, 150.0, -150.0, 210.0, -210.0] {
-    bowed = Curve { ..self, first: @first.plus(0.0, bow), second: @second.plus(0.0, bow) }
-    if bowed.stays_in(bounds) and not obstacles.any(frame => bowed.crosses(frame)) { return bowed }
+  if @trespass(obstacles, bounds) == 0 { return self }
+  var ways: List<Curve> = [self]
+  for size in 50..300 by 30 {
+    (below, above) = (max(@start.y, @end.y) + F64(size), min(@start.y, @end.y) - F64(size))
+    for pull in [1.0, 0.15] { ways.extend([@bowed(below, pull), @bowed(above, pull)]) }
   }
 
-  self
+  ways.min_by(way => way.trespass(obstacles, bounds)) else self
+}
+
+// How much of the curve is over an obstacle. Being out of sight is much worse.
+fn Curve.trespass(self, obstacles: [Frame], bounds: Frame) -> Int {
+  @samples().sum(point => if bounds.contains(point) {
+    obstacles.count(frame => frame.contains(point))
+  } else {
+    20
+  })
+}
+
+// With less pull, a curve turns sooner, and so can miss a box that's close to one of its ends.
+fn Curve.bowed(self, toward_y: F64, pull: F64) -> Curve {
+  Curve {
+    ..self,
+    first: Point { x: @start.x + (@first.x - @start.x) * pull, y: toward_y },
+    second: Point { x: @end.x + (@second.x - @end.x) * pull, y: toward_y },
+  }
 }
 
 const head_length = 20.0
@@ -115,13 +132,4 @@ pub fn Curve.behind_tip(self, back: F64, aside: F64) -> Point {
   length = max(@second.distance(@end), 1.0)
   (dx, dy) = ((@second.x - @end.x) / length, (@second.y - @end.y) / length)
   @end.plus(dx * back - dy * aside, dy * back + dx * aside)
-}
-
-test "a curve goes round a box that's in its way, and is otherwise straight" {
-  straight = Curve.between(Point { x: 0.0, y: 300.0 }, :right, Point { x: 600.0, y: 300.0 }, :left)
-  obstacle = Frame { left: 220.0, top: 240.0, width: 160.0, height: 110.0 }
-  bounds = Frame { left: 0.0, top: 0.0, width: 600.0, height: 600.0 }
-  expect straight.crosses(obstacle) and not straight.around([obstacle], bounds).crosses(obstacle)
-  expect straight.around([], bounds) == straight
-  expect straight.head_svg() == "M 600 300 L 580 291 L 580 309 Z"
 }

@@ -1,6 +1,7 @@
 import ../lesson/figure { Place }
 import ../rules/heaps { heap_of }
 import ../rules/timeline { Event }
+import ./geometry { crosses }
 
 // Variable 0 holds the list 1, 2, 3, from left to right. Object 4 is garbage, and points at 3.
 pub fn scene_after(events: [Event]) -> Scene {
@@ -43,5 +44,5 @@ test "an arrow goes from its field's row to its target, and two don't land on on
 
 test "an arrow goes round the card that it skips" {
   scene = scene_after([:step, :step, hide])
-  expect not scene.arrows[2].curve.crosses(frame_of(scene.cards[2].figure))
+  expect not crosses(scene.arrows[2].curve, frame_of(scene.cards[2].figure))
 }

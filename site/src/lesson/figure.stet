@@ -27,7 +27,7 @@ pub fn unused_name(letters: Str, taken: [Name]) -> Name {
   var round = 1
   loop {
     for letter in letters.chars {
-      name = if round == 1 { "{letter}" } else { "{letter}{round}" }
+      name = Name(if round == 1 { "{letter}" } else { "{letter}{round}" })
       if not taken.has(name) { return name }
     }
 
