@@ -21,6 +21,7 @@ pub fn Timeline.hidden_since(self, object: Id, now: Size) -> Size {
 
   var at = now
   while @moments[at - 1].hidden().has(object) {
+    // Nothing is hidden in the drawing, so this stops before moment 0.
     invariant 0 < at <= now and every n in at..=now { @moments[n].hides(object) }
 
     at -= 1

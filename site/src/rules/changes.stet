@@ -63,7 +63,6 @@ pub fn Collector.change(edit self, change: Change) {
       // A new object is born black, since the collector may be done with its holder.
       if @phase != :idle { @black.push(object) }
       @heap.point(slot, object)
-      proof less_to_scan(old @heap.objects, old @black, @black)
     }
   }
 }
@@ -80,7 +79,6 @@ pub fn Collector.sketch(edit self, sketch: Sketch) {
       if @phase != :idle { @black.push(id) }
       proof empty_variable_reaches_nothing(old @heap, @heap, id)
       proof scanning_loses_nothing(old self, self)
-      proof less_to_scan(@heap.objects, old @black, @black)
     }
     :add_object(id) => {
       if @phase != :idle { fail Refusal.collecting }

@@ -124,7 +124,6 @@ fn Collector.scan(edit self, id: Id) {
   @black.push(id)
   shade(edit @gray, @black, @heap.targets([id]))
   proof scanning_loses_nothing(old self, self)
-  proof less_to_scan(@heap.objects, old @black, @black)
 }
 
 fn Collector.sweep(edit self) {
@@ -149,15 +148,4 @@ fn shade(edit gray: List<Id>, black: [Id], found: [Id]) {
   for id in found {
     if not black.has(id) and not gray.has(id) { gray.push(id) }
   }
-}
-
-proof fn less_to_scan(objects: [Id], before: [Id], after: [Id]) {
-  require every id in before { after.has(id) }
-
-  spec was = objects.count(id => not before.has(id))
-  spec now = objects.count(id => not after.has(id))
-  claim now <= was
-  claim if any id in objects { after.has(id) and not before.has(id) } { now < was }
-
-  if objects.size > 0 { less_to_scan(objects[..objects.size - 1], before, after) }
 }

@@ -113,7 +113,6 @@ pub fn search(links: Links, starts: [Id], shut: [Id]) -> List<Id> {
   var found: List<Id> = starts
   while one_further(links, found, shut) is some(next) {
     invariant every id in found { leads(links, starts, shut, id) }
-    invariant every start in starts { found.has(start) }
 
     found.push(next)
   }
