@@ -44,10 +44,16 @@ pub fn Lesson.act(edit self, event: Event) {
 }
 
 pub fn Lesson.go_forward(edit self) {
+  claim identical(@bookmarks, old @bookmarks)
+
   @act(@next_event()) catch _ { panic("the collector can always take a step") }
 }
 
-pub fn Lesson.go_to(edit self, moment: Size) { @now = min(moment, @tape.events.size) }
+pub fn Lesson.go_to(edit self, moment: Size) {
+  claim identical(@bookmarks, old @bookmarks)
+
+  @now = min(moment, @tape.events.size)
+}
 
 pub fn Lesson.drop_later_moments(edit self) { @load(@so_far(), @now) }
 
@@ -55,6 +61,8 @@ fn Lesson.load(edit self, take tape: Tape, now: Size) { self = Lesson { ..self, 
 
 // Draws a new object or variable, or makes a new object for `slot` to point at.
 pub fn Lesson.add(edit self, take figure: Figure, slot: Slot? = none) -> Id {
+  claim identical(@bookmarks, old @bookmarks)
+
   id = @figures.size
   @act(
     if slot is some(holder) {
