@@ -83,3 +83,25 @@ test "the page and its example are in Portuguese too" {
   tab.click("English")
   expect tab.has_text(css(".losses"), "Hidden by B.next = null (moment 4)")
 }
+
+test "Next says what it will do, and the beads say when something is hidden" {
+  tab = open_tab("/")
+  var promised = List<Text>()
+  for _ in 0..7 {
+    promised.extend(tab.texts(css(".next span")))
+    tab.click("Next")
+    expect tab.texts(css(".commentary strong")) == promised[promised.size - 1..]
+  }
+
+  expect promised == [
+    "Start from the variables",
+    "Scan A",
+    "A.last = C",
+    "B.next = null",
+    "Scan B",
+    "Sweep",
+    "End the collection",
+  ]
+  expect tab.texts(css(".beads .hiding")) == ["4", "5"]
+  expect tab.texts(css(".beads li:has(.flag)")) == ["0", "2", "3", "4", "6"]
+}
