@@ -68,6 +68,8 @@ pub fn Collector.next_step(self) -> Step {
 pub spec fn Collector.unscanned(self) -> Int { @heap.objects.count(id => not @black.has(id)) }
 
 pub fn Collector.step(edit self) {
+  claim @has_barrier == old @has_barrier
+
   // Marking can't go on forever, since each step leaves less to scan, and no change leaves more.
   claim if old @phase == :marking { @phase == :swept or @unscanned() < (old self).unscanned() }
 

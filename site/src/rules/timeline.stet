@@ -32,11 +32,8 @@ pub spec fn is_wrongly_freed(before: Collector, event: Event, after: Collector, 
 
 // All that the proofs below need to know of one event.
 spec fn follows(before: Collector, event: Event, after: Collector) -> Bool {
-  (if event is :change(_) {
-    after.has_barrier == before.has_barrier
-  } else {
-    hides_no_more(before, after)
-  })
+  after.has_barrier == (if event is :barrier(is_on) { is_on } else { before.has_barrier })
+    and (event is :change(_) or hides_no_more(before, after))
     and (every id: Id {
       if is_wrongly_freed(before, event, after, id) { before.hides(id) }
     })
@@ -67,6 +64,9 @@ pub fn apply(before: Collector, event: Event) -> Collector {
 
 // Plays `events` on a drawing, and stops at the first that can't happen.
 pub fn Timeline.new(drawing: Heap, has_barrier: Bool, events: [Event]) -> Timeline {
+  claim identical(result.moments[0].heap, drawing) and result.moments[0].has_barrier == has_barrier
+  claim result.events.size <= events.size and result.events == events[..result.events.size]
+
   var timeline = Timeline { moments: [Collector(drawing, has_barrier)], events: [] }
   for event in events {
     timeline.add(event) catch _ { break }
@@ -81,13 +81,30 @@ fn Timeline.add(edit self, event: Event) {
   @events.push(event)
 }
 
-// The first rule: with the barrier on, no reachable object is ever freed.
-pub proof fn barrier_keeps_the_reachable(timeline: Timeline, n: Size) {
-  require n < timeline.events.size and timeline.moments[n].has_barrier
+// The barrier stays on, or off, until the teacher switches it the other way.
+pub proof fn barrier_stays_as_set(timeline: Timeline, from: Size, to: Size) {
+  spec is_on = timeline.moments[from].has_barrier
+
+  require from <= to < timeline.moments.size
+  require every n in from..to { timeline.events[n] != :barrier(not is_on) }
+
+  claim timeline.moments[to].has_barrier == is_on
+
+  decreases to
+
+  if from < to { barrier_stays_as_set(timeline, from, to - 1) }
+}
+
+// The first rule: once the barrier is on, no reachable object is freed until it's switched off,
+// however many collections go by.
+pub proof fn barrier_keeps_the_reachable(timeline: Timeline, since: Size, n: Size) {
+  require since <= n < timeline.events.size and timeline.moments[since].has_barrier
+  require every between in since..n { timeline.events[between] != :barrier(false) }
   claim every id: Id {
     not is_wrongly_freed(timeline.moments[n], timeline.events[n], timeline.moments[n + 1], id)
   }
 
+  barrier_stays_as_set(timeline, since, n)
   collector.hiding_takes_a_missed_reference(timeline.moments[n])
 }
 

@@ -27,6 +27,17 @@ test "a timeline stops at an event that can't happen" {
   expect Timeline(list(), true, [:step, :sketch(:erase(1)), :step]).events == [:step]
 }
 
+test "the barrier stays as it was set, and still works in the next collection" {
+  collection = List.filled(7, Event.step)
+  again: List<Event> = [:step, :step, copy_into_black, clear_original, :step, :step, :step, :step]
+  for is_on in [true, false] {
+    timeline = Timeline(list(), is_on, collection + again)
+    expect timeline.moments[7].phase == :idle
+    expect timeline.moments.all(moment => moment.has_barrier == is_on)
+    expect timeline.moments[15].heap.objects.size == if is_on { 4 } else { 2 }
+  }
+}
+
 // A move in a random session. Its numbers are taken modulo what there is, so most moves make sense.
 type Move = step | flip | point(u8, Bool, u8) | clear(u8) | move(u8, u8, Bool) | create(u8, Bool)
 
