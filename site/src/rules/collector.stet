@@ -3,7 +3,7 @@ import json { Json }
 import ./heap { Heap }
 import ./paths { Id, Slot, chains_grow, chains_stay, leads }
 
-part changes, hiding
+part changes, effects, hiding
 
 // `swept` is the pause after the sweep, while the survivors are still black.
 pub type Phase = idle | marking | swept
@@ -69,6 +69,7 @@ pub spec fn Collector.unscanned(self) -> Int { @heap.objects.count(id => not @bl
 
 pub fn Collector.step(edit self) {
   claim @has_barrier == old @has_barrier
+  claim (old self).steps_to(self)
 
   // Marking can't go on forever, since each step leaves less to scan, and no change leaves more.
   claim if old @phase == :marking { @phase == :swept or @unscanned() < (old self).unscanned() }
@@ -130,6 +131,7 @@ fn Collector.scan(edit self, id: Id) {
 
 fn Collector.sweep(edit self) {
   proved require @phase == :marking and @gray.is_empty()
+  claim (old self).sweeps_to(self)
   claim every id in old @heap.objects {
     if (old self).will_keep(id) { @heap.objects.has(id) }
   }

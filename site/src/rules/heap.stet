@@ -21,6 +21,11 @@ pub fn Heap.new() -> Heap { Heap {} }
 // The program can get to `id` by following references from its variables.
 pub spec fn Heap.reaches(self, id: Id) -> Bool { leads(@links, @variables, [], id) }
 
+// One of `holders` has a reference to `id`.
+pub spec fn Heap.is_held_by(self, holders: [Id], id: Id) -> Bool {
+  any slot, target in @links { holders.has(slot.holder) and target == id }
+}
+
 pub fn Heap.has(self, id: Id) -> Bool { @variables.has(id) or @objects.has(id) }
 
 // Lists the variables, and the objects that they lead to.
@@ -87,6 +92,8 @@ pub fn Heap.remove(edit self, gone: [Id]) {
   claim every id: Id {
     @variables.has(id) == (old @variables.has(id) and not gone.has(id))
   }
+
+  claim if every id in gone { not old @variables.has(id) } { @variables == old @variables }
 
   @links.retain((slot, target) => not gone.has(slot.holder) and not gone.has(target))
   @variables.retain(id => not gone.has(id))

@@ -33,6 +33,7 @@ pub spec fn is_wrongly_freed(before: Collector, event: Event, after: Collector, 
 // All that the proofs below need to know of one event.
 spec fn follows(before: Collector, event: Event, after: Collector) -> Bool {
   after.has_barrier == (if event is :barrier(is_on) { is_on } else { before.has_barrier })
+    and (if event == :step { before.steps_to(after) })
     and (event is :change(_) or hides_no_more(before, after))
     and (every id: Id {
       if is_wrongly_freed(before, event, after, id) { before.hides(id) }
@@ -106,6 +107,24 @@ pub proof fn barrier_keeps_the_reachable(timeline: Timeline, since: Size, n: Siz
 
   barrier_stays_as_set(timeline, since, n)
   collector.hiding_takes_a_missed_reference(timeline.moments[n])
+}
+
+// With the barrier on, the program can't tell that the collector has run: it has the same
+// variables, and every reference that it could follow still leads where it did.
+pub proof fn collecting_is_harmless(timeline: Timeline, n: Size) {
+  spec before = timeline.moments[n].heap
+  spec after = timeline.moments[n + 1].heap
+
+  require n < timeline.events.size and timeline.events[n] == :step
+  require timeline.moments[n].has_barrier
+
+  claim after.variables == before.variables
+  claim every slot, target in before.links {
+    if before.reaches(slot.holder) { after.links.get(slot) == target }
+  }
+
+  barrier_keeps_the_reachable(timeline, n, n)
+  paths.chains_grow(before.links, before.variables, [])
 }
 
 // The second rule: what's unreachable when a collection starts has gone when its marking is over,
