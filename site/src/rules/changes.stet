@@ -22,6 +22,7 @@ pub type Refusal =
 // Turning the barrier on in the middle of a collection has to make up for the changes that it
 // missed, or it couldn't keep its promise. So it shades whatever anything black points at.
 pub fn Collector.set_barrier(edit self, is_on: Bool) {
+  claim (old self).switches_to(self, is_on)
   claim @has_barrier == is_on and @unscanned() == (old self).unscanned()
   claim hides_no_more(old self, self)
 
@@ -33,7 +34,8 @@ pub fn Collector.set_barrier(edit self, is_on: Bool) {
 }
 
 pub fn Collector.change(edit self, change: Change) {
-  claim if fails { identical(self, old self) }
+  claim succeeds == (old self).allows_change(change)
+  claim if fails { identical(self, old self) } else { (old self).changes_to(self, change) }
   claim if @phase == :marking { @unscanned() <= (old self).unscanned() }
 
   match change {
@@ -68,7 +70,8 @@ pub fn Collector.change(edit self, change: Change) {
 }
 
 pub fn Collector.sketch(edit self, sketch: Sketch) {
-  claim if fails { identical(self, old self) }
+  claim succeeds == (old self).allows_sketch(sketch)
+  claim if fails { identical(self, old self) } else { (old self).sketches_to(self, sketch) }
   claim if @phase == :marking { @unscanned() <= (old self).unscanned() }
   claim hides_no_more(old self, self)
 

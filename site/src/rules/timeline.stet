@@ -21,6 +21,9 @@ pub fn Event.slots(self) -> List<Slot> {
 // Event `n` leads from moment `n` to moment `n + 1`. Moment 0 is the drawing.
 pub type Timeline { pub readonly moments: List<Collector>, pub readonly events: List<Event> }
   claim @moments.size == @events.size + 1 and @moments[0].phase == :idle
+  claim every n, event in @events {
+    can_happen(@moments[n], event) and comes_of(@moments[n], event, @moments[n + 1])
+  }
   claim every n, event in @events { follows(@moments[n], event, @moments[n + 1]) }
 
 pub spec fn is_wrongly_freed(before: Collector, event: Event, after: Collector, id: Id) -> Bool {
@@ -30,11 +33,28 @@ pub spec fn is_wrongly_freed(before: Collector, event: Event, after: Collector, 
     and not after.heap.objects.has(id)
 }
 
-// All that the proofs below need to know of one event.
-spec fn follows(before: Collector, event: Event, after: Collector) -> Bool {
+pub spec fn can_happen(before: Collector, event: Event) -> Bool {
+  match event {
+    :step | :barrier(_) => true
+    :change(change) => before.allows_change(change)
+    :sketch(sketch) => before.allows_sketch(sketch)
+  }
+}
+
+// `after` is what `event` makes of `before`.
+pub spec fn comes_of(before: Collector, event: Event, after: Collector) -> Bool {
   after.has_barrier == (if event is :barrier(is_on) { is_on } else { before.has_barrier })
-    and (if event == :step { before.steps_to(after) })
-    and (event is :change(_) or hides_no_more(before, after))
+    and match event {
+      :step => before.steps_to(after)
+      :barrier(is_on) => before.switches_to(after, is_on)
+      :change(change) => before.changes_to(after, change)
+      :sketch(sketch) => before.sketches_to(after, sketch)
+    }
+}
+
+// What an event means for the objects that are hidden or doomed, which the rules' proofs rest on.
+spec fn follows(before: Collector, event: Event, after: Collector) -> Bool {
+  (event is :change(_) or hides_no_more(before, after))
     and (every id: Id {
       if is_wrongly_freed(before, event, after, id) { before.hides(id) }
     })
@@ -49,7 +69,11 @@ spec fn follows(before: Collector, event: Event, after: Collector) -> Bool {
 
 // Gives the moment after `event`, or fails with the reason that it can't happen.
 pub fn apply(before: Collector, event: Event) -> Collector {
-  claim if succeeds { follows(before, event, result) }
+  claim succeeds == can_happen(before, event)
+  claim if succeeds {
+    comes_of(before, event, result) and follows(before, event, result)
+  }
+
   claim if event is :step | :barrier(_) { never fails }
 
   var after = before
@@ -67,6 +91,9 @@ pub fn apply(before: Collector, event: Event) -> Collector {
 pub fn Timeline.new(drawing: Heap, has_barrier: Bool, events: [Event]) -> Timeline {
   claim identical(result.moments[0].heap, drawing) and result.moments[0].has_barrier == has_barrier
   claim result.events.size <= events.size and result.events == events[..result.events.size]
+  claim if events.get(result.events.size) is some(refused) {
+    not can_happen(result.moments[result.events.size], refused)
+  }
 
   var timeline = Timeline { moments: [Collector(drawing, has_barrier)], events: [] }
   for event in events {
