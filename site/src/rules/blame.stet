@@ -38,6 +38,8 @@ pub fn Timeline.hidden_since(self, object: Id, now: Size) -> Size {
 // that hid it.
 pub fn Timeline.losses(self, n: Size) -> List<Loss> {
   require n < @events.size
+  claim never panics
+  claim terminates
   claim every id: Id {
     is_wrongly_freed(@moments[n], @events[n], @moments[n + 1], id)
       == (any loss in result { loss.object == id })

@@ -113,6 +113,7 @@ pub fn search(links: Links, starts: [Id], shut: [Id]) -> List<Id> {
   var found: List<Id> = starts
   while one_further(links, found, shut) is some(next) {
     invariant every id in found { leads(links, starts, shut, id) }
+    decreases links.values().count(target => not found.has(target))
 
     found.push(next)
   }

@@ -62,6 +62,9 @@ spec fn follows(before: Collector, event: Event, after: Collector) -> Bool {
       after.phase == :marking
         and every id in before.heap.objects { before.heap.reaches(id) or after.doomed.has(id) }
     })
+    and (if before.phase == :marking and after.phase == :marking {
+      after.unscanned() + (if event == :step { 1 } else { 0 }) <= before.unscanned()
+    })
     and (every id in before.doomed {
       if after.phase == :marking { after.doomed.has(id) } else { not after.heap.has(id) }
     })
@@ -75,6 +78,8 @@ pub fn apply(before: Collector, event: Event) -> Collector {
   }
 
   claim if event is :step | :barrier(_) { never fails }
+  claim never panics
+  claim terminates
 
   var after = before
   match event {
@@ -89,6 +94,8 @@ pub fn apply(before: Collector, event: Event) -> Collector {
 
 // Plays `events` on a drawing, and stops at the first that can't happen.
 pub fn Timeline.new(drawing: Heap, has_barrier: Bool, events: [Event]) -> Timeline {
+  claim never panics
+  claim terminates
   claim identical(result.moments[0].heap, drawing) and result.moments[0].has_barrier == has_barrier
   claim result.events.size <= events.size and result.events == events[..result.events.size]
   claim if events.get(result.events.size) is some(refused) {
@@ -173,4 +180,21 @@ pub proof fn garbage_is_freed(timeline: Timeline, start: Size, end: Size, id: Id
   decreases end
 
   if start + 1 < end { garbage_is_freed(timeline, start, end - 1, id) }
+}
+
+// Marking comes to an end, whatever is changed meanwhile: each step of it uses up one of the
+// objects that were left to scan. So a step beyond that many has to be the sweep.
+pub proof fn marking_ends(timeline: Timeline, start: Size, end: Size) {
+  spec moments = timeline.moments
+  spec steps = timeline.events[start..end].count(event => event == :step)
+
+  require start <= end < moments.size
+  require every n in start..=end { moments[n].phase == :marking }
+
+  claim steps + moments[end].unscanned() <= moments[start].unscanned()
+  claim steps <= moments[start].heap.objects.size
+
+  decreases end
+
+  if start < end { marking_ends(timeline, start, end - 1) }
 }
