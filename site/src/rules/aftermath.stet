@@ -15,9 +15,21 @@ pub data Aftermath {
   losses: List<Loss> = [],
 }
 
+// Event `n` is in the past, and the collection that it was part of isn't over yet.
+pub spec fn Timeline.is_recent(self, n: Int, now: Int) -> Bool {
+  0 <= n < now < @moments.size and every later in n + 1..=now { @moments[later].phase != :idle }
+}
+
 pub fn Timeline.aftermath(self, now: Size) -> Aftermath {
+  require now < @moments.size
+  claim every loss in result.losses { loss.freed_at <= now and @is_true_loss(loss) }
+  claim @lists_the_recent(result.losses, now)
+
   var left = Aftermath {}
   for n, event in @events[..now] {
+    invariant every loss in left.losses { loss.freed_at <= n and @is_true_loss(loss) }
+    invariant @lists_the_recent(left.losses, n)
+
     (before, after) = (@moments[n], @moments[n + 1])
     if before.phase == :marking and after.phase == :swept {
       left.add_sweep(before.heap, after.heap)
@@ -29,6 +41,16 @@ pub fn Timeline.aftermath(self, now: Size) -> Aftermath {
   }
 
   left
+}
+
+spec fn Timeline.lists_the_recent(self, losses: [Loss], now: Int) -> Bool {
+  every n in 0..now {
+    every id: Id {
+      if @wrongly_frees(n, id) and @is_recent(n, now) {
+        any loss in losses { loss.object == id and loss.freed_at == n + 1 }
+      }
+    }
+  }
 }
 
 fn Aftermath.add_sweep(edit self, before: Heap, after: Heap) {

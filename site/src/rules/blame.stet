@@ -14,6 +14,17 @@ pub spec fn Timeline.is_to_blame(self, at: Int, object: Id, until: Int) -> Bool 
     and every n in at..=until { @moments[n].hides(object) }
 }
 
+// The object was wrongly freed, and this names the change that hid it.
+pub spec fn Timeline.is_true_loss(self, loss: Loss) -> Bool {
+  0 < loss.freed_at < @moments.size
+    and @wrongly_frees(loss.freed_at - 1, loss.object)
+    and @is_to_blame(loss.hidden_at, loss.object, loss.freed_at - 1)
+}
+
+pub spec fn Timeline.wrongly_frees(self, n: Int, id: Id) -> Bool {
+  0 <= n < @events.size and is_wrongly_freed(@moments[n], @events[n], @moments[n + 1], id)
+}
+
 // Finds when an object that's hidden at moment `now` was hidden.
 pub fn Timeline.hidden_since(self, object: Id, now: Size) -> Size {
   proved require now < @moments.size and @moments[now].hides(object)

@@ -27,18 +27,17 @@ pub view Commentary() {
 
 // Objects that one change hid are reported together.
 pub view LossReport() {
-  live losses = desk.timeline.aftermath(desk.now).losses
-  live culprits = Set.of(@losses.map(loss => loss.hidden_at)).keys()
+  live culprits = desk.timeline.report(desk.now)
 
-  if not @losses.is_empty() {
+  if not @culprits.is_empty() {
     <div class="losses" role="alert">
       <Icon name={icons.triangle_alert}/>
       <ul>
         for culprit in @culprits {
-          <Trace losses={@losses.filter(loss => loss.hidden_at == culprit)}/>
+          <Trace losses={culprit.losses}/>
         }
       </ul>
-      <button on.click={edits.replay_with_barrier(@losses)}>
+      <button on.click={edits.replay_with_barrier(@culprits.flat_map(culprit => culprit.losses))}>
         <Icon name={icons.shield_check}/>{say(:replay)}
       </button>
     </div>

@@ -1,0 +1,67 @@
+// The report on lost objects, for stories that are more tangled than the first lesson's.
+import json
+import test_tabs { BrowserTab, css, open_tab }
+import ./lesson/figure { Figure, Place }
+import ./lesson/lesson { Lesson }
+import ./lesson/shelf { Shelf }
+import ./lesson/tape { Tape }
+import ./rules/heaps { heap_of }
+import ./rules/paths { Field, Id, Slot }
+import ./rules/timeline { Event }
+import ./reading { click_times, colors, fated, moment }
+
+with test_tabs
+
+fn point(holder: Id, field: Field, target: Id) -> Event {
+  :change(:point(Slot { holder, field }, target))
+}
+
+fn clear(holder: Id, field: Field) -> Event { :change(:clear(Slot { holder, field })) }
+
+// x holds A, which holds B, which holds C and D, and C holds E. They're numbered from 0 in that
+// order. At moment 2 only A has been scanned. Then come `changes`, the scan of B and the sweep.
+fn open_at_sweep(changes: [Event]) -> BrowserTab {
+  names = ["x", "A", "B", "C", "D", "E"]
+  figures = List.filled_by(names.size, id => Figure {
+    name: names[id],
+    place: Place { x: 20 + 195 * id, y: 100 },
+    is_variable: id == 0,
+    fields: if id == 0 { [] } else { ["a", "b", "c", "d"] },
+  })
+
+  drawing = heap_of([0], [1, 2, 3, 4, 5], [(0, 0, 1), (1, 0, 2), (2, 0, 3), (2, 1, 4), (3, 0, 5)])
+  two_steps = List.filled(2, Event.step)
+  tape = Tape { drawing, has_barrier: false, events: two_steps + changes + two_steps }
+  lesson = Lesson { title: "Tangled", figures, tape, now: tape.events.size }
+  tab = open_tab("/")
+  tab.store(:local, "gc-lessons", json.encode(Shelf.of(lesson)))
+  tab.reload()
+  tab
+}
+
+fn report(tab: BrowserTab) -> List<Text> { tab.texts(css(".losses li")) }
+
+// A takes C and then D, and B lets go of D and then C.
+const two_culprits: List<Event> = [point(1, 1, 3), point(1, 2, 4), clear(2, 1), clear(2, 0)]
+
+test "objects that different changes hid are each traced to their own, in both views" {
+  tab = open_at_sweep(two_culprits)
+  traces: List<Text> = [
+    "C and E were freed while still reachable. Hidden by B.a = null (moment 6). The collector never saw A.b = C (moment 3).",
+    "D was freed while still reachable. Hidden by B.b = null (moment 5). The collector never saw A.c = D (moment 4).",
+  ]
+  expect fated(tab, "lost") == "C D E" and report(tab) == traces
+  tab.press("p")
+  expect tab.count(css(".presentation")) == 1 and report(tab) == traces
+  tab.click("B.b = null (moment 5)")
+  expect fated(tab, "hidden") == "D"
+}
+
+test "a replay starts before the first of the writes that lost anything" {
+  tab = open_at_sweep(two_culprits)
+  tab.click("Replay with the barrier on")
+  expect moment(tab) == "3" and colors(tab) == "C D E | B | A"
+  expect tab.texts(css(".next span")) == ["A.b = C"]
+  click_times(tab, "Next", 9)
+  expect colors(tab) == " |  | A B C D E" and report(tab).is_empty()
+}
