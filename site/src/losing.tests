@@ -19,7 +19,7 @@ fn point(holder: Id, field: Field, target: Id) -> Event {
 fn clear(holder: Id, field: Field) -> Event { :change(:clear(Slot { holder, field })) }
 
 // x holds A, which holds B, which holds C and D, and C holds E. They're numbered from 0 in that
-// order. At moment 2 only A has been scanned. Then come `changes`, the scan of B and the sweep.
+// order. At moment 2 only A has been scanned. Then come `changes`, and the collector runs on.
 fn open_at_sweep(changes: [Event]) -> BrowserTab {
   names = ["x", "A", "B", "C", "D", "E"]
   figures = List.filled_by(names.size, id => Figure {
@@ -30,8 +30,8 @@ fn open_at_sweep(changes: [Event]) -> BrowserTab {
   })
 
   drawing = heap_of([0], [1, 2, 3, 4, 5], [(0, 0, 1), (1, 0, 2), (2, 0, 3), (2, 1, 4), (3, 0, 5)])
-  two_steps = List.filled(2, Event.step)
-  tape = Tape { drawing, has_barrier: false, events: two_steps + changes + two_steps }
+  var tape = Tape { drawing, has_barrier: false, events: List.filled(2, Event.step) + changes }
+  while tape.timeline().moments[tape.events.size].phase == :marking { tape.events.push(:step) }
   lesson = Lesson { title: "Tangled", figures, tape, now: tape.events.size }
   tab = open_tab("/")
   tab.store(:local, "gc-lessons", json.encode(Shelf.of(lesson)))
@@ -47,8 +47,8 @@ const two_culprits: List<Event> = [point(1, 1, 3), point(1, 2, 4), clear(2, 1), 
 test "objects that different changes hid are each traced to their own, in both views" {
   tab = open_at_sweep(two_culprits)
   traces: List<Text> = [
-    "C and E were freed while still reachable. Hidden by B.a = null (moment 6). The collector never saw A.b = C (moment 3).",
     "D was freed while still reachable. Hidden by B.b = null (moment 5). The collector never saw A.c = D (moment 4).",
+    "C and E were freed while still reachable. Hidden by B.a = null (moment 6). The collector never saw A.b = C (moment 3).",
   ]
   expect fated(tab, "lost") == "C D E" and report(tab) == traces
   tab.press("p")
@@ -64,4 +64,17 @@ test "a replay starts before the first of the writes that lost anything" {
   expect tab.texts(css(".next span")) == ["A.b = C"]
   click_times(tab, "Next", 9)
   expect colors(tab) == " |  | A B C D E" and report(tab).is_empty()
+}
+
+test "a change that hid several objects is shown with the missed write for each" {
+  tab = open_at_sweep([point(1, 1, 3), point(1, 2, 5), clear(2, 0)])
+  expect report(tab) == [
+    "C and E were freed while still reachable. Hidden by B.a = null (moment 5). The collector never saw A.b = C (moment 3). The collector never saw A.c = E (moment 4).",
+  ]
+}
+
+test "a replay starts before the first of two missed writes to one object" {
+  tab = open_at_sweep([point(1, 1, 3), point(1, 2, 3), clear(2, 0)])
+  tab.click("Replay with the barrier on")
+  expect moment(tab) == "3" and tab.texts(css(".next span")) == ["A.b = C"]
 }

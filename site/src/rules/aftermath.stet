@@ -71,20 +71,3 @@ fn Aftermath.tidy(edit self) {
   @losses.retain(loss => pointed_at.has(loss.object))
   @severed.clear()
 }
-
-// It takes two things to lose an object: a black holder has to gain a way to it, and the gray ones
-// have to lose theirs. This finds the moment of the first, which is what a barrier would have seen.
-pub fn Timeline.missed_write(self, loss: Loss) -> Size? {
-  hiding = @moments[loss.hidden_at]
-  reachable = hiding.heap.reachable()
-  var latest: Size? = none
-  for slot, target in hiding.heap.links {
-    if not hiding.is_missed(slot) or not reachable.has(slot.holder) { continue }
-    if not paths.search(hiding.heap.links, [target], hiding.black).has(loss.object) { continue }
-    written =
-      @events[..loss.hidden_at].find_last_where(event => event.slots().has(slot)) else continue
-    latest = max(latest else 0, written + 1)
-  }
-
-  latest
-}

@@ -21,5 +21,7 @@ test "a reference dangles until it's overwritten, or its holder goes" {
 
 test "the missed write is the copy into the black object, for all that hangs from it" {
   timeline = mishap([])
-  expect timeline.losses(5).map(loss => timeline.missed_write(loss)) == [some(3), some(3)]
+  expect timeline.report(6)
+    == [Culprit { hidden_at: 4, losses: timeline.losses(5), missed_writes: [3] }]
+  expect timeline.losses(5).map(loss => timeline.missed_writes(loss)) == [[3], [3]]
 }

@@ -62,8 +62,9 @@ pub fn Timeline.losses(self, n: Size) -> List<Loss> {
 
   if @events[n] is :sketch(:erase(_)) { return [] }
   var losses = List<Loss>()
-  for object in @moments[n].hidden() {
-    if @moments[n].heap.objects.has(object) and not @moments[n + 1].heap.objects.has(object) {
+  hidden = @moments[n].hidden()
+  for object in @moments[n].heap.objects {
+    if hidden.has(object) and not @moments[n + 1].heap.objects.has(object) {
       losses.push(Loss { object, hidden_at: @hidden_since(object, n), freed_at: n + 1 })
     }
   }

@@ -25,6 +25,63 @@ pub fn Collector.is_missed(self, slot: Slot) -> Bool {
     and @color(target) == :white
 }
 
+// The program can get to `id` through this missed reference, and past it through nothing black.
+pub spec fn Collector.hides_behind(self, slot: Slot, id: Id) -> Bool {
+  @is_missed(slot)
+    and @heap.reaches(slot.holder)
+    and @heap.links.get(slot) is some(target)
+    and leads(@heap.links, [target], @black, id)
+}
+
+pub fn Collector.missed_ways_to(self, id: Id) -> List<Slot> {
+  claim every slot: Slot { result.has(slot) == @hides_behind(slot, id) }
+  claim if @hides(id) { not result.is_empty() }
+
+  proof hidden_behind_something(self)
+  reachable = @heap.reachable()
+  var ways = List<Slot>()
+  for slot, target in @heap.links {
+    if not @is_missed(slot) or not reachable.has(slot.holder) { continue }
+    if paths.search(@heap.links, [target], @black).has(id) { ways.push(slot) }
+  }
+
+  ways
+}
+
+// On a chain to a hidden object, the reference out of the last black holder is a missed one.
+proof fn hidden_behind_something(collector: Collector) {
+  spec links = collector.heap.links
+
+  claim every id: Id {
+    if collector.hides(id) {
+      any slot, _ in links { collector.hides_behind(slot, id) }
+    }
+  }
+
+  if collector.phase == :marking {
+    chains_grow(links, collector.heap.variables, [])
+    chains_grow(links, collector.gray, collector.black)
+    prove every _, first in links {
+      leads(links, [first], collector.black, first) and every slot, target in links {
+        if leads(links, [first], collector.black, slot.holder)
+            and not collector.black.has(slot.holder) {
+          leads(links, [first], collector.black, target)
+        }
+      }
+    } by {
+      chains_grow(links, [first], collector.black)
+    }
+
+    chains_stay(
+      links,
+      collector.heap.variables,
+      [],
+      id => collector.heap.reaches(id)
+        and (collector.will_keep(id) or any slot, _ in links { collector.hides_behind(slot, id) }),
+    )
+  }
+}
+
 pub spec fn hides_no_more(before: Collector, after: Collector) -> Bool {
   every id: Id {
     if after.hides(id) { before.hides(id) }

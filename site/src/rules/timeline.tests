@@ -105,7 +105,8 @@ test "in any session, the losses are those that a plain search sees, and the bla
     for loss in timeline.losses(n) {
       expect not is_on_course_to_lose(timeline.moments[loss.hidden_at - 1], loss.object)
       expect is_on_course_to_lose(timeline.moments[loss.hidden_at], loss.object)
-      expect timeline.missed_write(loss) is some(at) and not timeline.moments[at].has_barrier
+      writes = timeline.missed_writes(loss)
+      expect not writes.is_empty() and writes.all(at => not timeline.moments[at].has_barrier)
     }
   }
 }

@@ -7,7 +7,7 @@ import ../lesson/figure { Figure, Name }
 import ../lesson/lesson { Lesson }
 import ../rules/collector { Refusal }
 import ../rules/paths { Id, Slot }
-import ../rules/timeline { Event, Loss }
+import ../rules/timeline { Culprit, Event }
 import ./desk
 
 table Say                  | text: Literal? {
@@ -87,8 +87,8 @@ pub fn drop_later_moments() {
 }
 
 // Goes back to just before the first write that led to these losses, and turns the barrier on.
-pub fn replay_with_barrier(losses: [Loss]) {
-  first = losses.map(loss => desk.timeline.missed_write(loss) else loss.hidden_at).min() else return
+pub fn replay_with_barrier(culprits: [Culprit]) {
+  first = culprits.flat_map(culprit => culprit.missed_writes).min() else return
   var changed = copy desk.lesson
   changed.go_to(first - 1)
   changed.act(:barrier(true)) catch refusal { return explain(refusal) }

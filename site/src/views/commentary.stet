@@ -2,7 +2,7 @@
 import icons { Icon }
 import messages
 import ../lesson/narration { account_at, actor_at, headline_at, names }
-import ../rules/timeline { Loss }
+import ../rules/timeline { Culprit }
 import ../state/desk
 import ../state/edits
 
@@ -34,24 +34,25 @@ pub view LossReport() {
       <Icon name={icons.triangle_alert}/>
       <ul>
         for culprit in @culprits {
-          <Trace losses={culprit.losses}/>
+          <Trace culprit={culprit}/>
         }
       </ul>
-      <button on.click={edits.replay_with_barrier(@culprits.flat_map(culprit => culprit.losses))}>
+      <button on.click={edits.replay_with_barrier(@culprits)}>
         <Icon name={icons.shield_check}/>{say(:replay)}
       </button>
     </div>
   }
 }
 
-view Trace(losses: List<Loss>) {
-  first = losses.first() else return
+view Trace(culprit: Culprit) {
+  objects = culprit.losses.map(loss => loss.object)
 
   <li>
-    <strong>{say(:lost(losses.size, names(desk.figures, losses.map(loss => loss.object))))}</strong>
+    <strong>{say(:lost(objects.size, names(desk.figures, objects)))}</strong>
     " "
-    <span>"{say(:hidden_by)} " <MomentLink moment={first.hidden_at}/> "."</span>
-    if desk.timeline.missed_write(first) is some(missed) and missed != first.hidden_at {
+    <span>"{say(:hidden_by)} " <MomentLink moment={culprit.hidden_at}/> "."</span>
+    for missed in culprit.missed_writes {
+      if missed == culprit.hidden_at { continue }
       " "
       <span>"{say(:missed)} " <MomentLink moment={missed}/> "."</span>
     }
