@@ -4,7 +4,7 @@ import ../rules/heap { Heap }
 import ../rules/paths { Id, Slot, most_fields }
 import ../rules/timeline { Event }
 import ./figure { Figure, Place, unused_name }
-import ./tape { Tape, is_drawn }
+import ./tape { Tape, moment_after, switching_on_loses_nothing }
 
 part bookmarks
 
@@ -37,10 +37,17 @@ pub fn Lesson.next_event(self) -> Event { @tape.events.get(@now) else :step }
 pub fn Lesson.act(edit self, event: Event) {
   claim if fails { identical(self, old self) }
   claim identical(@bookmarks, old @bookmarks)
+  claim if succeeds {
+    if (old @tape).events.get(old @now) == event {
+      identical(@tape, old @tape) and @now == old @now + 1
+    } else {
+      @tape.records(event, old @now, old @tape) and @now == moment_after(old @now, event)
+    }
+  }
 
   if @tape.events.get(@now) == event { return @go_to(@now + 1) }
   tape = @tape.branch(@now, event)
-  @load(tape, if is_drawn(@now, event) { 0 } else { @now + 1 })
+  @load(tape, moment_after(@now, event))
 }
 
 pub fn Lesson.go_forward(edit self) {
@@ -53,6 +60,41 @@ pub fn Lesson.go_to(edit self, moment: Size) {
   claim identical(@bookmarks, old @bookmarks)
 
   @now = min(moment, @tape.events.size)
+}
+
+// Goes back to just before the first write that led to the losses in the report, and turns the
+// barrier on.
+pub fn Lesson.replay_with_barrier(edit self) {
+  spec culprits = (old @tape).timeline().report(old @now)
+
+  require @now < @tape.timeline().moments.size
+  claim identical(@bookmarks, old @bookmarks)
+  claim if culprits.is_empty() {
+    identical(self, old self)
+  } else {
+    @tape.records(:barrier(true), @now - 1, old @tape)
+  }
+
+  // The switch takes the place of a missed write, and none of them comes before it.
+  claim culprits.is_empty() or any culprit in culprits { culprit.missed_writes.has(@now) }
+  claim every culprit in culprits {
+    every write in culprit.missed_writes { @now <= write }
+  }
+
+  claim culprits.is_empty() or @tape.loses_nothing_after(@now)
+
+  writes = @tape.timeline().report(@now).flat_map(culprit => culprit.missed_writes)
+  first = writes.min() else return
+  prove every culprit in culprits {
+    every write in culprit.missed_writes { writes.has(write) }
+  }
+
+  tape = @tape.branch(first - 1, :barrier(true)) catch _ {
+    panic("the barrier can always be switched")
+  }
+
+  proof switching_on_loses_nothing(tape, first)
+  @load(tape, first)
 }
 
 pub fn Lesson.drop_later_moments(edit self) { @load(@so_far(), @now) }

@@ -2,12 +2,18 @@
 import json { Json }
 import ../rules/heap { Heap }
 import ../rules/paths { Id, Slot }
-import ../rules/timeline { Event, Timeline }
+import ../rules/timeline { Event, Timeline, barrier_keeps_the_reachable }
 
 pub data Tape { drawing: Heap, has_barrier: Bool, events: List<Event> = [] }
 pub Tape is Json
 
-pub fn Tape.timeline(self) -> Timeline { Timeline(@drawing, @has_barrier, @events) }
+pub fn Tape.timeline(self) -> Timeline {
+  claim identical(result.moments[0].heap, @drawing)
+    and result.moments[0].has_barrier == @has_barrier
+  claim @events.starts_with(result.events)
+
+  Timeline(@drawing, @has_barrier, @events)
+}
 
 pub fn Tape.up_to(self, moment: Size) -> Tape {
   require moment <= @events.size
@@ -30,6 +36,18 @@ pub fn Tape.handmade(self) -> Tape {
 // What came later is dropped, except that switching the barrier keeps the teacher's later changes,
 // as far as they still make sense, so that the same story can be told both ways.
 pub fn Tape.branch(self, moment: Size, event: Event) -> Tape {
+  claim if succeeds { result.records(event, moment, self) }
+
+  // Nothing that's kept can undo a switch of the barrier.
+  claim if succeeds {
+    later = result.events[moment_after(moment, event)..]
+    if event is :barrier(_) {
+      every kept in later { kept is not :barrier(_) }
+    } else {
+      later.is_empty()
+    }
+  }
+
   var branch = @up_to(moment)
   after = timeline.apply(branch.timeline().moments[moment], event)
   if is_drawn(moment, event) {
@@ -43,6 +61,48 @@ pub fn Tape.branch(self, moment: Size, event: Event) -> Tape {
   retold.events.extend(@events[moment..].filter(later => later is not :barrier(_)))
   retold.events = retold.timeline().events
   if retold.handmade().events.size > branch.events.size { retold.handmade() } else { branch }
+}
+
+// This tape has the same past as `earlier` up to `moment`, and then `event`. If the event is drawn,
+// the barrier is still as it was last set.
+pub spec fn Tape.records(self, event: Event, moment: Int, earlier: Tape) -> Bool {
+  if moment == 0 and event != :step {
+    @has_barrier == if event is :barrier(is_on) { is_on } else { earlier.has_barrier }
+  } else {
+    @drawing == earlier.drawing
+      and @has_barrier == earlier.has_barrier
+      and 0 <= moment < @events.size
+      and moment <= earlier.events.size
+      and @events[..moment] == earlier.events[..moment]
+      and @events[moment] == event
+  }
+}
+
+pub spec fn Tape.loses_nothing_after(self, moment: Int) -> Bool {
+  if @timeline() returns played {
+    every n in moment..played.events.size {
+      every id: Id { not played.wrongly_frees(n, id) }
+    }
+  }
+}
+
+pub proof fn switching_on_loses_nothing(tape: Tape, moment: Size) {
+  spec played = tape.timeline()
+
+  require 0 < moment <= tape.events.size and tape.events[moment - 1] == :barrier(true)
+  require every later in tape.events[moment..] { later is not :barrier(_) }
+
+  claim tape.loses_nothing_after(moment)
+
+  prove every n in moment..played.events.size {
+    every id: Id { not played.wrongly_frees(n, id) }
+  } by {
+    barrier_keeps_the_reachable(played, moment, n)
+  }
+}
+
+pub fn moment_after(moment: Size, event: Event) -> Size {
+  if is_drawn(moment, event) { 0 } else { moment + 1 }
 }
 
 // Before the collector's first step, a change becomes part of the drawing, and takes no time.

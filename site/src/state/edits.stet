@@ -7,7 +7,7 @@ import ../lesson/figure { Figure, Name }
 import ../lesson/lesson { Lesson }
 import ../rules/collector { Refusal }
 import ../rules/paths { Id, Slot }
-import ../rules/timeline { Culprit, Event }
+import ../rules/timeline { Event }
 import ./desk
 
 table Say                  | text: Literal? {
@@ -86,12 +86,9 @@ pub fn drop_later_moments() {
   desk.commit(changed)
 }
 
-// Goes back to just before the first write that led to these losses, and turns the barrier on.
-pub fn replay_with_barrier(culprits: [Culprit]) {
-  first = culprits.flat_map(culprit => culprit.missed_writes).min() else return
+pub fn replay_with_barrier() {
   var changed = copy desk.lesson
-  changed.go_to(first - 1)
-  changed.act(:barrier(true)) catch refusal { return explain(refusal) }
+  changed.replay_with_barrier()
   desk.commit(changed)
 }
 

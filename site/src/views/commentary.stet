@@ -37,7 +37,7 @@ pub view LossReport() {
           <Trace culprit={culprit}/>
         }
       </ul>
-      <button on.click={edits.replay_with_barrier(@culprits)}>
+      <button on.click={edits.replay_with_barrier()}>
         <Icon name={icons.shield_check}/>{say(:replay)}
       </button>
     </div>
