@@ -38,6 +38,11 @@ pub fn Lesson.previous_bookmark(self) -> Size? {
 // Bookmarks this moment if it isn't already, and gives the bookmark's position. A new one goes
 // before the first that comes later in the same story, or else last.
 pub fn Lesson.add_bookmark(edit self) -> ignorable Size {
+  claim result < @bookmarks.size and @bookmarks[result].tape == @so_far()
+  claim identical(@tape, old @tape) and @now == old @now
+  claim @bookmarks == old @bookmarks
+    or @bookmarks[..result] + @bookmarks[result + 1..] == old @bookmarks
+
   if @bookmark_here() is some(position) { return position }
   tape = @so_far()
   position = @bookmarks.find_where(bookmark => bookmark.tape.passes(tape)) else @bookmarks.size
@@ -52,6 +57,7 @@ pub fn Lesson.add_bookmark(edit self) -> ignorable Size {
 pub fn Lesson.visit(edit self, position: Size) {
   require position < @bookmarks.size
   claim identical(@bookmarks, old @bookmarks)
+  claim @so_far() == @bookmarks[position].tape
 
   target = @bookmarks[position].tape
   story = @story_from(position)
@@ -61,8 +67,13 @@ pub fn Lesson.visit(edit self, position: Size) {
 
 // The tape that goes through a bookmark, and as many of the next ones as follow on from it.
 fn Lesson.story_from(self, position: Size) -> Tape {
+  require position < @bookmarks.size
+  claim result.passes(@bookmarks[position].tape)
+
   var last = position
   while @bookmarks.get(last + 1) is some(next) and next.tape.passes(@bookmarks[last].tape) {
+    invariant last < @bookmarks.size and @bookmarks[last].tape.passes(@bookmarks[position].tape)
+
     last += 1
   }
 

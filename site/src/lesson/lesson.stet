@@ -103,6 +103,7 @@ fn Lesson.load(edit self, take tape: Tape, now: Size) { self = Lesson { ..self, 
 
 // Draws a new object or variable, or makes a new object for `slot` to point at.
 pub fn Lesson.add(edit self, take figure: Figure, slot: Slot? = none) -> Id {
+  claim if fails { identical(self, old self) }
   claim identical(@bookmarks, old @bookmarks)
 
   id = @figures.size
