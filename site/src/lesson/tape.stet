@@ -1,8 +1,9 @@
 // A recording: a drawing, and all that has happened to it since.
 import json { Json }
+import ../rules/collector { Collector }
 import ../rules/heap { Heap }
 import ../rules/paths { Id, Slot }
-import ../rules/timeline { Event, Timeline, barrier_keeps_the_reachable }
+import ../rules/timeline { Event, Timeline, barrier_keeps_the_reachable, comes_of }
 
 pub data Tape { drawing: Heap, has_barrier: Bool, events: List<Event> = [] }
 pub Tape is Json
@@ -64,10 +65,14 @@ pub fn Tape.branch(self, moment: Size, event: Event) -> Tape {
 }
 
 // This tape has the same past as `earlier` up to `moment`, and then `event`. If the event is drawn,
-// the barrier is still as it was last set.
+// the drawing and the barrier are what it made of them.
 pub spec fn Tape.records(self, event: Event, moment: Int, earlier: Tape) -> Bool {
   if moment == 0 and event != :step {
-    @has_barrier == if event is :barrier(is_on) { is_on } else { earlier.has_barrier }
+    comes_of(
+      Collector(earlier.drawing, earlier.has_barrier),
+      event,
+      Collector(@drawing, @has_barrier),
+    )
   } else {
     @drawing == earlier.drawing
       and @has_barrier == earlier.has_barrier
