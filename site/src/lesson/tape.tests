@@ -1,4 +1,5 @@
 import ../rules/heaps { heap_of }
+import ../rules/sessions { session }
 
 const hide = Event.change(:move(Slot { holder: 2 }, Slot { holder: 1, field: 1 }))
 
@@ -28,4 +29,25 @@ test "a tape passes through its own moments, and no other's" {
   expect story().passes(story().up_to(2)) and story().passes(story())
   expect not story().up_to(2).passes(story())
   expect not story().passes(Tape { ..story().up_to(2), has_barrier: true })
+}
+
+test "a switch anywhere in the past keeps just the later changes that can still be made" (
+  seed: u32,
+  position: u8,
+  is_on: Bool,
+) {
+  played = session(seed)
+  tape = Tape { drawing: played.moments[0].heap, has_barrier: false, events: played.events }
+  moment = 1 + Int(position) % tape.events.size
+
+  var now = timeline.apply(played.moments[moment], :barrier(is_on))
+  var expected = tape.events[..moment] + [Event.barrier(is_on)]
+  for later in tape.events[moment..] {
+    if later is :barrier(_) { continue }
+    now = timeline.apply(now, later) catch _ { break }
+    expected.push(later)
+  }
+
+  while expected.last() == :step { expected.pop() }
+  expect tape.branch(moment, :barrier(is_on)) == Tape { ..tape, events: expected }
 }

@@ -1,4 +1,5 @@
 import ./heaps { heap_of }
+import ./sessions { session }
 
 // Variable 0 holds the list 1, 2, 3, 4.
 fn list() -> Heap {
@@ -63,7 +64,7 @@ fn slot_among(holders: [Id], number: u8, is_second: Bool) -> Slot {
 }
 
 // This shares no code with the search that it checks.
-fn slowly_reachable(heap: Heap) -> Set<Id> {
+pub fn slowly_reachable(heap: Heap) -> Set<Id> {
   var reached = Set.of(heap.variables)
   for _ in heap.objects {
     for slot, target in heap.links {
@@ -75,7 +76,7 @@ fn slowly_reachable(heap: Heap) -> Set<Id> {
 }
 
 // Lets the collector run on undisturbed, and says whether it frees `id` while it's in use.
-fn is_on_course_to_lose(take collector: Collector, id: Id) -> Bool {
+pub fn is_on_course_to_lose(take collector: Collector, id: Id) -> Bool {
   is_in_use = slowly_reachable(collector.heap).has(id)
   while collector.phase == :marking { collector.step() }
   is_in_use and not collector.heap.has(id)
@@ -96,8 +97,20 @@ test "in any session, the losses are those that a plain search sees, and the bla
 
   while timeline.moments[timeline.events.size].phase == :marking { timeline.add(:step) }
   expect not timeline.moments[timeline.events.size].heap.has(5)
+  expect_fair_blame(timeline)
+}
 
-  for n in 0..timeline.events.size {
+test "the blame is also fair in sessions that lose a lot, over several collections" (seed: u32) {
+  expect_fair_blame(session(seed))
+}
+
+fn expect_fair_blame(timeline: Timeline) {
+  for n, event in timeline.events {
+    if event is :sketch(:erase(_)) {
+      expect timeline.losses(n).is_empty()
+      continue
+    }
+
     (before, after) = (timeline.moments[n], timeline.moments[n + 1])
     lost = slowly_reachable(before.heap).keys().filter(id => not after.heap.has(id))
     expect timeline.losses(n).map(loss => loss.object).sorted() == lost.sorted()

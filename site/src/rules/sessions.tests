@@ -1,0 +1,70 @@
+// Random sessions for other tests to check. Evenly random changes seldom lose anything, so these
+// favor giving a black holder something white, and then cutting the other ways to it.
+import random { Rng }
+import ./collector { Collector }
+import ./heap { Heap }
+import ./heaps { heap_of }
+import ./paths { Id, Slot }
+import ./timeline { Culprit, Event, Timeline, apply }
+
+const session_length = 40
+pub const most_ids = 9 + session_length
+
+// Variable 0 holds a tree of six objects, and 7 and 8 are a cycle of garbage.
+pub fn session(seed: u32) -> Timeline {
+  drawing = heap_of(
+    [0],
+    [1, 2, 3, 4, 5, 6, 7, 8],
+    [(0, 0, 1), (1, 0, 2), (2, 0, 3), (2, 1, 4), (3, 0, 5), (4, 0, 6), (7, 0, 8), (8, 0, 7)],
+  )
+  var rng = random.new(seed), now = Collector(drawing, false), events = List<Event>()
+  for n in 0..session_length {
+    event = random_event(edit rng, now, 9 + n) else Event.step
+    now = apply(now, event) catch _ { continue }
+    events.push(event)
+  }
+
+  Timeline(drawing, false, events)
+}
+
+fn random_event(edit rng: Rng, now: Collector, new_id: Id) -> Event? {
+  heap = now.heap
+  slot = random_slot(edit rng, heap, try rng.choice(heap.variables + heap.objects))
+  black_slot = random_slot(edit rng, heap, rng.choice(now.black) else slot.holder)
+  white = heap.reachable().filter(id => heap.objects.has(id) and now.color(id) == :white)
+  unscanned = heap.links.keys().filter(from => now.gray.has(from.holder))
+  is_vacant = not heap.links.has(black_slot)
+  match rng.below(40) {
+    0..=11 if is_vacant => :change(:point(black_slot, try rng.choice(white)))
+    12..=15 => :change(:clear(try rng.choice(unscanned)))
+    16..=21 if is_vacant => :change(:move(try rng.choice(unscanned), black_slot))
+    22..=24 if not heap.links.has(slot) => :change(:create(slot, new_id))
+    25 => :change(:point(slot, try rng.choice(heap.objects)))
+    26 => :change(:clear(slot))
+    27 => :sketch(if rng.chance(0.5) { :add_variable(new_id) } else { :add_object(new_id) })
+    28 => :sketch(:erase(slot.holder))
+    29 => :barrier(not now.has_barrier)
+    else => :step
+  }
+}
+
+fn random_slot(edit rng: Rng, heap: Heap, holder: Id) -> Slot {
+  Slot { holder, field: if heap.variables.has(holder) { 0 } else { rng.below(paths.most_fields) } }
+}
+
+// The other tests would pass and show little if this stopped being so.
+test "the sessions reach the tangled cases" {
+  var reports = List<List<Culprit>>()
+  for seed in 0..200 {
+    played = session(u32(seed))
+    for n, event in played.events {
+      if event == :step and played.moments[n].next_step() == :sweep {
+        reports.push(played.report(n + 1))
+      }
+    }
+  }
+
+  expect reports.count(report => report.size > 1) >= 10
+  expect reports.count(report => report.any(culprit => culprit.missed_writes.size > 1)) >= 10
+  expect reports.count(report => Set.of(report.map(it => it.losses[0].freed_at)).size > 1) >= 10
+}
