@@ -1,4 +1,4 @@
-import test_tabs { css, open_tab, wait }
+import test_tabs { BrowserTab, css, open_tab, wait }
 import ./reading { click_times, colors, fated, stroke }
 
 with test_tabs
@@ -12,9 +12,11 @@ test "stepping through the first lesson shades the heap, and loses C" {
   click_times(tab, "Next", 2)
   expect stroke(tab, "A.last → C") == "missed" and stroke(tab, "B.next → C") is none
   expect fated(tab, "hidden") == "C"
+  expect tab.texts(css(".board .fate")) == ["hidden!", "unreachable", "unreachable"]
   click_times(tab, "Next", 2)
   expect colors(tab) == " |  | A B" and fated(tab, "lost") == "C" and fated(tab, "freed") == "D E"
   expect stroke(tab, "A.last → C") == "dangling"
+  expect tab.texts(css(".board .fate")) == ["wrongly freed!", "freed", "freed"]
   tab.click("Back")
   expect colors(tab) == "C D E |  | A B"
 }
@@ -40,6 +42,55 @@ test "replaying with the barrier on makes the same changes, and keeps C" {
   expect tab.texts(css(".queue li")) == ["B", "C"] and stroke(tab, "B.next → C") is none
   click_times(tab, "Next", 3)
   expect colors(tab) == " |  | A B C" and tab.count(css(".losses")) == 0
+}
+
+test "a replay can be undone" {
+  tab = open_tab("/")
+  click_times(tab, "Next", 6)
+  tab.click("Replay with the barrier on")
+  tab.click("Undo")
+  expect fated(tab, "lost") == "C" and barrier(tab) == "off"
+}
+
+// What the barrier's label says, which its switch has to agree with.
+fn barrier(tab: BrowserTab) -> Text {
+  word = tab.texts(css(".barrier b")).join("")
+  expect tab.is_checked("Write barrier") == (word == "on")
+  word
+}
+
+test "the switch and its key turn the barrier both ways, and Undo turns it back" {
+  tab = open_tab("/")
+  click_times(tab, "Next", 2)
+  for word in ["on", "off"] {
+    tab.click("Write barrier")
+    expect barrier(tab) == word and tab.texts(css(".commentary strong")) == ["Barrier {word}"]
+  }
+
+  tab.press("escape")
+  for word in ["on", "off"] {
+    tab.press("b")
+    expect barrier(tab) == word and tab.texts(css(".commentary strong")) == ["Barrier {word}"]
+  }
+
+  for word in ["on", "off", "on", "off"] {
+    tab.click("Undo")
+    expect barrier(tab) == word
+  }
+
+  expect tab.is_disabled("Undo")
+}
+
+test "the barrier stays on through later collections and a reload" {
+  tab = open_tab("/")
+  tab.click("Write barrier")
+  for _ in 0..10 {
+    tab.click("Next")
+    expect barrier(tab) == "on"
+  }
+
+  tab.reload()
+  expect barrier(tab) == "on" and colors(tab) == " | B C | A"
 }
 
 test "playing stops at the sweep, or as soon as the teacher takes over" {

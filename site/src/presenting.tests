@@ -22,6 +22,7 @@ test "a presentation goes through the bookmarks by key, and stops at each end" {
   press_all(tab, ["end", "right"])
   expect position(tab) == "7 / 7"
     and caption(tab) == "This time C survives, and only the garbage goes."
+  expect tab.texts(css(".commentary strong")) == ["Sweep"] and tab.count(css(".losses")) == 0
   press_all(tab, ["pageup", "left"])
   expect fated(tab, "lost") == "C"
   press_all(tab, ["home", "escape"])
