@@ -1,5 +1,5 @@
 import test_tabs { css, open_tab }
-import ./reading { click_times, colors, fated, select, stroke }
+import ./reading { click_times, colors, fated, moment, select, stroke }
 
 with test_tabs
 
@@ -79,6 +79,8 @@ test "a change in the past says that it has dropped later ones, and Undo brings 
   tab.click("Back")
   tab.click("Drop the later moments")
   expect tab.texts(css(".beads button")) == ["0", "1"]
+  tab.click("Undo")
+  expect tab.texts(css(".beads button")) == ["0", "1", "2"] and moment(tab) == "1"
 }
 
 test "a board that's full says so" {

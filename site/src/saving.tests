@@ -31,6 +31,20 @@ test "a new lesson leaves the others alone, and so does its Undo" {
   expect colors(tab) == "A |  | "
 }
 
+test "Undo can't bring in another lesson, after going to one or deleting one" {
+  tab = open_tab("/")
+  choose(tab, "New from an example")
+  tab.click("Cycles")
+  tab.click("Add an object")
+  expect colors(tab) == "A Ana Bia Eco X Y Z |  | " and not tab.is_disabled("Undo")
+  choose(tab, "The lost object")
+  expect tab.is_disabled("Undo")
+  tab.click("Add an object")
+  choose(tab, "Delete this lesson…")
+  tab.click("Delete")
+  expect tab.value("Title of the lesson") == "Cycles" and tab.is_disabled("Undo")
+}
+
 test "a lesson is only deleted after a yes" {
   tab = open_tab("/")
   choose(tab, "Delete this lesson…")

@@ -31,6 +31,21 @@ test "stepping on from a bookmark leads to the next" {
   expect lesson.previous_bookmark() == 0 and lesson.next_bookmark() == 1
 }
 
+test "before every bookmark, the next is the first" {
+  var lesson = told_twice()
+  lesson.go_to(0)
+  expect lesson.next_bookmark() == 0 and lesson.previous_bookmark() is none
+}
+
+test "bookmarks that are put out of the story's order are gone through as they're listed" {
+  var lesson = told_twice()
+  lesson.bookmarks.swap(0, 1)
+  for position in 0..2 {
+    lesson.visit(position)
+    expect lesson.bookmark_passed() == position and lesson.next_bookmark() == position + 1
+  }
+}
+
 test "a new bookmark goes where it belongs in the story, and a moment has just one" {
   var lesson = told_twice()
   lesson.visit(1)

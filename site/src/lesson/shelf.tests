@@ -24,6 +24,23 @@ test "a lesson that has been tampered with isn't read" {
   }
 }
 
+test "a lesson isn't read if only a bookmark's tape can't be played" {
+  var lesson = Example.lost_object.lesson()
+  lesson.bookmarks[6].tape.events.insert(1, :sketch(:erase(1)))
+  expect read_lesson(json.encode(lesson)) is none
+}
+
+test "a shelf isn't read if any lesson is damaged, or two share an id" {
+  var shelf = Shelf.of(Lesson.blank("One"))
+  shelf.add(Example.cycles.lesson())
+  expect read_shelf(json.encode(shelf)) == shelf
+
+  var damaged = copy shelf, twins = copy shelf
+  damaged.entries[1].lesson.figures.pop()
+  twins.entries[1].id = 0
+  expect read_shelf(json.encode(damaged)) is none and read_shelf(json.encode(twins)) is none
+}
+
 test "removing the last lesson leaves the spare one" {
   var shelf = Shelf.of(Lesson.blank("One"))
   shelf.add(Lesson.blank("Two"))
