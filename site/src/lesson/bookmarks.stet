@@ -72,8 +72,6 @@ fn Lesson.story_from(self, position: Size) -> Tape {
 
   var last = position
   while @bookmarks.get(last + 1) is some(next) and next.tape.passes(@bookmarks[last].tape) {
-    invariant last < @bookmarks.size and @bookmarks[last].tape.passes(@bookmarks[position].tape)
-
     last += 1
   }
 

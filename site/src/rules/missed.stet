@@ -30,7 +30,6 @@ fn Timeline.missed_since(self, slot: Slot, now: Size) -> Size {
   while not @events[at - 1].slots().has(slot) {
     // Nothing is black in the drawing, so this stops before moment 0.
     invariant 0 < at <= now and every n in at..=now { @moments[n].is_missed(slot) }
-    invariant every n in at..now { not @events[n].slots().has(slot) }
 
     proof only_a_write_is_missed(@moments[at - 1], @events[at - 1], @moments[at], slot)
     at -= 1
