@@ -6,11 +6,18 @@ part of timeline
 // until moment `until`, nothing else was written there, and it led from black to white.
 pub spec fn Timeline.stands_unseen(self, slot: Slot, at: Int, until: Int) -> Bool {
   0 < at <= until < @moments.size
-    and @events[at - 1].slots().has(slot)
+    and @events[at - 1].stores_in(slot)
     and @moments[at - 1].phase == :marking
     and not @moments[at - 1].has_barrier
     and (every n in at..until { not @events[n].slots().has(slot) })
     and every n in at..=until { @moments[n].is_missed(slot) }
+}
+
+spec fn Event.stores_in(self, slot: Slot) -> Bool {
+  match self {
+    :change(:point(to, _)) | :change(:move(_, to)) => to == slot
+    else => false
+  }
 }
 
 // The write that led to moment `at` was a way to the lost object as it was hidden.
@@ -43,7 +50,7 @@ fn Timeline.missed_since(self, slot: Slot, now: Size) -> Size {
 proof fn only_a_write_is_missed(before: Collector, event: Event, after: Collector, slot: Slot) {
   require can_happen(before, event) and comes_of(before, event, after) and after.is_missed(slot)
   claim before.phase == :marking and not before.has_barrier
-  claim event.slots().has(slot) or before.is_missed(slot)
+  claim if event.slots().has(slot) { event.stores_in(slot) } else { before.is_missed(slot) }
 }
 
 // Lists just the missed writes for a loss, by the moments that came of them. There's always one.

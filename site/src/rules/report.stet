@@ -8,6 +8,8 @@ pub data Culprit { key hidden_at: Size, losses: List<Loss>, missed_writes: List<
 // The third rule, as the page shows it.
 pub fn Timeline.report(self, now: Size) -> List<Culprit> {
   require now < @moments.size
+  claim never panics
+  claim terminates
 
   // Whatever this collection has wrongly freed is in it.
   claim every n in 0..now {
