@@ -1,4 +1,4 @@
-// What each event has to make of a moment. The code that does it shares nothing with these.
+// What each event has to make of a moment. No code calls these, so a slip in it breaks a proof.
 part of collector
 
 pub spec fn Collector.steps_to(self, after: Collector) -> Bool {
