@@ -32,6 +32,9 @@ pub spec fn Timeline.is_missed_write(self, at: Int, loss: Loss) -> Bool {
 fn Timeline.missed_since(self, slot: Slot, now: Size) -> Size {
   proved require now < @moments.size and @moments[now].is_missed(slot)
   claim @stands_unseen(slot, result, now)
+  claim every other: Int {
+    if @stands_unseen(slot, other, now) { other == result }
+  }
 
   var at = now
   while not @events[at - 1].slots().has(slot) {
@@ -60,7 +63,15 @@ pub fn Timeline.missed_writes(self, loss: Loss) -> List<Size> {
   claim not result.is_empty()
 
   var writes = List<Size>()
-  for slot in @moments[loss.hidden_at].missed_ways_to(loss.object) {
+  ways = @moments[loss.hidden_at].missed_ways_to(loss.object)
+  for done, slot in ways {
+    // There's one write for each way so far.
+    invariant writes.size == done and every i in 0..done {
+      @stands_unseen(ways[i], writes[i], loss.hidden_at) and every other: Int {
+        if @stands_unseen(ways[i], other, loss.hidden_at) { other == writes[i] }
+      }
+    }
+
     writes.push(@missed_since(slot, loss.hidden_at))
   }
 
