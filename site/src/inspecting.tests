@@ -32,6 +32,15 @@ test "a new name shows at every moment, is undone whole, and can't be blank" {
   expect colors(tab) == "A B C D E |  | " and tab.is_disabled("Undo")
 }
 
+test "a new name that begins as the old one did can be undone" {
+  tab = open_tab("/")
+  select(tab, "A")
+  tab.type("Name", "Ana")
+  expect colors(tab) == "Ana B C D E |  | " and not tab.is_disabled("Undo")
+  tab.click("Undo")
+  expect colors(tab) == "A B C D E |  | "
+}
+
 test "a choice that's refused goes back to what's true, and says why" {
   tab = open_tab("/")
   tab.click("Next")
