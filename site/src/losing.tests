@@ -1,14 +1,12 @@
 // The report on lost objects, for stories that are more tangled than the first lesson's.
-import json
-import test_tabs { BrowserTab, css, open_tab }
+import test_tabs { BrowserTab, css }
 import ./lesson/figure { Figure, Place }
 import ./lesson/lesson { Lesson }
-import ./lesson/shelf { Shelf }
 import ./lesson/tape { Tape }
 import ./rules/heaps { heap_of }
 import ./rules/paths { Field, Id, Slot }
 import ./rules/timeline { Event }
-import ./reading { click_times, colors, fated, moment }
+import ./reading { click_times, colors, fated, moment, open_on }
 
 with test_tabs
 
@@ -32,11 +30,7 @@ fn open_at_sweep(changes: [Event]) -> BrowserTab {
   drawing = heap_of([0], [1, 2, 3, 4, 5], [(0, 0, 1), (1, 0, 2), (2, 0, 3), (2, 1, 4), (3, 0, 5)])
   var tape = Tape { drawing, has_barrier: false, events: List.filled(2, Event.step) + changes }
   while tape.timeline().moments[tape.events.size].phase == :marking { tape.events.push(:step) }
-  lesson = Lesson { title: "Tangled", figures, tape, now: tape.events.size }
-  tab = open_tab("/")
-  tab.store(:local, "gc-lessons", json.encode(Shelf.of(lesson)))
-  tab.reload()
-  tab
+  open_on(Lesson { title: "Tangled", figures, tape, now: tape.events.size })
 }
 
 fn report(tab: BrowserTab) -> List<Text> { tab.texts(css(".losses li")) }

@@ -1,5 +1,21 @@
 // Reading the board back, for the page's tests.
-import test_tabs { BrowserTab, css }
+import json
+import test_tabs { BrowserTab, css, open_tab }
+import ./lesson/lesson { Lesson }
+import ./lesson/shelf { Shelf, read_shelf }
+
+pub fn open_on(lesson: Lesson, browser: Str = "tab") -> BrowserTab {
+  tab = open_tab("/", browser: browser)
+  tab.store(:local, "gc-lessons", json.encode(Shelf.of(lesson)))
+  tab.reload()
+  tab
+}
+
+// The open lesson, as the browser has it.
+pub fn saved(tab: BrowserTab) -> Lesson {
+  shelf = read_shelf(tab.stored(:local, "gc-lessons") else "") else panic("a shelf has been saved")
+  shelf.open().lesson
+}
 
 // The names of the objects that are drawn with this fill, as in "A B".
 pub fn filled(tab: BrowserTab, fill: Str) -> Text {
