@@ -41,6 +41,8 @@ pub fn commit(changed: Lesson) {
 
 // The same for a key that's typed in a field, where a run of keys is undone together.
 pub fn commit_typing(field: Str, changed: Lesson) {
+  // A key that changes nothing records no step, so it can't begin a run.
+  if changed == @lesson { return }
   if @typing_in == field { show(changed) } else { commit(changed) }
   @typing_in = field
 }
