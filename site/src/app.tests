@@ -156,3 +156,17 @@ test "Next says what it will do, and the beads say when something is hidden" {
   expect tab.texts(css(".beads .hiding")) == ["4", "5"]
   expect tab.texts(css(".beads li:has(.flag)")) == ["0", "2", "3", "4", "6"]
 }
+
+test "a replay or a switch that drops a later change says so, and Undo brings it back" {
+  for control in ["Replay with the barrier on", "Write barrier"] {
+    tab = open_tab("/", browser: control)
+    click_times(tab, "Next", 7)
+    tab.click("Add an object")
+    if control == "Write barrier" { tab.click("Moment 2: Scan A") }
+    tab.click(control)
+    expect tab.count(css("[aria-label$='Draw F']")) == 0
+    expect tab.texts(css(".toast")) == ["Your later changes were dropped. Undo brings them back."]
+    tab.click("Undo")
+    expect tab.count(css("[aria-label$='Draw F']")) == 1
+  }
+}

@@ -99,3 +99,14 @@ test "the board is larger in a presentation, and holds still from one bookmark t
     expect tab.bounding_box(card("A")) == large
   }
 }
+
+test "a drawing that a presentation leaves behind is mentioned afterward, off the recording" {
+  tab = open_tab("/")
+  press_all(tab, ["o", "p", "right"])
+  expect colors(tab) == "A B C D E |  | " and tab.count(css(".toast")) == 0
+  tab.press("escape")
+  expect tab.texts(css(".toast"))
+    == ["You left changes that weren't bookmarked. Undo brings them back."]
+  tab.click("Undo")
+  expect colors(tab) == "A B C D E F |  | "
+}
