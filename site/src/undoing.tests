@@ -1,7 +1,7 @@
 import messages
-import test_tabs { BrowserTab, css, role }
+import test_tabs { BrowserTab, css, role, wait }
 import ./lesson/examples { Example }
-import ./reading { open_on, saved }
+import ./reading { click_times, open_on, saved }
 
 with test_tabs
 with Intl = messages.English {}
@@ -61,5 +61,45 @@ test "one Undo takes back just the latest edit, whatever it was, and Redo restor
     expect saved(tab) == before
     tab.click("Redo")
     expect saved(tab) == after
+  }
+}
+
+// Numbers are taken modulo what there is to choose from.
+type Detour = switch_at(u8) | draw_at(u8) | replay | visit(u8) | present(u8)
+type Detours = List<Detour> where it.size <= 4
+
+fn take_detour(tab: BrowserTab, detour: Detour) {
+  lesson = saved(tab)
+  match detour {
+    :switch_at(n) | :draw_at(n) => {
+      tab.click(css("#moment-{Int(n) % (lesson.tape.events.size + 1)}"))
+      tab.click(if detour is :switch_at(_) { "Write barrier" } else { "Add a variable" })
+    }
+    :replay => if tab.count(css(".losses")) > 0 { tab.click("Replay with the barrier on") }
+    :visit(n) => {
+      tab.click(role(:tab, "Bookmarks"))
+      tab.click("Go to bookmark {1 + Int(n) % lesson.bookmarks.size}")
+    }
+    :present(n) => {
+      tab.click("Present")
+      click_times(tab, "Previous bookmark", Int(n) % 3)
+      click_times(tab, "Next bookmark", Int(n) / 3 % 3)
+      wait(1m)
+      tab.click("Stop presenting")
+    }
+  }
+}
+
+test "no change that the teacher made goes from the lesson without a word" (detours: Detours) {
+  tab = open_on(Example.lost_object.lesson())
+  click_times(tab, "Next", 7)
+  for control in ["Add a variable", "Add an object", "Write barrier"] { tab.click(control) }
+  for detour in detours {
+    wait(1m)
+    made = saved(tab).tape.events.filter(event => event != :step)
+    take_detour(tab, detour)
+    kept = saved(tab).tapes().flat_map(tape => tape.events)
+    expect made.all(event => kept.has(event))
+      or tab.count(css(".toast"), showing: "Undo brings them back.") == 1
   }
 }
