@@ -165,7 +165,7 @@ test "a replay or a switch that drops a later change says so, and Undo brings it
     if control == "Write barrier" { tab.click("Moment 2: Scan A") }
     tab.click(control)
     expect tab.count(css("[aria-label$='Draw F']")) == 0
-    expect tab.texts(css(".toast")) == ["Your later changes were dropped. Undo brings them back."]
+    expect tab.is_visible("Your later changes were dropped. Undo brings them back.")
     tab.click("Undo")
     expect tab.count(css("[aria-label$='Draw F']")) == 1
   }

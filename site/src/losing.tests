@@ -55,7 +55,7 @@ test "a replay starts before the first of the writes that lost anything" {
   tab = open_at_sweep(two_culprits)
   tab.click("Replay with the barrier on")
   expect moment(tab) == "3" and colors(tab) == "C D E | B | A"
-  expect tab.texts(css(".next span")) == ["A.b = C"]
+  expect tab.texts(css(".next span")) == ["A.b = C"] and tab.count(css(".toast")) == 0
   click_times(tab, "Next", 9)
   expect colors(tab) == " |  | A B C D E" and report(tab).is_empty()
 }

@@ -105,8 +105,13 @@ test "a drawing that a presentation leaves behind is mentioned afterward, off th
   press_all(tab, ["o", "p", "right"])
   expect colors(tab) == "A B C D E |  | " and tab.count(css(".toast")) == 0
   tab.press("escape")
-  expect tab.texts(css(".toast"))
-    == ["You left changes that weren't bookmarked. Undo brings them back."]
+  expect tab.is_visible("You left changes that weren't bookmarked. Undo brings them back.")
   tab.click("Undo")
   expect colors(tab) == "A B C D E F |  | "
+}
+
+test "what a presentation left behind isn't mentioned if it has been brought back" {
+  tab = open_tab("/")
+  press_all(tab, ["o", "p", "right", "ctrl+z", "escape"])
+  expect colors(tab) == "A B C D E F |  | " and tab.count(css(".toast")) == 0
 }

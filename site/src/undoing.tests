@@ -84,7 +84,7 @@ fn take_detour(tab: BrowserTab, detour: Detour) {
       tab.click("Present")
       click_times(tab, "Previous bookmark", Int(n) % 3)
       click_times(tab, "Next bookmark", Int(n) / 3 % 3)
-      wait(1m)
+      wait(10s)
       tab.click("Stop presenting")
     }
   }
@@ -95,7 +95,7 @@ test "no change that the teacher made goes from the lesson without a word" (deto
   click_times(tab, "Next", 7)
   for control in ["Add a variable", "Add an object", "Write barrier"] { tab.click(control) }
   for detour in detours {
-    wait(1m)
+    wait(10s)
     made = saved(tab).tape.events.filter(event => event != :step)
     take_detour(tab, detour)
     kept = saved(tab).tapes().flat_map(tape => tape.events)

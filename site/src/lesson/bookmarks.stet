@@ -87,3 +87,12 @@ pub fn Lesson.remembers(self, tape: Tape) -> Bool {
   handmade = tape.handmade()
   @tape.passes(handmade) or @has_bookmarked(handmade)
 }
+
+// Whether something that the teacher did since the drawing, on `tape`, has gone from this lesson.
+// A change that a switch of the barrier has only put at another moment hasn't.
+pub fn Lesson.has_dropped_from(self, tape: Tape) -> Bool {
+  if @remembers(tape) { return false }
+  tape.events
+    .filter(event => event != :step)
+    .any(event => @tape.events.count(it => it == event) < tape.events.count(it => it == event))
+}

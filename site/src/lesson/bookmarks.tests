@@ -71,3 +71,16 @@ test "a field stays if only a bookmark uses it" {
   lesson.act(:change(:clear(Slot { holder: 2 })))
   expect not lesson.can_remove_field(2)
 }
+
+test "a switch in the past only counts as dropping what it couldn't keep" {
+  var lesson = sample()
+  for event in [Event.step, let_go, Event.barrier(false)] { lesson.act(event) }
+  story = lesson.tape
+  lesson.go_to(1)
+  lesson.act(:barrier(false))
+  expect lesson.tape.events == [:step, :barrier(false), let_go]
+  expect not lesson.has_dropped_from(story)
+  lesson.go_to(0)
+  lesson.act(:barrier(false))
+  expect lesson.tape.events == [:step, let_go] and lesson.has_dropped_from(story)
+}

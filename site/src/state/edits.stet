@@ -23,7 +23,7 @@ Say is translated
 pub fn act(event: Event) {
   var changed = copy desk.lesson
   changed.act(event) catch refusal { return explain(refusal) }
-  if event is :barrier(_) { desk.commit(changed) } else { commit_branch(changed) }
+  commit_branch(changed)
 }
 
 // Draws an object or a variable, at a point or wherever there's room. An object that's made for a
@@ -89,13 +89,13 @@ pub fn drop_later_moments() {
 pub fn replay_with_barrier() {
   var changed = copy desk.lesson
   changed.replay_with_barrier()
-  desk.commit(changed)
+  commit_branch(changed)
 }
 
-// A change in the past drops what came after it, which is worth a word if it was made by hand.
+// Going another way in the past can drop what came after, which is worth a word if it was made by
+// hand.
 fn commit_branch(changed: Lesson) {
-  was_made_by_hand = not desk.tape.handmade().events.is_empty()
-  if was_made_by_hand and not changed.remembers(desk.tape) { toasts.show(say(:dropped)) }
+  if changed.has_dropped_from(desk.tape) { toasts.show(say(:dropped)) }
   desk.commit(changed)
 }
 

@@ -2,6 +2,7 @@
 import messages
 import extra/sortable
 import widgets/toasts
+import ../lesson/tape { Tape }
 import ./desk
 import ./screen
 
@@ -10,6 +11,9 @@ table Say     | text: Literal? {
 }
 
 Say is translated
+
+// What has been left behind, and not yet mentioned.
+var left_behind: List<Tape> = []
 
 pub live all = desk.lesson.bookmarks
 
@@ -49,8 +53,16 @@ pub fn visit(position: Size) {
   var moved = copy desk.lesson
   moved.visit(position)
   if moved.remembers(desk.tape) { return desk.show(moved) }
+  @left_behind.push(desk.tape)
   desk.commit(moved)
-  if not screen.is_presenting { toasts.show(say(:left_behind)) }
+}
+
+// A notice would spoil a recording, so it waits until the presentation is over.
+task mention_what_was_left {
+  run while not screen.is_presenting and not @left_behind.is_empty()
+
+  if not @left_behind.all(tape => desk.lesson.remembers(tape)) { toasts.show(say(:left_behind)) }
+  @left_behind.clear()
 }
 
 // A lesson with no bookmarks is presented a step at a time.
