@@ -72,3 +72,17 @@ test "a replay starts before the first of two missed writes to one object" {
   tab.click("Replay with the barrier on")
   expect moment(tab) == "3" and tab.texts(css(".next span")) == ["A.b = C"]
 }
+
+// A takes C, D and E, and then their other holders let go of one at a time.
+const three_culprits: List<Event> = [
+  point(1, 1, 3), point(1, 2, 4), point(1, 3, 5), clear(3, 0), clear(2, 1), clear(2, 0),
+]
+
+test "a presentation shows the last line of a long report, with no scrolling" {
+  tab = open_at_sweep(three_culprits)
+  tab.resize(900, 900)
+  tab.press("p")
+  (list, last) =
+    (tab.bounding_box(css(".losses ul")), tab.bounding_box(css(".losses li:last-child")))
+  expect report(tab).size == 3 and last.y + last.height <= list.y + list.height + 1.0
+}

@@ -115,3 +115,11 @@ test "what a presentation left behind isn't mentioned if it has been brought bac
   press_all(tab, ["o", "p", "right", "ctrl+z", "escape"])
   expect colors(tab) == "A B C D E F |  | " and tab.count(css(".toast")) == 0
 }
+
+test "a caption of four lines is shown whole" {
+  tab = open_tab("/")
+  tab.resize(1280, 720)
+  tab.type("Caption", "Três cores:\nbranco: não visto\ncinza: na fila\npreto: examinado")
+  tab.click("Present")
+  expect tab.bounding_box(css(".caption")).height >= 4.0 * 29.0
+}
