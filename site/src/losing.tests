@@ -1,12 +1,14 @@
 // The report on lost objects, for stories that are more tangled than the first lesson's.
+import json
 import test_tabs { BrowserTab, css }
 import ./lesson/figure { Figure, Place }
 import ./lesson/lesson { Lesson }
+import ./lesson/shelf { Shelf }
 import ./lesson/tape { Tape }
 import ./rules/heaps { heap_of }
 import ./rules/paths { Field, Id, Slot }
 import ./rules/timeline { Event }
-import ./reading { click_times, colors, fated, moment, open_on }
+import ./reading { click_times, colors, fated, moment, open_on, saved }
 
 with test_tabs
 
@@ -85,4 +87,35 @@ test "a presentation shows the last line of a long report, with no scrolling" {
   (list, last) =
     (tab.bounding_box(css(".losses ul")), tab.bounding_box(css(".losses li:last-child")))
   expect report(tab).size == 3 and last.y + last.height <= list.y + list.height + 1.0
+}
+
+// All that `inner` matches is between the top and the bottom of `outer`.
+fn fits(tab: BrowserTab, inner: Str, outer: Str) -> Bool {
+  frame = tab.bounding_box(css(outer))
+  tab.bounding_boxes(css(inner))
+    .all(box => frame.y - 1.0 <= box.y and box.y + box.height <= frame.y + frame.height + 1.0)
+}
+
+test "whatever the caption and the window, a presentation shows all its words, and the board" {
+  set_time_limit(120s)
+  tab = open_at_sweep(three_culprits)
+  tab.press("m")
+  var lesson = saved(tab)
+  captions = [2, 3, 4, 8, 9, 140].map(count => "a\n".repeat(count))
+    + [8, 26, 27, 56].map(count => "WWWW ".repeat(count))
+    + ["{"W".repeat(266)}{"\na".repeat(7)}"]
+  tab.press("escape")
+  tab.press("p")
+  for caption in captions {
+    lesson.bookmarks[0].caption = caption
+    tab.store(:local, "gc-lessons", json.encode(Shelf.of(lesson)))
+    expect tab.texts(css(".caption")) == [caption.replace("\n", " ").trim()]
+    for (width, height) in [(1280, 720), (1024, 768), (1920, 1080), (390, 800)] {
+      tab.resize(width, height)
+      expect fits(tab, ".caption span", ".caption") and fits(tab, ".losses li", ".losses ul")
+      expect fits(tab, ".caption, .losses", ".presentation")
+      expect tab.bounding_box(css(".presentation")).height == F64(height)
+      expect tab.bounding_box(css(".board")).height >= F64(height) / 6.0
+    }
+  }
 }

@@ -48,7 +48,7 @@ pub view Presentation() {
       class.long={@caption.char_count() > 130 or @caption.lines().size > 2}
       aria-live="polite"
     >
-      {@caption}
+      <span>{@caption}</span>
     </p>
   </main>
 }
