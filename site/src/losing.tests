@@ -101,9 +101,9 @@ test "whatever the caption and the window, a presentation shows all its words, a
   tab = open_at_sweep(three_culprits)
   tab.press("m")
   var lesson = saved(tab)
-  captions = [2, 3, 4, 8, 9, 140].map(count => "a\n".repeat(count))
+  captions = [2, 3, 4, 6, 7, 8, 9, 140].map(count => "a\n".repeat(count))
     + [8, 26, 27, 56].map(count => "WWWW ".repeat(count))
-    + ["{"W".repeat(266)}{"\na".repeat(7)}"]
+    + [5, 7].map(count => "W".repeat(280 - 2 * count) + "\na".repeat(count))
   tab.press("escape")
   tab.press("p")
   for caption in captions {

@@ -1,5 +1,6 @@
-/* Everything is sized by the window, and each band has a fixed height, so that the board holds
-   still for the recording. */
+/* Everything is sized by the window, and each band has room to spare, so that the board holds still
+   for the recording. A recording can't be scrolled, so a band that needs more takes it from the
+   board. */
 .presentation {
   position: relative;
   display: flex;
@@ -17,17 +18,17 @@ h1 { overflow: hidden; margin: 0; color: var(--chalk); font-size: 1.2em; text-ov
 .account { display: grid; flex: none; min-height: 3.7em; background: #00000038 }
 .account :global(.commentary) { min-height: 0; padding-block: 0.2em }
 .account :global(.losses) { padding-block: 0.2em; line-height: 1.4 }
+.account :global(.losses ul) { max-height: none }
 
 .caption {
   display: grid;
   flex: none;
-  align-content: safe center;
+  align-content: center;
   margin: 0;
-  overflow-y: auto;
   overflow-wrap: anywhere;
   --size: 1.85;
-  height: calc(5.4em / var(--size));
-  padding: 0 4vw;
+  min-height: calc(5.4em / var(--size));
+  padding: 0.15em 4vw;
   font-size: calc(1em * var(--size));
   font-weight: 600;
   line-height: 1.22;
@@ -37,6 +38,7 @@ h1 { overflow: hidden; margin: 0; color: var(--chalk); font-size: 1.2em; text-ov
 }
 
 .caption.long { --size: 1.35 }
+.caption.run-together { white-space: normal }
 
 .controls { display: flex; align-items: center; margin-right: -0.6em; color: #a9c7bc; font-size: 0.8em }
 .controls button { color: inherit }
@@ -63,7 +65,8 @@ h1 { overflow: hidden; margin: 0; color: var(--chalk); font-size: 1.2em; text-ov
 @media (max-width: 52rem) and (orientation: portrait) {
   header { flex-direction: column; align-items: stretch }
   .account { min-height: 8.5em }
-  .caption, .caption.long { --size: 1.3; height: 8em }
+  .caption { --size: 1.3; min-height: calc(10.4em / var(--size)) }
+  .caption.long { --size: 1 }
   .controls { justify-content: space-between }
   .hint { display: none }
 }

@@ -21,6 +21,9 @@ table Say                           | text: Literal? {
 
 Say is translated
 
+// More lines than this would leave no room for the board, so they're run together.
+const most_caption_lines = 6
+
 pub view Presentation() {
   live caption = if slides.here is some(position) {
     slides.all[position].caption.trim()
@@ -46,6 +49,7 @@ pub view Presentation() {
     <p
       class="caption"
       class.long={@caption.char_count() > 130 or @caption.lines().size > 2}
+      class.run-together={@caption.lines().size > most_caption_lines}
       aria-live="polite"
     >
       <span>{@caption}</span>
