@@ -123,3 +123,12 @@ test "a caption of four lines is shown whole" {
   tab.click("Present")
   expect tab.bounding_box(css(".caption")).height >= 4.0 * 29.0
 }
+
+test "a lost object is still traced after its sweep, beside what has just happened" {
+  tab = open_tab("/")
+  click_times(tab, "Next", 7)
+  tab.press("p")
+  expect fated(tab, "lost") == "C"
+    and tab.texts(css(".commentary strong")) == ["End the collection"]
+  expect tab.count(css(".losses"), showing: "Hidden by B.next = null") == 1
+}
