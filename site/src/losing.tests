@@ -7,6 +7,7 @@ import ./lesson/shelf { Shelf }
 import ./lesson/tape { Tape }
 import ./rules/heaps { heap_of }
 import ./rules/paths { Field, Id, Slot }
+import ./rules/sessions { most_ids, session }
 import ./rules/timeline { Event }
 import ./reading { click_times, colors, fated, moment, open_on, saved }
 
@@ -118,4 +119,30 @@ test "whatever the caption and the window, a presentation shows all its words, a
       expect tab.bounding_box(css(".board")).height >= F64(height) / 6.0
     }
   }
+}
+
+test "in both views, each object that's drawn as wrongly freed is traced" (seed: u32, pick: u8) {
+  played = session(seed)
+  figures = List.filled_by(most_ids, id => {
+    is_variable = played.moments.any(collector => collector.heap.variables.has(id))
+    Figure {
+      name: "N{id}",
+      place: Place { x: 20 * id, y: 10 * id },
+      is_variable,
+      fields: if is_variable { [] } else { ["a", "b", "c", "d"] },
+    }
+  })
+
+  tape = Tape { drawing: played.moments[0].heap, has_barrier: false, events: played.events }
+  moments = List.filled_by(played.moments.size, n => n).filter(n => not played.report(n).is_empty())
+  if moments.is_empty() { return }
+  tab = open_on(Lesson { title: "Random", figures, tape, now: moments[Int(pick) % moments.size] })
+  traces = report(tab)
+  for name in tab.texts(css(".board [data-fate=lost] .name")) {
+    expect tab.texts(css(".losses strong"))
+      .any(line => line.replace(",", "").words().list().has(name))
+  }
+
+  tab.press("p")
+  expect tab.count(css(".presentation")) == 1 and report(tab) == traces
 }
