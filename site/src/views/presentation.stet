@@ -44,7 +44,9 @@ pub view Presentation() {
       <p class="hint">{say(:hint)}</p>
     </div>
     <div class="account">
-      if @has_just_lost { <LossReport/> } else { <Commentary/> }
+      <LossReport/>
+      // At the sweep the report says it all, and so the board needn't make room for both.
+      if not @has_just_lost { <Commentary/> }
     </div>
     <p
       class="caption"
