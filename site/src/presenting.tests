@@ -132,3 +132,9 @@ test "a lost object is still traced after its sweep, beside what has just happen
     and tab.texts(css(".commentary strong")) == ["End the collection"]
   expect tab.count(css(".losses"), showing: "Hidden by B.next = null") == 1
 }
+
+test "a step back in a story's second telling doesn't lose the place" {
+  tab = open_tab("/")
+  press_all(tab, ["p", "end", "left", "shift+left", "right"])
+  expect position(tab) == "6 / 7" and tab.is_checked("Write barrier")
+}
