@@ -1,7 +1,11 @@
+import messages
+import random
 import test_tabs { BrowserTab, css, open_tab }
-import ./reading { card, click_times, colors, fated, grab, head, moment, stroke }
+import ./lesson/examples { Example }
+import ./reading { card, click_times, colors, fated, grab, head, moment, open_on, stroke }
 
 with test_tabs
+with Intl = messages.English {}
 
 fn caption(tab: BrowserTab) -> Text { tab.texts(css(".caption")).join("") }
 fn position(tab: BrowserTab) -> Text { tab.texts(css(".position")).join("") }
@@ -137,4 +141,31 @@ test "a step back in a story's second telling doesn't lose the place" {
   tab = open_tab("/")
   press_all(tab, ["p", "end", "left", "shift+left", "right"])
   expect position(tab) == "6 / 7" and tab.is_checked("Write barrier")
+}
+
+test "a step off any slide, in any order of slides, is between it and its neighbor" (
+  example: Example,
+  seed: u32,
+  is_back: Bool,
+) {
+  var lesson = example.lesson(), rng = random.new(seed)
+  rng.shuffle(edit lesson.bookmarks)
+  count = lesson.bookmarks.size
+  slide = rng.below(count) + 1
+  tab = open_on(lesson)
+  tab.press("p")
+  for key in ["left", "right"] {
+    tab.press("home")
+    for _ in 1..slide { tab.press("right") }
+    expect position(tab) == "{slide} / {count}"
+
+    // A step that lands on a slide shows its caption, and that's then the place.
+    tab.press(if is_back { "shift+left" } else { "shift+right" })
+    if caption(tab) != "" { return }
+    earlier = if is_back { slide - 1 } else { slide }
+    expect position(tab) == "{earlier} / {count}"
+    tab.press(key)
+    expect position(tab)
+      == "{if key == "left" { earlier } else { min(earlier + 1, count) }} / {count}"
+  }
 }
