@@ -13,7 +13,7 @@ pub fn Lesson.bookmark_here(self) -> Size? {
 }
 
 // The position of the latest bookmark on the way to this moment.
-pub fn Lesson.bookmark_passed(self) -> Size? {
+fn Lesson.bookmark_passed(self) -> Size? {
   here = @so_far()
   var latest: Size? = none
   for position, bookmark in @bookmarks {
@@ -25,14 +25,32 @@ pub fn Lesson.bookmark_passed(self) -> Size? {
   latest
 }
 
-pub fn Lesson.next_bookmark(self) -> Size? {
-  next = if @bookmark_passed() is some(passed) { passed + 1 } else { 0 }
-  if next < @bookmarks.size { next } else { none }
+// The position of the first bookmark that stepping on from this moment would come to.
+fn Lesson.bookmark_ahead(self) -> Size? {
+  ahead = @bookmarks.filter(bookmark => @is_ahead(bookmark.tape))
+  nearest = try ahead.min_by(bookmark => bookmark.tape.events.size)
+  @bookmarks.find(nearest)
 }
 
-pub fn Lesson.previous_bookmark(self) -> Size? {
-  here = @bookmark_here() else return @bookmark_passed()
-  if here > 0 { here - 1 } else { none }
+fn Lesson.is_ahead(self, tape: Tape) -> Bool { tape.events.size > @now and @tape.passes(tape) }
+
+// How many bookmarks a presentation has been through, including one that's being shown. Stories
+// share their first moments, so between bookmarks that depends on which was shown last: after
+// stepping back from it, the teacher is just before the one that's ahead.
+pub fn Lesson.bookmarks_done(self, last_shown: Tape?) -> Size {
+  has_stepped_back = @bookmark_here() is none and last_shown is some(shown) and @is_ahead(shown)
+  if has_stepped_back and @bookmark_ahead() is some(ahead) { return ahead }
+  if @bookmark_passed() is some(passed) { passed + 1 } else { 0 }
+}
+
+pub fn Lesson.next_bookmark(self, last_shown: Tape? = none) -> Size? {
+  done = @bookmarks_done(last_shown)
+  if done < @bookmarks.size { done } else { none }
+}
+
+pub fn Lesson.previous_bookmark(self, last_shown: Tape? = none) -> Size? {
+  before = @bookmark_here() else @bookmarks_done(last_shown)
+  if before > 0 { before - 1 } else { none }
 }
 
 // Bookmarks this moment if it isn't already, and gives the bookmark's position. A new one goes

@@ -84,3 +84,12 @@ test "a switch in the past only counts as dropping what it couldn't keep" {
   lesson.act(:barrier(false))
   expect lesson.tape.events == [:step, let_go] and lesson.has_dropped_from(story)
 }
+
+test "between bookmarks, the next depends on which way the teacher came" {
+  var lesson = told_twice()
+  lesson.bookmarks.swap(1, 2)
+  lesson.visit(2)
+  lesson.go_to(2)
+  expect lesson.next_bookmark(last_shown: lesson.bookmarks[0].tape) == 1
+  expect lesson.next_bookmark(last_shown: lesson.bookmarks[2].tape) == 2
+}

@@ -20,6 +20,17 @@ pub live all = desk.lesson.bookmarks
 // The position in `all` of this moment's bookmark.
 pub live here = desk.lesson.bookmark_here()
 
+// The tape of the last bookmark that was shown, however the teacher came to it.
+var last_shown: Tape? = none
+
+pub live done = desk.lesson.bookmarks_done(@last_shown)
+
+task keep_the_place {
+  restart on @here, desk.lesson_id
+
+  if @here is some(position) { @last_shown = @all[position].tape }
+}
+
 // Bookmarks this moment, and puts the cursor in its caption.
 pub fn add() {
   var changed = copy desk.lesson
@@ -68,10 +79,10 @@ task mention_what_was_left {
 // A lesson with no bookmarks is presented a step at a time.
 pub fn go_forward() {
   if @all.is_empty() { return desk.go_forward() }
-  visit(desk.lesson.next_bookmark() else return)
+  visit(desk.lesson.next_bookmark(last_shown: @last_shown) else return)
 }
 
 pub fn go_back() {
   if @all.is_empty() { return desk.go_to(desk.now - 1) }
-  visit(desk.lesson.previous_bookmark() else return)
+  visit(desk.lesson.previous_bookmark(last_shown: @last_shown) else return)
 }

@@ -66,7 +66,7 @@ view Controls() {
     </button>
     if not slides.all.is_empty() {
       <span class="position">
-        {say(:position((desk.lesson.bookmark_passed() else -1) + 1, slides.all.size))}
+        {say(:position(slides.done, slides.all.size))}
       </span>
     }
     <button class="ghost icon" aria-label={say(:next)} on.click={slides.go_forward()}>
