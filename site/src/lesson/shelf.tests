@@ -30,6 +30,12 @@ test "a lesson isn't read if only a bookmark's tape can't be played" {
   expect read_lesson(json.encode(lesson)) is none
 }
 
+test "a file isn't read if it has two bookmarks for one moment" {
+  var lesson = Example.lost_object.lesson()
+  lesson.bookmarks[1].tape = lesson.bookmarks[0].tape
+  expect read_lesson(json.encode(lesson)) is none
+}
+
 test "a shelf isn't read if any lesson is damaged, or two share an id" {
   var shelf = Shelf.of(Lesson.blank("One"))
   shelf.add(Example.cycles.lesson())
