@@ -1,6 +1,7 @@
 import messages
 import ../board/scene { Scene }
 import ./examples { Example }
+import ./lesson { Bookmark }
 import ./narration { account_at, headline_at }
 
 with Intl = messages.English {}
@@ -34,6 +35,18 @@ test "a file isn't read if it has two bookmarks for one moment" {
   var lesson = Example.lost_object.lesson()
   lesson.bookmarks[1].tape = lesson.bookmarks[0].tape
   expect read_lesson(json.encode(lesson)) is none
+}
+
+test "any file that's read can be presented from its first bookmark to its last" (picks: [u8]) {
+  var lesson = Example.lost_object.lesson()
+  slides = copy lesson.bookmarks
+  lesson.bookmarks =
+    List.filled_by(min(picks.size, 6), id => Bookmark { ..pick(slides, picks[id]), id })
+  var opened = read_lesson(json.encode(lesson)) else return
+  for position in 0..opened.bookmarks.size {
+    opened.visit(position)
+    expect (opened.next_bookmark() else opened.bookmarks.size) == position + 1
+  }
 }
 
 test "a shelf isn't read if any lesson is damaged, or two share an id" {
