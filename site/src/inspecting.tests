@@ -97,3 +97,11 @@ test "a board that's full says so" {
   click_times(tab, "Add an object", 16)
   expect tab.has_text(css(".toasts"), "The board is full.")
 }
+
+test "Backspace in a menu doesn't erase what's selected" {
+  tab = open_tab("/")
+  select(tab, "B")
+  tab.click("Move the reference in B.next")
+  tab.press("backspace")
+  expect colors(tab) == "A B C D E |  | "
+}
