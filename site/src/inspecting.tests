@@ -1,5 +1,5 @@
-import test_tabs { css, open_tab }
-import ./reading { click_times, colors, fated, moment, select, stroke }
+import test_tabs { css, open_tab, role }
+import ./reading { click_times, colors, fated, moment, saved, select, stroke }
 
 with test_tabs
 
@@ -104,4 +104,24 @@ test "Backspace in a menu doesn't erase what's selected" {
   tab.click("Move the reference in B.next")
   tab.press("backspace")
   expect colors(tab) == "A B C D E |  | "
+}
+
+test "no shortcut changes the lesson while a menu is open" {
+  letters = "abcdefghijklmnopqrstuvwxyz".chars.list().map(letter => "{letter}")
+  keys = letters
+    + ["delete", "backspace", "ctrl+z", "ctrl+shift+z"]
+    + ["left", "right", "up", "down"].flat_map(arrow => ["{arrow}", "shift+{arrow}"])
+    + ["home", "end", "pageup", "pagedown"]
+  for menu in ["Lessons", "Move the reference in B.next"] {
+    tab = open_tab("/", browser: menu)
+    click_times(tab, "Add an object", 2)
+    tab.click("Undo")
+    select(tab, "B")
+    before = saved(tab)
+    for key in keys {
+      if tab.count(role(:menu)) == 0 { tab.click(menu) }
+      tab.press(key)
+      expect saved(tab) == before
+    }
+  }
 }
