@@ -73,8 +73,13 @@ fn commands_for(bindings: [(Action, Keys)]) -> List<Command<Action>> {
 }
 
 pub fn press(key: KeyEvent) {
-  // The tabs, the menus and the list of bookmarks have their own uses for the arrow keys.
-  if browser.event_of(key.handle)?.default_prevented == true { return }
+  // The tabs and the list of bookmarks have their own uses for the arrow keys, and an open menu
+  // has the whole keyboard.
+  pressed = browser.event_of(key.handle) else panic("a key is handled as it's pressed")
+  if pressed.default_prevented or pressed.target_element?.closest("[role=menu]") is not none {
+    return
+  }
+
   if @listener.press(key, @commands + @synonyms) is some(id) { run(id) }
 }
 
