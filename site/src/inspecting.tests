@@ -125,3 +125,15 @@ test "no shortcut changes the lesson while a menu is open" {
     }
   }
 }
+
+test "a card is moved with no pointer, stays on the board, and goes back with one Undo" {
+  tab = open_tab("/")
+  figure = css(".board [data-name=B]")
+  select(tab, "B")
+  for key in ["shift+right", "shift+right", "shift+down", "shift+left"] { tab.press(key) }
+  expect tab.attribute(figure, "transform") == "translate(640 60)" and moment(tab) == "0"
+  for _ in 0..6 { tab.press("shift+up") }
+  expect tab.attribute(figure, "transform") == "translate(640 20)"
+  tab.click("Undo")
+  expect tab.attribute(figure, "transform") == "translate(630 50)" and tab.is_disabled("Undo")
+}
