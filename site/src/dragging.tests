@@ -1,5 +1,7 @@
-import test_tabs { css, open_tab }
-import ./reading { card, click_times, colors, dot, fated, grab, head, point_at_empty_space, stroke }
+import test_tabs { BrowserTab, css, open_tab }
+import ./reading {
+  card, click_times, colors, dot, fated, grab, head, point_at_empty_space, saved, select, stroke,
+}
 
 with test_tabs
 
@@ -92,4 +94,74 @@ test "a reference can be moved in the middle of a presentation" {
   tab.press("right")
   tab.drag(dot("B.next"), dot("A.last"))
   expect fated(tab, "hidden") == "C"
+}
+
+// Each kind of drag.
+type Gesture = point | repoint | clear | move | create | place
+
+fn by_pointer(tab: BrowserTab, gesture: Gesture) {
+  grab(tab, match gesture {
+    :point | :create => dot("C.next")
+    :repoint | :clear => head("A.next")
+    :move => dot("B.next")
+    :place => card("E")
+  })
+
+  match gesture {
+    :point | :repoint => tab.hover(card("D"))
+    :move => tab.hover(dot("A.last"))
+    :clear | :create | :place => point_at_empty_space(tab)
+  }
+
+  tab.pointer_up()
+}
+
+// This leaves the card that the drag made or moved selected.
+fn by_keyboard(tab: BrowserTab, gesture: Gesture) {
+  match gesture {
+    :point => choose_target(tab, "C", "D")
+    :repoint => choose_target(tab, "A", "D")
+    :clear => choose_target(tab, "A", "null")
+    :create => {
+      choose_target(tab, "C", "a new object")
+      select(tab, "F")
+    }
+    :move => {
+      select(tab, "B")
+      tab.press_in("Move the reference in B.next", "enter")
+      tab.press_in("Move to A.last", "enter")
+    }
+    :place => select(tab, "E")
+  }
+}
+
+fn choose_target(tab: BrowserTab, holder: Str, target: Str) {
+  select(tab, holder)
+  tab.type("What {holder}.next points at", target)
+}
+
+test "whatever a drag does, the keyboard can make the same lesson" {
+  set_time_limit(120s)
+  for gesture in Gesture.all {
+    mouse = open_tab("/", browser: "{gesture.name} by mouse")
+    by_pointer(mouse, gesture)
+    wanted = saved(mouse)
+
+    keyboard = open_tab("/", browser: "{gesture.name} by keyboard")
+    keyboard.press("home")  // Nothing is saved until something has been done.
+    by_keyboard(keyboard, gesture)
+    for id, figure in saved(keyboard).figures {
+      (from, to) = (figure.place, wanted.figures[id].place)
+      press_toward(keyboard, to.x - from.x, "shift+left", "shift+right")
+      press_toward(keyboard, to.y - from.y, "shift+up", "shift+down")
+    }
+
+    expect saved(keyboard) == wanted
+  }
+}
+
+fn press_toward(tab: BrowserTab, distance: Int, less: Str, more: Str) {
+  for _ in 0..distance.abs() / 10 {
+    tab.press(if distance < 0 { less } else { more })
+  }
 }
