@@ -69,6 +69,10 @@
   "site/src/state/keys.Action.first_bookmark: First bookmark": "Primeiro marcador",
   "site/src/state/keys.Action.full_screen: Full screen": "Tela cheia",
   "site/src/state/keys.Action.last_bookmark: Last bookmark": "Último marcador",
+  "site/src/state/keys.Action.move_down: Move what's selected down": "Mover a seleção para baixo",
+  "site/src/state/keys.Action.move_left: Move what's selected left": "Mover a seleção para a esquerda",
+  "site/src/state/keys.Action.move_right: Move what's selected right": "Mover a seleção para a direita",
+  "site/src/state/keys.Action.move_up: Move what's selected up": "Mover a seleção para cima",
   "site/src/state/keys.Action.next_bookmark: Next bookmark": "Próximo marcador",
   "site/src/state/keys.Action.next_moment: Next step": "Próximo passo",
   "site/src/state/keys.Action.play: Play or pause": "Reproduzir ou pausar",
@@ -113,7 +117,7 @@
   "site/src/views/guide.Say.missed: <b>A red arrow</b> goes from black to white, so the collector will never follow it.": "<b>Uma seta vermelha</b> vai do preto para o branco, então o coletor nunca vai segui-la.",
   "site/src/views/guide.Say.move: <b>Drag from one dot to another</b> to move the reference there.": "<b>Arraste de uma bolinha até outra</b> para mover a referência para lá.",
   "site/src/views/guide.Say.point: <b>Drag from a dot</b> to an object to point at it, or from an empty dot to open space to make a new object.": "<b>Arraste uma bolinha</b> até um objeto para apontar para ele, ou uma bolinha vazia até um espaço livre para criar um objeto.",
-  "site/src/views/guide.Say.select: <b>Click a card</b> to name it and its fields, and drag it to tidy up.": "<b>Clique em um cartão</b> para dar nome a ele e aos campos, e arraste-o para arrumar o desenho.",
+  "site/src/views/guide.Say.select: <b>Click a card</b> to name it and its fields, and drag it to tidy up. Shift and the arrow keys move it too.": "<b>Clique em um cartão</b> para dar nome a ele e aos campos, e arraste-o para arrumar o desenho. Shift com as setas também o move.",
   "site/src/views/guide.Say.variable: <b>Blue</b> is a variable, where every collection starts.": "<b>Azul</b> é uma variável, de onde toda coleta parte.",
   "site/src/views/guide.Say.white: <b>White</b> hasn't been found, and is freed if it never is.": "<b>Branco</b> ainda não foi encontrado, e será liberado se nunca for.",
   "site/src/views/inspector.Say.add_field: Add a field": "Adicionar campo",

@@ -73,6 +73,15 @@ pub fn settled(figure: Figure) -> Figure {
   placed(figure, Point { x: F64(figure.place.x), y: F64(figure.place.y) })
 }
 
+// Moves a figure one place on the grid, unless it's at that edge of the board.
+pub fn nudged(figure: Figure, toward: Side) -> Figure {
+  frame = frame_of(figure)
+  placed(figure, Point {
+    x: frame.left + toward.dx * F64(grid),
+    y: frame.top + toward.dy * F64(grid),
+  })
+}
+
 fn snap(position: F64, most: F64) -> Int {
   (position.clamp(margin, most) / F64(grid)).round().to_int_clamped(0, board_width) * grid
 }

@@ -18,7 +18,7 @@ live saved = storage.slot(
 pub var history = undo.History<Lesson>.new(max_steps: 200)
 pub var is_playing = false
 
-// Names the text that the latest change was typed into.
+// Names the text that the latest change was typed into, or the card that it moved by key.
 var typing_in: Text? = none
 
 pub live shelf = @saved.value
@@ -39,7 +39,8 @@ pub fn commit(changed: Lesson) {
   show(changed)
 }
 
-// The same for a key that's typed in a field, where a run of keys is undone together.
+// The same for a key that's typed in a field or moves a card, where a run of keys is undone
+// together.
 pub fn commit_typing(field: Str, changed: Lesson) {
   // A key that changes nothing records no step, so it can't begin a run.
   if changed == @lesson { return }

@@ -1,7 +1,7 @@
 // The teacher's changes to the heap, and what he's told when one can't be made.
 import messages
 import widgets/toasts
-import ../board/geometry { Point }
+import ../board/geometry { Point, Side }
 import ../board/layout
 import ../lesson/figure { Figure, Name }
 import ../lesson/lesson { Lesson }
@@ -53,6 +53,12 @@ pub fn redraw(id: Id, figure: Figure) {
   var changed = copy desk.lesson
   changed.figures[id] = figure
   desk.commit(changed)
+}
+
+pub fn nudge(id: Id, toward: Side) {
+  var changed = copy desk.lesson
+  changed.figures[id] = layout.nudged(desk.figures[id], toward)
+  desk.commit_typing("place {id}", changed)
 }
 
 pub fn rename(id: Id, name: Name) {

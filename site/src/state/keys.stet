@@ -2,6 +2,7 @@
 import browser
 import messages
 import widgets/shortcuts { Command, Keys }
+import ../board/geometry { Side }
 import ./desk
 import ./edits
 import ./hand
@@ -21,6 +22,10 @@ pub table Action    | text: Literal? {
   add_object        | `Add an object`
   add_variable      | `Add a variable`
   erase             | `Erase what's selected`
+  move_left         | `Move what's selected left`
+  move_right        | `Move what's selected right`
+  move_up           | `Move what's selected up`
+  move_down         | `Move what's selected down`
   deselect          | `Let go of the selection or the drag`
   undo              | `Undo`
   redo              | `Redo`
@@ -36,6 +41,8 @@ const editing_keys: List<(Action, Keys)> = [
   (:next_moment, "right"), (:previous_moment, "left"), (:play, "k"),
   (:next_bookmark, "down"), (:previous_bookmark, "up"), (:add_bookmark, "m"),
   (:add_object, "o"), (:add_variable, "v"), (:erase, "delete"), (:deselect, "escape"),
+  (:move_left, "shift+left"), (:move_right, "shift+right"),
+  (:move_up, "shift+up"), (:move_down, "shift+down"),
   (:present, "p"),
 ]
 
@@ -101,6 +108,10 @@ fn run(id: Action) {
     :add_object => hand.select(edits.add(false))
     :add_variable => hand.select(edits.add(true))
     :erase => if hand.selected is some(selected) { edits.act(:sketch(:erase(selected))) }
+    :move_left => nudge_selected(:left)
+    :move_right => nudge_selected(:right)
+    :move_up => nudge_selected(:top)
+    :move_down => nudge_selected(:bottom)
     :deselect => {
       hand.select(none)
       Window.focus("page")
@@ -112,4 +123,8 @@ fn run(id: Action) {
     :stop_presenting => screen.stop_presenting()
     :show_keys => screen.show_keys(true)
   }
+}
+
+fn nudge_selected(toward: Side) {
+  if hand.selected is some(selected) { edits.nudge(selected, toward) }
 }

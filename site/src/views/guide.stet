@@ -6,7 +6,7 @@ table Say  | text: Literal? {
   point    | `<b>Drag from a dot</b> to an object to point at it, or from an empty dot to open space to make a new object.`
   move     | `<b>Drag from one dot to another</b> to move the reference there.`
   clear    | `<b>Drag an arrow's head</b> to another object, or to open space for null.`
-  select   | `<b>Click a card</b> to name it and its fields, and drag it to tidy up.`
+  select   | `<b>Click a card</b> to name it and its fields, and drag it to tidy up. Shift and the arrow keys move it too.`
   colors   | `The colors`
   white    | `<b>White</b> hasn't been found, and is freed if it never is.`
   gray     | `<b>Gray</b> has been found, and is waiting to be scanned.`

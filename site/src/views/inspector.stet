@@ -1,4 +1,4 @@
-// A form for whatever is selected. It can do all that dragging can, from the keyboard.
+// A form for whatever is selected. It can make any change that dragging can, from the keyboard.
 import icons { Icon }
 import messages
 import widgets/menus
