@@ -82,6 +82,17 @@ test "two tabs share a lesson, and neither's Undo erases the other's work" {
   expect first.is_disabled("Undo") and second.is_disabled("Undo")
 }
 
+test "a yes that comes late doesn't delete the lesson that has taken the old one's place" {
+  (first, second) = (open_tab("/"), open_tab("/"))
+  choose(first, "Delete this lesson…")
+  choose(second, "Delete this lesson…")
+  second.click("Delete")
+  second.click("Add an object")
+  first.click("Delete")
+  expect colors(second) == "A |  | "
+  expect first.is_visible("That lesson has changed in another tab, so nothing was deleted.")
+}
+
 test "saved text that can't be read is reported, and set aside" {
   tab = open_tab("/")
   tab.store(:local, "gc-lessons", "[broken")
