@@ -1,5 +1,7 @@
 import test_tabs { BrowserTab, css, open_tab, role }
-import ./reading { click_times, colors, fated, moment }
+import ./lesson/lesson { Lesson }
+import ./lesson/shelf { read_shelf }
+import ./reading { click_times, colors, fated, moment, saved }
 
 with test_tabs
 
@@ -91,6 +93,38 @@ test "a yes that comes late doesn't delete the lesson that has taken the old one
   first.click("Delete")
   expect colors(second) == "A |  | "
   expect first.is_visible("That lesson has changed in another tab, so nothing was deleted.")
+}
+
+type Meanwhile = draw | start_blank | delete
+type Meanwhiles = List<Meanwhile> where it.size <= 4
+
+fn lessons(tab: BrowserTab) -> List<Lesson> {
+  shelf = read_shelf(tab.stored(:local, "gc-lessons") else "") else panic("a shelf has been saved")
+  shelf.entries.map(entry => entry.lesson)
+}
+
+test "whatever another tab does meanwhile, a yes deletes nothing but what was asked about" (
+  deeds: Meanwhiles,
+) {
+  (first, second) = (open_tab("/"), open_tab("/"))
+  choose(first, "New blank lesson")
+  first.type("Title of the lesson", "Old")
+  asked_about = saved(first)
+  choose(first, "Delete this lesson…")
+  for deed in deeds {
+    match deed {
+      :draw => second.click("Add an object")
+      :start_blank => choose(second, "New blank lesson")
+      :delete => {
+        choose(second, "Delete this lesson…")
+        second.click("Delete")
+      }
+    }
+  }
+
+  others = lessons(second).filter(lesson => lesson != asked_about)
+  first.click("Delete")
+  expect lessons(second) == others
 }
 
 test "saved text that can't be read is reported, and set aside" {
