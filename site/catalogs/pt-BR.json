@@ -84,6 +84,7 @@
   "site/src/state/keys.Action.stop_presenting: Stop presenting": "Sair da apresentação",
   "site/src/state/keys.Action.switch_barrier: Switch the write barrier": "Ligar ou desligar a barreira de escrita",
   "site/src/state/keys.Action.undo: Undo": "Desfazer",
+  "site/src/state/library.Say.changed_elsewhere: That lesson has changed in another tab, so nothing was deleted.": "Essa aula mudou em outra aba, então nada foi excluído.",
   "site/src/state/library.Say.delete: Delete": "Excluir",
   "site/src/state/library.Say.delete_detail: Its drawing, bookmarks and captions will be gone from this browser.": "O desenho, os marcadores e as legendas serão apagados deste navegador.",
   "site/src/state/library.Say.delete_title: Delete “{title}”?": "Excluir “{title}”?",

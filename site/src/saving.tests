@@ -1,4 +1,4 @@
-import test_tabs { BrowserTab, css, open_tab, role }
+import test_tabs { BrowserTab, css, open_tab, role, wait }
 import ./lesson/lesson { Lesson }
 import ./lesson/shelf { read_shelf }
 import ./reading { click_times, colors, fated, moment, saved }
@@ -55,6 +55,15 @@ test "a lesson is only deleted after a yes" {
   choose(tab, "Delete this lesson…")
   tab.click("Delete")
   tab.reload()
+  expect colors(tab) == " |  | "
+}
+
+test "a lesson that's playing can be deleted" {
+  tab = open_tab("/")
+  tab.click("Play")
+  choose(tab, "Delete this lesson…")
+  wait(3s)
+  tab.click("Delete")
   expect colors(tab) == " |  | "
 }
 

@@ -13,6 +13,7 @@ table Say                   | text: Literal? {
   delete_title(title: Text) | `Delete “{title}”?`
   delete_detail             | `Its drawing, bookmarks and captions will be gone from this browser.`
   delete                    | `Delete`
+  changed_elsewhere         | `That lesson has changed in another tab, so nothing was deleted.`
   not_a_lesson(name: Text)  | `{name} isn't a lesson that this page can open.`
 }
 
@@ -31,16 +32,20 @@ pub fn retitle(title: Str) { desk.commit_typing("title", Lesson { ..desk.lesson,
 pub action delete_open_lesson() {
   skip if running
 
-  id = desk.lesson_id
-  question = say(:delete_title(title_of(desk.lesson)))
-  if await dialog.confirm(
-    question,
+  desk.pause()
+  asked_about = copy desk.shelf.open()
+  is_sure = await dialog.confirm(
+    say(:delete_title(title_of(asked_about.lesson))),
     detail: say(:delete_detail),
     accept: say(:delete),
     is_destructive: true,
-  ) {
-    desk.remove_lesson(id)
-  }
+  )
+
+  if not is_sure { return }
+
+  // Meanwhile another tab may have added to the lesson, or given its id to a new one.
+  if not desk.shelf.entries.has(asked_about) { return toasts.show(say(:changed_elsewhere)) }
+  desk.remove_lesson(asked_about.id)
 }
 
 pub fn download() {
