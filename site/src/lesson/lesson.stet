@@ -33,17 +33,20 @@ pub fn Lesson.so_far(self) -> Tape { @tape.up_to(@now) }
 // What going forward does: the next thing on the tape, or at its end a step of the collector.
 pub fn Lesson.next_event(self) -> Event { @tape.events.get(@now) else :step }
 
+// `event` happened at the moment that `earlier` was showing, and this shows what came of it.
+spec fn Lesson.has_recorded(self, event: Event, earlier: Lesson) -> Bool {
+  if earlier.tape.events.get(earlier.now) == event {
+    identical(@tape, earlier.tape) and @now == earlier.now + 1
+  } else {
+    @tape.records(event, earlier.now, earlier.tape) and @now == moment_after(earlier.now, event)
+  }
+}
+
 // Makes `event` happen now, or fails with the reason that it can't.
 pub fn Lesson.act(edit self, event: Event) {
   claim if fails { identical(self, old self) }
   claim identical(@bookmarks, old @bookmarks)
-  claim if succeeds {
-    if (old @tape).events.get(old @now) == event {
-      identical(@tape, old @tape) and @now == old @now + 1
-    } else {
-      @tape.records(event, old @now, old @tape) and @now == moment_after(old @now, event)
-    }
-  }
+  claim if succeeds { @has_recorded(event, old self) }
 
   if @tape.events.get(@now) == event { return @go_to(@now + 1) }
   tape = @tape.branch(@now, event)
@@ -52,12 +55,19 @@ pub fn Lesson.act(edit self, event: Event) {
 
 pub fn Lesson.go_forward(edit self) {
   claim identical(@bookmarks, old @bookmarks)
+  claim @now == old @now + 1
+  claim if old @now < (old @tape).events.size {
+    identical(@tape, old @tape)
+  } else {
+    @has_recorded(:step, old self)
+  }
 
   @act(@next_event()) catch _ { panic("the collector can always take a step") }
 }
 
 pub fn Lesson.go_to(edit self, moment: Size) {
-  claim identical(@bookmarks, old @bookmarks)
+  claim identical(self, Lesson { ..old self, now: @now })
+  claim @now == moment or (@now == @tape.events.size and moment > @now)
 
   @now = min(moment, @tape.events.size)
 }
@@ -105,6 +115,17 @@ fn Lesson.load(edit self, take tape: Tape, now: Size) { self = Lesson { ..self, 
 pub fn Lesson.add(edit self, take figure: Figure, slot: Slot? = none) -> Id {
   claim if fails { identical(self, old self) }
   claim identical(@bookmarks, old @bookmarks)
+  claim if succeeds {
+    result == (old @figures).size and @figures == old @figures + [old figure]
+  }
+
+  claim if succeeds {
+    match slot {
+      some(holder) => @has_recorded(:change(:create(holder, result)), old self)
+      none if (old figure).is_variable => @has_recorded(:sketch(:add_variable(result)), old self)
+      none => @has_recorded(:sketch(:add_object(result)), old self)
+    }
+  }
 
   id = @figures.size
   @act(

@@ -3,7 +3,7 @@ import json { Json }
 import ../rules/collector { Collector }
 import ../rules/heap { Heap }
 import ../rules/paths { Id, Slot }
-import ../rules/timeline { Event, Timeline, barrier_keeps_the_reachable, comes_of }
+import ../rules/timeline { Event, Timeline, barrier_keeps_the_reachable, can_happen, comes_of }
 
 pub data Tape { drawing: Heap, has_barrier: Bool, events: List<Event> = [] }
 pub Tape is Json
@@ -12,6 +12,11 @@ pub fn Tape.timeline(self) -> Timeline {
   claim identical(result.moments[0].heap, @drawing)
     and result.moments[0].has_barrier == @has_barrier
   claim @events.starts_with(result.events)
+
+  // It only stops short at an event that can't happen.
+  claim if @events.get(result.events.size) is some(refused) {
+    not can_happen(result.moments[result.events.size], refused)
+  }
 
   Timeline(@drawing, @has_barrier, @events)
 }
