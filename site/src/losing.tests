@@ -6,18 +6,12 @@ import ./lesson/lesson { Lesson }
 import ./lesson/shelf { Shelf }
 import ./lesson/tape { Tape }
 import ./rules/heaps { heap_of }
-import ./rules/paths { Field, Id, Slot }
 import ./rules/sessions { most_ids, session }
 import ./rules/timeline { Event }
 import ./reading { click_times, colors, fated, moment, open_on, saved }
+import ./stories { clear, point }
 
 with test_tabs
-
-fn point(holder: Id, field: Field, target: Id) -> Event {
-  :change(:point(Slot { holder, field }, target))
-}
-
-fn clear(holder: Id, field: Field) -> Event { :change(:clear(Slot { holder, field })) }
 
 // x holds A, which holds B, which holds C and D, and C holds E. They're numbered from 0 in that
 // order. At moment 2 only A has been scanned. Then come `changes`, and the collector runs on.
