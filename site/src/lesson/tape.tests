@@ -1,3 +1,4 @@
+import ../rules/collector { Phase }
 import ../rules/heaps { heap_of }
 import ../rules/sessions { session }
 
@@ -31,21 +32,73 @@ test "a tape passes through its own moments, and no other's" {
   expect not story().passes(Tape { ..story().up_to(2), has_barrier: true })
 }
 
-test "a switch anywhere in the past keeps just the later changes that can still be made" (
+fn tape_of(played: Timeline) -> Tape {
+  Tape { drawing: played.moments[0].heap, has_barrier: false, events: played.events }
+}
+
+// A change, the collection and the phase that it was made in, and what had been scanned by then.
+data Cue { moment: Int, change: Event, collection: Int, phase: Phase, scanned: List<Id> }
+
+fn cues(tape: Tape) -> List<Cue> {
+  played = tape.timeline()
+  var found = List<Cue>(), collection = 0, scanned = List<Id>()
+  for moment, event in tape.events {
+    before = played.moments[moment]
+    match (event, before.next_step()) {
+      (:step, :start) => {
+        collection += 1
+        scanned.clear()
+      }
+      (:step, :scan(id)) => scanned.push(id)
+      (:step, _) | (:barrier(_), _) => {}
+      else => found.push(Cue { moment, change: event, collection, phase: before.phase, scanned })
+    }
+  }
+
+  found
+}
+
+test "a switch leaves each change in its collection and phase, and switching on drops none" (
+  seed: u32,
+  is_on: Bool,
+) {
+  tape = tape_of(session(seed))
+  first = cues(tape).map(cue => (cue.change, cue.collection, cue.phase))
+  for moment in 0..tape.events.size {
+    second =
+      cues(tape.branch(moment, :barrier(is_on))).map(cue => (cue.change, cue.collection, cue.phase))
+    expect if is_on { second == first } else { first.starts_with(second) }
+  }
+}
+
+test "after a switch, each later change waits for its cue, until one can't be made" (
   seed: u32,
   position: u8,
   is_on: Bool,
+  was_on: Bool,
 ) {
-  played = session(seed)
-  tape = Tape { drawing: played.moments[0].heap, has_barrier: false, events: played.events }
+  var tape = tape_of(session(seed))
+  if was_on { tape = tape.branch(0, :barrier(true)) }
   moment = 1 + Int(position) % tape.events.size
+  past = tape.timeline().moments[..moment + 1].map(collector => collector.phase)
 
-  var now = timeline.apply(played.moments[moment], :barrier(is_on))
-  var expected = tape.events[..moment] + [Event.barrier(is_on)]
-  for later in tape.events[moment..] {
-    if later is :barrier(_) { continue }
-    now = timeline.apply(now, later) catch _ { break }
-    expected.push(later)
+  var now = timeline.apply(tape.timeline().moments[moment], :barrier(is_on))
+  var collection = 0, expected = tape.events[..moment] + [Event.barrier(is_on)]
+  for n in 0..moment {
+    if past[n] == :idle and past[n + 1] == :marking { collection += 1 }
+  }
+
+  for cue in cues(tape).filter(cue => cue.moment >= moment) {
+    while collection != cue.collection
+        or now.phase != cue.phase
+        or now.gray.any(id => cue.scanned.has(id)) {
+      if now.next_step() == :start { collection += 1 }
+      now.step()
+      expected.push(:step)
+    }
+
+    now = timeline.apply(now, cue.change) catch _ { break }
+    expected.push(cue.change)
   }
 
   while expected.last() == :step { expected.pop() }
