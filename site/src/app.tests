@@ -157,16 +157,15 @@ test "Next says what it will do, and the beads say when something is hidden" {
   expect tab.texts(css(".beads li:has(.flag)")) == ["0", "2", "3", "4", "6"]
 }
 
-test "a replay or a switch that drops a later change says so, and Undo brings it back" {
+test "a replay, or a switch to on, keeps a later change, and so has nothing to say" {
   for control in ["Replay with the barrier on", "Write barrier"] {
     tab = open_tab("/", browser: control)
     click_times(tab, "Next", 7)
     tab.click("Add an object")
     if control == "Write barrier" { tab.click("Moment 2: Scan A") }
     tab.click(control)
-    expect tab.count(css("[aria-label$='Draw F']")) == 0
-    expect tab.is_visible("Your later changes were dropped. Undo brings them back.")
+    expect tab.count("Moment 10: Draw F") == 1 and tab.count(css(".toast")) == 0
     tab.click("Undo")
-    expect tab.count(css("[aria-label$='Draw F']")) == 1
+    expect tab.count("Moment 8: Draw F") == 1
   }
 }

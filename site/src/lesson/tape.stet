@@ -63,10 +63,10 @@ pub fn Tape.branch(self, moment: Size, event: Event) -> Tape {
   }
 
   if event is not :barrier(_) { return branch }
-  var retold = copy branch
-  retold.events.extend(@events[moment..].filter(later => later is not :barrier(_)))
-  retold.events = retold.timeline().events
-  if retold.handmade().events.size > branch.events.size { retold.handmade() } else { branch }
+  var played = branch.timeline()
+  played.retell(@timeline(), moment)
+  retold = Tape { ..branch, events: played.events }.handmade()
+  if retold.events.size > branch.events.size { retold } else { branch }
 }
 
 // This tape has the same past as `earlier` up to `moment`, and then `event`. If the event is drawn,
