@@ -71,3 +71,46 @@ test "if nothing can be read the page starts afresh, and still offers the text" 
   tab.click("Present")
   expect not tab.is_visible(download) and tab.count(role(:alert)) == 0
 }
+
+// Positions are taken modulo the text's size.
+type Harm = spared | wrong_moment | wrong_type | wrong_field | cut_short(u16) | stray_quote(u16)
+type Harms = List<Harm> where 1 <= it.size <= 4
+
+fn harmed(text: Str, harm: Harm) -> Text {
+  match harm {
+    :spared => text
+    :wrong_moment => text.replace(`"now":7`, `"now":99`)
+    :wrong_type => "null"
+    :wrong_field => text.replace(`"field":0`, `"field":1`)
+    :cut_short(at) => text.first_bytes(Int(at) % text.size)
+    :stray_quote(at) => "{text[..Int(at) % text.size]}\"{text[Int(at) % text.size..]}"
+  }
+}
+
+test "however some lessons are damaged, the rest are kept in order, and so is the text" (
+  harms: Harms,
+  pick: u8,
+) {
+  open_id = Int(pick) % harms.size
+  ids = List.filled_by(harms.size, id => id)
+  text = shelf_text(ids.map(id => harmed(json.encode(aula(id)), harms[id])), open_id)
+  var sound = ids.filter(id => harms[id] == :spared).map(id => "Aula {id}")
+  lost = harms.size - sound.size
+  if sound.is_empty() { sound.push("The lost object") }
+
+  tab = open_over(text)
+  for _ in 0..2 {
+    expect listed(tab) == sound
+    expect tab.value(title) == if harms[open_id] == :spared { "Aula {open_id}" } else { sound[0] }
+    if lost == 0 {
+      expect tab.count(role(:alert)) == 0
+    } else {
+      count = if lost == 1 { "One lesson" } else { "{lost} lessons" }
+      expect tab.has_text(role(:alert), "{count} couldn't be read.") and downloaded(tab) == text
+      expect tab.has_text(role(:alert), "a fresh start") == (lost == harms.size)
+    }
+
+    tab.click("Next")
+    tab.reload()
+  }
+}
