@@ -8,7 +8,6 @@
   "deps/extra/sortable/sortable.Say.sortable_lifted: Picked up {row}, {at} of {count} in {list}. The arrow keys move it, Space drops it, and Escape cancels.": "Você pegou {row}, {at} de {count} em {list}. As setas movem, Espaço solta e Esc cancela.",
   "deps/extra/sortable/sortable.Say.sortable_moved: {row} is {at} of {count} in {list}.": "{row} está na posição {at} de {count} em {list}.",
   "document: Garbage Collection for Lessons": "Coleta de Lixo para Aulas",
-  "site/src/app.Say.unreadable: The lessons that were saved in this browser can't be read, so this is a fresh start.": "Não foi possível ler as aulas salvas neste navegador, então este é um recomeço.",
   "site/src/lesson/examples.Say.cycles_dropped: Now the program lets Ana go. She and Bia still hold each other.": "Agora o programa solta Ana. Ela e Bia ainda apontam uma para a outra.",
   "site/src/lesson/examples.Say.cycles_gone: That doesn't save them from the next collection.": "Isso não as salva da próxima coleta.",
   "site/src/lesson/examples.Say.cycles_heap: Something points at every object here, so counting references would free nothing.": "Todo objeto aqui tem alguém apontando para ele, então contar referências não liberaria nada.",
@@ -107,6 +106,11 @@
   "site/src/views/commentary.Say.missed: The collector never saw": "O coletor não viu",
   "site/src/views/commentary.Say.moment: moment {number}": "momento {number}",
   "site/src/views/commentary.Say.replay: Replay with the barrier on": "Repetir com a barreira ligada",
+  "site/src/views/damage_notice.Say.all_found: The text that was saved in this browser is damaged, but every lesson that was found in it was read.": "O texto salvo neste navegador está danificado, mas todas as aulas encontradas nele foram lidas.",
+  "site/src/views/damage_notice.Say.discard: Discard the saved text": "Descartar o texto salvo",
+  "site/src/views/damage_notice.Say.download: Download the saved text": "Baixar o texto salvo",
+  "site/src/views/damage_notice.Say.fresh_start: The lessons that were saved in this browser can't be read, so this is a fresh start.": "Não foi possível ler as aulas salvas neste navegador, então este é um recomeço.",
+  "site/src/views/damage_notice.Say.unread: {count, plural, one {One lesson couldn't be read.} other {# lessons couldn't be read.}}": "{count, plural, one {Não foi possível ler uma aula.} other {Não foi possível ler # aulas.}}",
   "site/src/views/drawing.Say.fate: {fate, select, garbage {unreachable} hidden {hidden!} lost {wrongly freed!} other {freed}}": "{fate, select, garbage {inalcançável} hidden {escondido!} lost {perdido!} other {liberado}}",
   "site/src/views/drawing.Say.object: {name}, {fill, select, white {white} gray {gray} black {black} other {freed}}": "{name}, {fill, select, white {branco} gray {cinza} black {preto} other {liberado}}",
   "site/src/views/drawing.Say.variable: Variable {name}": "Variável {name}",

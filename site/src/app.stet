@@ -1,13 +1,13 @@
-import messages
 import site
 import widgets/dialog
 import widgets/toasts
 import widgets/tooltips
-import ./state/desk
+import ./state/damage
 import ./state/keys
 import ./state/screen
 import ./views/board { Board }
 import ./views/commentary { Commentary, LossReport }
+import ./views/damage_notice { DamageNotice }
 import ./views/key_sheet { KeySheet }
 import ./views/presentation { Presentation }
 import ./views/side_panel { SidePanel }
@@ -16,12 +16,6 @@ import ./views/top_bar { TopBar }
 import ./views/transport { Transport }
 
 const config = site.Config { base: "./" }
-
-table Say    | text: Literal? {
-  unreadable | `The lessons that were saved in this browser can't be read, so this is a fresh start.`
-}
-
-Say is translated
 
 view Page() {
   <div id="page" tabindex="-1" on.keydown={keys.press(event)}>
@@ -37,9 +31,7 @@ view Editor() {
   <div class="editor">
     <TopBar/>
     <main class="stage">
-      if desk.is_unreadable {
-        <p class="alert warning" role="alert">{say(:unreadable)}</p>
-      }
+      for text in damage.texts { <DamageNotice text={text}/> }
       <Toolbar/>
       <Board/>
       <LossReport/>

@@ -1,6 +1,6 @@
 // Opening the page when what the browser has saved is damaged.
 import json
-import test_tabs { BrowserTab, css, open_blank_tab, role }
+import test_tabs { BrowserTab, css, open_blank_tab, open_tab, role }
 import ./lesson/lesson { Lesson }
 import ./stories { steps, story }
 
@@ -113,4 +113,55 @@ test "however some lessons are damaged, the rest are kept in order, and so is th
     tab.click("Next")
     tab.reload()
   }
+}
+
+fn wrong_moment() -> Text { second_damaged(`"now":7`, `"now":99`) }
+
+test "an offer that's discarded before any work stays gone, in every tab" {
+  first = open_over(wrong_moment())
+  second = open_tab("/")
+  expect second.is_visible(download)
+  first.click(discard)
+  expect not first.is_visible(download) and not second.is_visible(download)
+  first.reload()
+  expect not first.is_visible(download) and listed(first) == ["Aula 1", "Aula 3"]
+}
+
+test "a second damaged text doesn't take the place of the first" {
+  tab = open_over("[broken")
+  tab.click("Next")
+  tab.store(:local, "gc-lessons", wrong_moment())
+  expect listed(tab) == ["Aula 1", "Aula 3"]
+  tab.click("Next")
+  tab.reload()
+  expect downloaded(tab, css(".damage:nth-child(1) button", text: download)) == "[broken"
+  tab.click(css(".damage:nth-child(1) button", text: discard))
+  expect downloaded(tab) == wrong_moment()
+}
+
+test "a tab that didn't hear of the damage doesn't save over the sound lessons" {
+  tab = open_over(shelf_text([json.encode(aula(1))], 0))
+  tab.store(:local, "gc-lessons", wrong_moment(), is_heard: false)
+  tab.type(title, "Nova")
+  tab.reload()
+  expect listed(tab) == ["Nova", "Aula 3"] and downloaded(tab) == wrong_moment()
+}
+
+test "a full browser loses neither the sound lessons nor the text" {
+  tab = open_over(wrong_moment())
+  tab.set_storage_full(true)
+  tab.type(title, "Nova")
+  tab.click("Next")
+  expect listed(tab) == ["Nova", "Aula 3"] and downloaded(tab) == wrong_moment()
+  tab.set_storage_full(false)
+  tab.click("Next")
+  tab.reload()
+  expect listed(tab) == ["Nova", "Aula 3"] and downloaded(tab) == wrong_moment()
+}
+
+test "the offer is in Portuguese too" {
+  tab = open_over(wrong_moment())
+  tab.click("Português")
+  expect tab.texts(css(".damage p")) == ["Não foi possível ler uma aula."]
+  expect downloaded(tab, "Baixar o texto salvo") == wrong_moment()
 }

@@ -142,7 +142,7 @@ test "saved text that can't be read is reported, and set aside" {
   tab.reload()
   expect tab.has_text(role(:alert), "can't be read")
   tab.click("Next")
-  expect tab.stored(:local, "gc-lessons.unread") == "[broken"
+  expect tab.stored(:local, "gc-lessons.damaged.1") == "[broken"
 }
 
 test "the page goes on working when nothing can be saved" {

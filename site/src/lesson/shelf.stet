@@ -5,6 +5,8 @@ import ./figure { Figure }
 import ./lesson { Lesson }
 import ./tape { Tape }
 
+part salvage
+
 pub data Entry { key id: Int, lesson: Lesson }
 pub Entry is Json
 
@@ -48,12 +50,17 @@ pub fn read_shelf(text: Str) -> Shelf? {
 }
 
 pub fn read_lesson(text: Str) -> Lesson? {
+  lesson = try sound_lesson(text)
+  if has_distinct_moments(lesson) { lesson } else { none }
+}
+
+fn sound_lesson(text: Str) -> Lesson? {
   lesson = try json.try_decode<Lesson>(text)
-  if is_sound(lesson) and has_distinct_moments(lesson) { lesson } else { none }
+  if is_sound(lesson) { lesson } else { none }
 }
 
 // A presentation can't get past a moment that has two bookmarks. That's no reason to set aside a
-// whole shelf, so it's only asked of a file.
+// lesson that's already saved, so it's only asked of a file.
 fn has_distinct_moments(lesson: Lesson) -> Bool {
   lesson.bookmarks.all(one => lesson.bookmarks.count(other => other.tape == one.tape) == 1)
 }

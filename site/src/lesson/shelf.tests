@@ -49,7 +49,7 @@ test "any file that's read can be presented from its first bookmark to its last"
   }
 }
 
-test "a shelf isn't read if any lesson is damaged, or two share an id" {
+test "a shelf isn't read whole if any lesson is damaged, or two share an id" {
   var shelf = Shelf.of(Lesson.blank("One"))
   shelf.add(Example.cycles.lesson())
   expect read_shelf(json.encode(shelf)) == shelf
@@ -58,6 +58,45 @@ test "a shelf isn't read if any lesson is damaged, or two share an id" {
   damaged.entries[1].lesson.figures.pop()
   twins.entries[1].id = 0
   expect read_shelf(json.encode(damaged)) is none and read_shelf(json.encode(twins)) is none
+}
+
+fn titles(found: Salvage) -> List<Text> {
+  (found.shelf else return []).entries.map(entry => entry.lesson.title)
+}
+
+// The second title looks like the text around a lesson.
+const three_titles: List<Text> = ["Um", `"id":0,"lesson":{} "open_id":0`, "Três"]
+
+fn three_lessons() -> Shelf {
+  var shelf = Shelf.of(Lesson.blank(three_titles[0]))
+  for title in three_titles[1..] { shelf.add(Lesson.blank(title)) }
+  shelf
+}
+
+test "damage around the lessons loses none of them, and leaves a shelf that reads back" {
+  for (from, to) in [
+    (`{"id":1,`, `{"id":0,`),
+    (`{"id":0,`, `{"id":"zero",`),
+    (`{"id":1,`, `{`),
+    (`"open_id":2`, `"open_id":null`),
+    (`"entries"`, `"entradas"`),
+    (`],"open_id":2}`, ""),
+  ] {
+    text = json.encode(three_lessons()).replace(from, to)
+    found = salvage(text)
+    expect read_shelf(text) is none and titles(found) == three_titles and found.unread_count == 0
+    expect found.shelf is some(shelf) and read_shelf(json.encode(shelf)) == shelf
+  }
+}
+
+test "wherever a saved text is cut off, each lesson before the cut is kept" {
+  shelf = three_lessons()
+  whole = json.encode(shelf)
+  for size in 0..=whole.size {
+    text = whole.first_bytes(size)
+    complete = shelf.entries.filter(entry => text.contains(json.encode(entry.lesson)))
+    expect titles(salvage(text)) == complete.map(entry => entry.lesson.title)
+  }
 }
 
 test "removing the last lesson leaves the spare one" {

@@ -5,15 +5,18 @@ import ../board/scene { Scene }
 import ../lesson/examples { Example }
 import ../lesson/lesson { Lesson }
 import ../lesson/shelf { Shelf, read_shelf }
+import ./damage
 
 const time_per_step = 1100ms
 
 live saved = storage.slot(
-  "gc-lessons",
+  damage.shelf_key,
   Shelf.of(Example.lost_object.lesson()),
   from_text: read_shelf,
   on.outside_change: start_afresh(),
 )
+
+live other_tabs = storage.watch(damage.shelf_key, on.outside_change: look_for_damage())
 
 pub var history = undo.History<Lesson>.new(max_steps: 200)
 pub var is_playing = false
@@ -21,8 +24,8 @@ pub var is_playing = false
 // Names the text that the latest change was typed into, or the card that it moved by key.
 var typing_in: Text? = none
 
-pub live shelf = @saved.value
-pub live is_unreadable = @saved.is_unreadable
+// A damaged text's sound lessons stand in for it, unless there's later work that couldn't be saved.
+pub live shelf = if @saved.has_failed { @saved.value } else { damage.salvaged else @saved.value }
 pub live lesson_id = @shelf.open().id
 pub live lesson = @shelf.open().lesson
 pub live tape = @lesson.tape
@@ -57,22 +60,44 @@ pub fn show(moved: Lesson) {
 
 fn save(changed: Lesson) {
   id = @lesson_id
-  @saved.change(it => it.save(id, changed))
+  change_shelf(it => it.save(id, changed))
+}
+
+fn change_shelf(make_change: pure fn(edit Shelf)) {
+  look_for_damage()
+  if not @saved.is_unreadable { return @saved.change(make_change) }
+  var changed = copy @shelf
+  make_change(edit changed)
+  @saved.set(changed)
+  damage.keep_the_copy()
+  look_for_damage()
+}
+
+fn look_for_damage() {
+  @saved.read_again()
+  damage.look(@saved.is_unreadable)
+}
+
+task look_at_what_was_saved { look_for_damage() }
+
+pub fn discard_damaged(text: Str) {
+  damage.discard(text, @shelf)
+  look_for_damage()
 }
 
 pub fn open_lesson(id: Int) {
   if id == @lesson_id { return }
-  @saved.change(it => it.open_id = id)
+  change_shelf(it => it.open_id = id)
   start_afresh()
 }
 
 pub fn add_lesson(added: Lesson) {
-  @saved.change(it => it.add(added))
+  change_shelf(it => it.add(added))
   start_afresh()
 }
 
 pub fn remove_lesson(id: Int) {
-  @saved.change(it => it.remove(id, Lesson.blank("")))
+  change_shelf(it => it.remove(id, Lesson.blank("")))
   start_afresh()
 }
 
