@@ -159,6 +159,19 @@ test "a full browser loses neither the sound lessons nor the text" {
   expect listed(tab) == ["Nova", "Aula 3"] and downloaded(tab) == wrong_moment()
 }
 
+test "lessons that an earlier version of the page set aside come back, just once" {
+  tab = open_blank_tab()
+  tab.store(:local, "gc-lessons", shelf_text([json.encode(aula(4)), json.encode(aula(3))], 0))
+  tab.store(:local, "gc-lessons.unread", wrong_moment())
+  tab.visit("/")
+  expect tab.value(title) == "Aula 4" and listed(tab) == ["Aula 4", "Aula 3", "Aula 1"]
+  tab.click("Lessons")
+  tab.click("Aula 1")
+  tab.type(title, "Nova")
+  tab.reload()
+  expect listed(tab) == ["Aula 4", "Aula 3", "Nova"] and downloaded(tab) == wrong_moment()
+}
+
 test "the offer is in Portuguese too" {
   tab = open_over(wrong_moment())
   tab.click("Português")

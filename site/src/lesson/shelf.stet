@@ -29,6 +29,16 @@ pub fn Shelf.add(edit self, take lesson: Lesson) {
   @open_id = id
 }
 
+// Adds the lessons of `other` that aren't here already, without opening any.
+pub fn Shelf.add_missing(edit self, other: Shelf) {
+  open_id = @open().id
+  for entry in other.entries {
+    if not @entries.any(mine => mine.lesson == entry.lesson) { @add(entry.lesson) }
+  }
+
+  @open_id = open_id
+}
+
 pub fn Shelf.save(edit self, id: Int, take lesson: Lesson) {
   if edit @entries.first_where(entry => entry.id == id) is some(entry) { entry.lesson = lesson }
 }

@@ -28,11 +28,14 @@ fn kept_keys() -> List<Text> {
   Storage.keys(:local).filter(key => key.starts_with(kept_prefix) or key == copy_key)
 }
 
-pub fn keep_the_copy() {
-  text = Storage.get(:local, copy_key) else return
+// Gives the text that it has moved, if any.
+pub fn keep_the_copy() -> ignorable Text? {
+  text = try Storage.get(:local, copy_key)
   var number = 1
   while Storage.get(:local, "{kept_prefix}{number}") is not none { number += 1 }
-  if Storage.set(:local, "{kept_prefix}{number}", text) { _ = Storage.set(:local, copy_key, none) }
+  if not Storage.set(:local, "{kept_prefix}{number}", text) { return none }
+  _ = Storage.set(:local, copy_key, none)
+  text
 }
 
 pub fn download(text: Str) { Files.download(File([text], "gc-lessons.txt")) }

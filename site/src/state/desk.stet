@@ -4,7 +4,7 @@ import extra/undo
 import ../board/scene { Scene }
 import ../lesson/examples { Example }
 import ../lesson/lesson { Lesson }
-import ../lesson/shelf { Shelf, read_shelf }
+import ../lesson/shelf { Shelf, read_shelf, salvage }
 import ./damage
 
 const time_per_step = 1100ms
@@ -78,7 +78,14 @@ fn look_for_damage() {
   damage.look(@saved.is_unreadable)
 }
 
-task look_at_what_was_saved { look_for_damage() }
+task look_at_what_was_saved {
+  // An earlier version of the page left its copy unread, along with any sound lessons in it.
+  if damage.keep_the_copy() is some(text) and salvage(text).shelf is some(hidden) {
+    change_shelf(it => it.add_missing(hidden))
+  }
+
+  look_for_damage()
+}
 
 pub fn discard_damaged(text: Str) {
   damage.discard(text, @shelf)
