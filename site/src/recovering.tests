@@ -159,6 +159,20 @@ test "a full browser loses neither the sound lessons nor the text" {
   expect listed(tab) == ["Nova", "Aula 3"] and downloaded(tab) == wrong_moment()
 }
 
+test "a text that's too large to copy stays where it is, and discarding it saves the work" {
+  set_time_limit(120s)
+  text = second_damaged(`"now":7`, "\"now\":\"{"x".repeat(3_000_000)}\"")
+  tab = open_over(text)
+  _ = tab.bounding_box(css(".board"))  // This moves the test to Chromium, whose room is real.
+  tab.type(title, "N")
+  expect tab.has_text(role(:alert), "couldn't be saved") and downloaded(tab) == text
+  expect tab.stored(:local, "gc-lessons") == text
+  tab.click(discard)
+  expect not tab.is_visible(download)
+  tab.reload()
+  expect not tab.is_visible(download) and listed(tab) == ["N", "Aula 3"]
+}
+
 test "lessons that an earlier version of the page set aside come back, just once" {
   tab = open_blank_tab()
   tab.store(:local, "gc-lessons", shelf_text([json.encode(aula(4)), json.encode(aula(3))], 0))

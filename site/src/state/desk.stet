@@ -89,6 +89,9 @@ task look_at_what_was_saved {
 
 pub fn discard_damaged(text: Str) {
   damage.discard(text, @shelf)
+
+  // There may be room now.
+  if @saved.has_failed { change_shelf(_ => {}) }
   look_for_damage()
 }
 
