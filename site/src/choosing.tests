@@ -1,0 +1,34 @@
+// The form's lists of what a slot can point at.
+import test_tabs { BrowserTab, css }
+import ./reading { open_on, saved, select }
+import ./stories { point, steps, story }
+
+with test_tabs
+
+const list = "What A.b points at"
+
+// A holds C and has been scanned, and nothing holds B.
+fn open_list() -> BrowserTab {
+  tab = open_on(story("ABC", [(1, 0, 3)], steps(2), has_barrier: true))
+  select(tab, "A")
+  tab.focus(list)
+  tab
+}
+
+test "the arrow keys go past other choices to C, and only Enter makes the change" {
+  tab = open_list()
+  before = saved(tab)
+  for last_key in ["escape", "enter"] {
+    for _ in 0..4 {
+      if tab.texts(css("[role=option]:focus")) != ["C"] { tab.press("down") }
+      expect saved(tab) == before and tab.count(css(".toast")) == 0
+    }
+
+    tab.press(last_key)
+    expect tab.texts(list) == [if last_key == "enter" { "C" } else { "null" }]
+  }
+
+  expect saved(tab).tape.events == steps(2) + [point(1, 1, 3)]
+  tab.press("ctrl+z")
+  expect saved(tab) == before and tab.is_disabled("Undo")
+}
