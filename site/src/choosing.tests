@@ -32,3 +32,26 @@ test "the arrow keys go past other choices to C, and only Enter makes the change
   tab.press("ctrl+z")
   expect saved(tab) == before and tab.is_disabled("Undo")
 }
+
+// Outside a list, many of these are shortcuts.
+type Key = down | up | left | right | home | end | pagedown | backspace | a | b | c | k | n | v
+type Keys = List<Key> where 1 <= it.size <= 5
+type Leaving = escape | tab | click_elsewhere
+
+test "whatever is pressed in a list, open or closed, leaving it changes nothing" (
+  is_open: Bool,
+  keys: Keys,
+  leaving: Leaving,
+) {
+  tab = open_list()
+  before = saved(tab)
+  if is_open { tab.click(list) }
+  for key in keys { tab.press(key.name) }
+  if leaving == :click_elsewhere {
+    tab.click("Title of the lesson")
+  } else {
+    tab.press(leaving.name)
+  }
+
+  expect saved(tab) == before and tab.count(css(".toast")) == 0
+}
