@@ -1,5 +1,5 @@
 import test_tabs { BrowserTab, css, open_tab }
-import ./reading { click_times, colors, fated, moment, select, stroke }
+import ./reading { click_times, colors, fated, moment, pick, select, stroke }
 
 with test_tabs
 
@@ -51,7 +51,7 @@ test "bookmarks are put in order from the keyboard" {
 test "leaving a drawing that isn't bookmarked says so, and can be undone" {
   tab = open_tab("/")
   select(tab, "C")
-  tab.type("What C.next points at", "D")
+  pick(tab, "C.next", "D")
   tab.click(css("[role=tab]", text: "Bookmarks"))
   tab.click("Go to bookmark 2")
   expect stroke(tab, "C.next → D") is none and tab.has_text(css(".toast"), "weren't bookmarked")

@@ -33,6 +33,14 @@ test "the arrow keys go past other choices to C, and only Enter makes the change
   expect saved(tab) == before and tab.is_disabled("Undo")
 }
 
+test "a letter moves the choice, and choosing what's already held records nothing" {
+  tab = open_list()
+  for key in ["enter", "enter", "b"] { tab.press(key) }
+  expect tab.texts(css("[role=option]:focus")) == ["B"] and saved(tab).tape.events == steps(2)
+  for key in ["down", "enter", "enter", "enter"] { tab.press(key) }
+  expect saved(tab).tape.events == steps(2) + [point(1, 1, 3)] and tab.count(css(".toast")) == 0
+}
+
 // Outside a list, many of these are shortcuts.
 type Key = down | up | left | right | home | end | pagedown | backspace | a | b | c | k | n | v
 type Keys = List<Key> where 1 <= it.size <= 5
@@ -54,4 +62,8 @@ test "whatever is pressed in a list, open or closed, leaving it changes nothing"
   }
 
   expect saved(tab) == before and tab.count(css(".toast")) == 0
+
+  // Escape in a closed list lets go of the selection, as it does in any field.
+  if tab.count(list) == 0 { select(tab, "A") }
+  expect tab.texts(list) == ["null"]
 }

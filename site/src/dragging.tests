@@ -137,7 +137,8 @@ fn by_keyboard(tab: BrowserTab, gesture: Gesture) {
 
 fn choose_target(tab: BrowserTab, holder: Str, target: Str) {
   select(tab, holder)
-  tab.type("What {holder}.next points at", target)
+  tab.press_in("What {holder}.next points at", "enter")
+  tab.press_in(css("[role=option]", text: target), "enter")
 }
 
 test "whatever a drag does, the keyboard can make the same lesson" {

@@ -1,5 +1,5 @@
 import test_tabs { css, open_tab, role }
-import ./reading { click_times, colors, fated, moment, saved, select, stroke }
+import ./reading { click_times, colors, fated, moment, pick, saved, select, stroke }
 
 with test_tabs
 
@@ -7,10 +7,10 @@ test "a heap is drawn and changed with no pointer" {
   tab = open_tab("/")
   tab.click("Add a variable")
   tab.type("Name", "ring")
-  tab.type("What ring points at", "D")
+  pick(tab, "ring", "D")
   expect stroke(tab, "ring → D") == "plain" and fated(tab, "garbage") == ""
   select(tab, "C")
-  tab.type("What C.next points at", "a new object")
+  pick(tab, "C.next", "a new object")
   tab.click("Move the reference in C.next")
   tab.click("Move to A.last")
   expect stroke(tab, "A.last → F") == "plain" and stroke(tab, "C.next → F") is none
@@ -45,9 +45,8 @@ test "a choice that's refused goes back to what's true, and says why" {
   tab = open_tab("/")
   tab.click("Next")
   select(tab, "B")
-  before = tab.value("What B.next points at")
-  tab.type("What B.next points at", "E")
-  expect tab.value("What B.next points at") == before
+  pick(tab, "B.next", "E")
+  expect tab.texts("What B.next points at") == ["C"]
     and tab.has_text(css(".toast"), "can't reach E")
   tab.click("Erase B")
   tab.click("Add an object")
@@ -69,7 +68,9 @@ test "a dangling reference can be cleared, which lays its ghost" {
   click_times(tab, "Next", 7)
   expect fated(tab, "lost") == "C" and fated(tab, "freed") == ""
   select(tab, "A")
-  tab.type("What A.last points at", "null")
+  pick(tab, "A.last", "C (freed)")
+  expect tab.texts("What A.last points at") == ["C (freed)"] and moment(tab) == "7"
+  pick(tab, "A.last", "null")
   expect fated(tab, "lost") == "" and tab.count(css(".losses")) == 0
 }
 
@@ -77,10 +78,10 @@ test "a change in the past says that it has dropped later ones, and Undo brings 
   tab = open_tab("/")
   tab.click("Next")
   select(tab, "C")
-  tab.type("What C.next points at", "A")
+  pick(tab, "C.next", "A")
   tab.click("Back")
   expect tab.count(css(".toast")) == 0
-  tab.type("What C.next points at", "B")
+  pick(tab, "C.next", "B")
   expect tab.is_visible("Your later changes were dropped. Undo brings them back.")
   tab.click("Undo")
   tab.click("Next")

@@ -1,6 +1,6 @@
 // Reading the board back, for the page's tests.
 import json
-import test_tabs { BrowserTab, css, open_tab }
+import test_tabs { BrowserTab, css, open_tab, role }
 import ./lesson/lesson { Lesson }
 import ./lesson/shelf { Shelf, read_shelf }
 
@@ -55,6 +55,12 @@ pub fn point_at_empty_space(tab: BrowserTab) {
 
 pub fn select(tab: BrowserTab, name: Str) {
   tab.press_in(css(".board [data-name='{name}']"), "enter")
+}
+
+// Opens the form's list for a slot such as "A.next", and clicks a choice.
+pub fn pick(tab: BrowserTab, slot: Str, choice: Str) {
+  tab.click("What {slot} points at")
+  tab.click(role(:option, choice))
 }
 
 pub fn moment(tab: BrowserTab) -> Text { tab.texts(css(".beads [aria-current=step]")).join(" ") }

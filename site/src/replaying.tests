@@ -2,7 +2,7 @@
 import test_tabs { BrowserTab, css }
 import ./rules/paths { Slot }
 import ./rules/timeline { Event }
-import ./reading { click_times, colors, fated, open_on, saved, select }
+import ./reading { click_times, colors, fated, open_on, pick, saved, select }
 import ./stories { clear, point, steps, story }
 
 with test_tabs
@@ -20,7 +20,7 @@ test "a replay keeps what was drawn after the collection" {
   tab = open_on(story("ABC", [(1, 0, 2), (2, 0, 3)], events))
   tab.click("Add an object")
   select(tab, "B")
-  tab.type("What B.b points at", "D")
+  pick(tab, "B.b", "D")
   tab.click("Moment 6: Sweep")
   tab.click("Replay with the barrier on")
   expect told(tab) == [

@@ -13,7 +13,8 @@ pub fn Timeline.retell(edit self, first: Timeline, from: Size) {
   }
 }
 
-// Steps until the collector is in the same phase as `other`, and nothing is gray that's black there.
+// Steps until the collector is in the same phase as `other`, and nothing is gray that's black
+// there.
 fn Timeline.catch_up_with(edit self, other: Collector) {
   while @last().phase != other.phase or @last().gray.any(id => other.black.has(id)) {
     @add(:step) catch _ { panic("the collector can always take a step") }

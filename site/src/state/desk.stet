@@ -91,7 +91,10 @@ pub fn discard_damaged(text: Str) {
   damage.discard(text, @shelf)
 
   // There may be room now.
-  if @saved.has_failed { change_shelf(_ => {}) }
+  if @saved.has_failed {
+    change_shelf(_ => {})
+  }
+
   look_for_damage()
 }
 

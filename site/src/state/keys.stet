@@ -80,12 +80,17 @@ fn commands_for(bindings: [(Action, Keys)]) -> List<Command<Action>> {
 }
 
 pub fn press(key: KeyEvent) {
-  // The tabs and the list of bookmarks have their own uses for the arrow keys, and an open menu
-  // has the whole keyboard.
+  // The tabs and the list of bookmarks have their own uses for the arrow keys, and an open menu or
+  // list has the whole keyboard.
   pressed = browser.event_of(key.handle) else panic("a key is handled as it's pressed")
-  if pressed.default_prevented or pressed.target_element?.closest("[role=menu]") is not none {
+  target = pressed.target_element
+  if pressed.default_prevented or target?.closest("[role=menu], [role=listbox]") is not none {
     return
   }
+
+  // A closed list is a field of the form, so it only passes on Escape, Undo and Redo.
+  is_in_list = target?.closest("[role=combobox]") is not none
+  if is_in_list and not (key.key == "Escape" or key.ctrl or key.meta) { return }
 
   if @listener.press(key, @commands + @synonyms) is some(id) { run(id) }
 }

@@ -4,12 +4,12 @@ import ../lesson/shelf { salvage }
 import ../state/damage
 import ../state/desk
 
-table Say | text: Literal? {
+table Say            | text: Literal? {
   unread(count: Int) | `{count, plural, one {One lesson couldn't be read.} other {# lessons couldn't be read.}}`
-  fresh_start | `The lessons that were saved in this browser can't be read, so this is a fresh start.`
-  all_found | `The text that was saved in this browser is damaged, but every lesson that was found in it was read.`
-  download | `Download the saved text`
-  discard | `Discard the saved text`
+  fresh_start        | `The lessons that were saved in this browser can't be read, so this is a fresh start.`
+  all_found          | `The text that was saved in this browser is damaged, but every lesson that was found in it was read.`
+  download           | `Download the saved text`
+  discard            | `Discard the saved text`
 }
 
 Say is translated

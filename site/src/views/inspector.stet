@@ -94,20 +94,7 @@ view SlotRow(slot: Slot) {
       />
     }
     "="
-    <select
-      aria-label={say(:target(@code))}
-      value={if @target is some(target) { "{target}" } else { "null" }}
-      on.change={choose(slot, value)}
-    >
-      <option value="null">"null"</option>
-      if @is_dangling and @target is some(target) {
-        <option value="{target}" disabled>{say(:dangling(desk.figures[target].name))}</option>
-      }
-      for object in desk.collector.heap.objects {
-        <option value="{object}">{desk.figures[object].name}</option>
-      }
-      <option value="new">{say(:new_object)}</option>
-    </select>
+    <TargetList slot={slot} target={@target} is_dangling={@is_dangling}/>
     <menus.Menu
       class="ghost icon"
       aria-label={say(:move(@code))}
@@ -124,14 +111,36 @@ view SlotRow(slot: Slot) {
   </div>
 }
 
-fn choose(slot: Slot, choice: Str) {
-  if choice.to_int() is some(target) {
-    edits.act(:change(:point(slot, target)))
-  } else if choice == "new" {
-    edits.add(false, slot: slot)
-  } else {
-    edits.act(:change(:clear(slot)))
+// The browser's own <select> won't do. It reports a change for each choice that the keys pass while
+// it's closed, and for the last of them when Escape closes it.
+view TargetList(slot: Slot, target: Id?, is_dangling: Bool) {
+  live held: Text = match target {
+    none => "null"
+    some(id) if is_dangling => say(:dangling(desk.figures[id].name))
+    some(id) => desk.figures[id].name
   }
+
+  <menus.Select class="target" aria-label={say(:target(slot_code(desk.figures, slot)))}>
+    view label() { <span>{@held}</span> }
+    <menus.Option
+      selected={target is none}
+      on.click={if target is not none { edits.act(:change(:clear(slot))) }}
+    >
+      "null"
+    </menus.Option>
+    if is_dangling { <menus.Option selected={true}>{@held}</menus.Option> }
+    for object in desk.collector.heap.objects {
+      <menus.Option
+        selected={target == object}
+        on.click={if target != object { edits.act(:change(:point(slot, object))) }}
+      >
+        {desk.figures[object].name}
+      </menus.Option>
+    }
+    <menus.Option selected={false} on.click={edits.add(false, slot: slot)}>
+      {say(:new_object)}
+    </menus.Option>
+  </menus.Select>
 }
 
 fn other_slots(slot: Slot) -> List<Slot> {
