@@ -9,7 +9,8 @@ import ./rules/heaps { heap_of }
 import ./rules/sessions { most_ids, session }
 import ./rules/timeline { Event }
 import ./reading { click_times, colors, fated, moment, open_on, saved }
-import ./stories { clear, point }
+import ./stories { clear, point, steps, story }
+import ./rules/paths { Field, Id }
 
 with test_tabs
 
@@ -113,6 +114,42 @@ test "whatever the caption and the window, a presentation shows all its words, a
       expect tab.bounding_box(css(".board")).height >= F64(height) / 6.0
     }
   }
+}
+
+// D and E hold seven objects. Some of those go, one at a time, to A, B and C, which are black.
+fn present_losses(count: Size) -> BrowserTab {
+  held: List<(Id, Field, Id)> = [
+    (4, 0, 6), (4, 1, 7), (4, 2, 8), (4, 3, 9), (5, 0, 10), (5, 1, 11), (5, 2, 12),
+  ]
+  takers: List<(Id, Field)> = [(1, 1), (1, 2), (1, 3), (2, 1), (2, 2), (2, 3), (3, 2)]
+  var events = steps(4)
+  for n, (holder, field, object) in held[..count] {
+    events += [point(takers[n].0, takers[n].1, object), clear(holder, field)]
+  }
+
+  trunk: List<(Id, Field, Id)> = [(1, 0, 2), (2, 0, 3), (3, 0, 4), (3, 1, 5)]
+  var lesson = story("ABCDEFGHJKLM", trunk + held, events + steps(3))
+  lesson.add_bookmark()
+  lesson.bookmarks[0].caption = "Sete objetos perdidos."
+  tab = open_on(lesson, browser: "{count} lost")
+  tab.resize(1280, 720)
+  tab.press("p")
+  tab
+}
+
+test "a presentation shows seven traces whole, and leaves half the window for the board" {
+  tab = present_losses(7)
+  expect report(tab).size == 7 and fits(tab, ".losses li", ".losses ul")
+  expect fits(tab, ".caption, .losses", ".presentation")
+  expect tab.bounding_box(css(".board")).height >= 360.0
+}
+
+// In SVG, what comes later is painted on top.
+test "no arrow is painted over the words under a card" {
+  tab = present_losses(7)
+  expect tab.texts(css(".board .fate")) == List.filled(7, Text("wrongly freed!"))
+  expect tab.count(css(".board .arrow")) == 12
+  expect tab.count(css(".board :is(.fate, :has(.fate)) ~ .arrow")) == 0
 }
 
 test "in both views, each object that's drawn as wrongly freed is traced" (seed: u32, pick: u8) {
