@@ -117,7 +117,7 @@ test "whatever the caption and the window, a presentation shows all its words, a
 }
 
 // D and E hold seven objects. Some of those go, one at a time, to A, B and C, which are black.
-fn present_losses(count: Size) -> BrowserTab {
+fn present_losses(count: Size, language: Str = "en") -> BrowserTab {
   held: List<(Id, Field, Id)> = [
     (4, 0, 6), (4, 1, 7), (4, 2, 8), (4, 3, 9), (5, 0, 10), (5, 1, 11), (5, 2, 12),
   ]
@@ -128,10 +128,11 @@ fn present_losses(count: Size) -> BrowserTab {
   }
 
   trunk: List<(Id, Field, Id)> = [(1, 0, 2), (2, 0, 3), (3, 0, 4), (3, 1, 5)]
-  var lesson = story("ABCDEFGHJKLM", trunk + held, events + steps(3))
+  var lesson = story("ABCDEFGHJKLM", trunk + held, events + steps(3 + held.size - count))
   lesson.add_bookmark()
   lesson.bookmarks[0].caption = "Sete objetos perdidos."
-  tab = open_on(lesson, browser: "{count} lost")
+  tab = open_on(lesson, browser: "{count} lost in {language}")
+  tab.visit("/?lang={language}")
   tab.resize(1280, 720)
   tab.press("p")
   tab
@@ -142,6 +143,27 @@ test "a presentation shows seven traces whole, and leaves half the window for th
   expect report(tab).size == 7 and fits(tab, ".losses li", ".losses ul")
   expect fits(tab, ".caption, .losses", ".presentation")
   expect tab.bounding_box(css(".board")).height >= 360.0
+}
+
+test "in either language, a report of up to seven traces is whole, legible and leaves the board half" {
+  set_time_limit(240s)
+  for language in ["en", "pt-BR"] {
+    for count in 1..=7 {
+      tab = present_losses(count, language: language)
+      for (width, height) in [(1280, 720), (1366, 768), (1920, 1080)] {
+        tab.resize(width, height)
+        expect report(tab).size == count and fits(tab, ".losses li", ".losses ul")
+        expect fits(tab, ".caption, .losses", ".presentation")
+        expect not tab.overflows_horizontally(css(".losses ul"))
+        expect tab.bounding_box(css(".board")).height >= F64(height) / 2.0
+
+        // A line of 14-pixel type is 19.6 pixels high.
+        expect tab.bounding_boxes(css(".losses li")).all(box => box.height >= 19.5)
+      }
+
+      tab.close()
+    }
+  }
 }
 
 // In SVG, what comes later is painted on top.
