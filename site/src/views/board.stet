@@ -10,7 +10,7 @@ import ../state/desk
 import ../state/edits
 import ../state/hand
 import ../state/screen
-import ./drawing { ArrowShape, CardShape }
+import ./drawing { ArrowShape, CardShape, FateLabel }
 import ./preview { Preview }
 
 table Say | text: Literal? {
@@ -60,6 +60,7 @@ pub view Board(window: Frame = bounds) {
           aria-label="{slot_code(desk.figures, arrow.slot)} → {desk.figures[arrow.target].name}"
         />
       }
+      for card in @scene.cards { <FateLabel card={card}/> }
       <Handles scene={@scene}/>
       <Preview/>
     </svg>

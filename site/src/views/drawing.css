@@ -36,12 +36,17 @@ text {
 .name.long, .variable .name { font-size: 24px }
 .field { font-size: 21px }
 
+/* The paper around the letters blots out any arrow that crosses them. */
 .fate {
   fill: var(--faint-ink);
+  stroke: var(--paper);
+  stroke-width: 10;
+  stroke-linejoin: round;
+  paint-order: stroke;
   font: italic 20px var(--font-sans);
 }
 
-:is([data-fate="hidden"], [data-fate="lost"]) .fate {
+.fate:is([data-fate="hidden"], [data-fate="lost"]) {
   fill: var(--alarm);
   font: 700 23px var(--font-sans);
 }

@@ -52,12 +52,18 @@ pub view CardShape(card: Card, is_selected: Bool, ...g) {
       <line x1="0" x2={@frame.width} y1={top} y2={top}/>
       <text class="field" x={@frame.width / 2.0} y={top + row_height / 2.0}>{field_name}</text>
     }
-    if card.fate != :in_use {
-      <text class="fate" x={@frame.width / 2.0} y={@frame.height + 24.0}>
-        {say(:fate(card.fate))}
-      </text>
-    }
   </g>
+}
+
+// The words under a card. They're apart from it so that they can be painted over the arrows.
+pub view FateLabel(card: Card) {
+  live frame = frame_of(card.figure)
+
+  if card.fate != :in_use {
+    <text class="fate" data-fate={card.fate.name} x={@frame.center().x} y={@frame.bottom() + 24.0}>
+      {say(:fate(card.fate))}
+    </text>
+  }
 }
 
 pub view ArrowShape(curve: Curve, stroke: Stroke, ...g) {

@@ -20,6 +20,14 @@ h1 { overflow: hidden; margin: 0; color: var(--chalk); font-size: 1.2em; text-ov
 .account :global(.losses) { padding-block: 0.2em; line-height: 1.4 }
 .account :global(.losses ul) { max-height: none }
 
+/* Several traces take the width that the button can spare, and a long report has smaller type. */
+.account :global(.losses.long ul) { font-size: max(14px, 0.78em) }
+.account :global(.losses.long li span) { display: inline }
+
+@media (width > 52rem) {
+  .account :global(.losses:has(li + li) > button) { max-width: 10em; height: auto; padding-block: 0.3em; white-space: normal }
+}
+
 .caption {
   display: grid;
   flex: none;
