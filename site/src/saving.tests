@@ -1,3 +1,4 @@
+import json
 import test_tabs { BrowserTab, css, open_tab, role, wait }
 import ./lesson/lesson { Lesson }
 import ./lesson/shelf { read_shelf }
@@ -82,6 +83,22 @@ test "a downloaded lesson opens in another browser, and a file that isn't one is
   other.add_file(file.name, "application/json", file.body)
   other.type(css("input[type=file]"), file.name)
   expect fated(other, "lost") == "C" and other.count(css(".bookmark")) == 7
+}
+
+fn open_padded(tab: BrowserTab, title: Str, size: Int) {
+  text = json.encode(Lesson.blank(title)).pad_end(size)
+  tab.add_file("{title}.json", "application/json", text.bytes)
+  tab.type(css("input[type=file]"), "{title}.json")
+}
+
+test "a file of 1 MB opens, and one with a byte more is refused as too large" {
+  tab = open_tab("/")
+  open_padded(tab, "Cabe", 1_000_000)
+  before = lessons(tab)
+  expect saved(tab) == Lesson.blank("Cabe")
+  open_padded(tab, "Grande", 1_000_001)
+  expect tab.is_visible("Grande.json is too large to open. The limit is 1 MB.")
+  expect lessons(tab) == before and tab.value("Title of the lesson") == "Cabe"
 }
 
 test "two tabs share a lesson, and neither's Undo erases the other's work" {
