@@ -15,6 +15,7 @@ table Say                   | text: Literal? {
   delete                    | `Delete`
   changed_elsewhere         | `That lesson has changed in another tab, so nothing was deleted.`
   not_a_lesson(name: Text)  | `{name} isn't a lesson that this page can open.`
+  too_large(name: Text)     | `{name} is too large to open. The limit is 1 MB.`
 }
 
 Say is translated
@@ -55,7 +56,11 @@ pub fn download() {
 pub action open_file(file: File) {
   queue if running
 
-  text: Text? = if Files.size(file) <= largest_file { await Files.read_text(file) } else { none }
+  if Files.size(file) > largest_file {
+    return toasts.show(say(:too_large(Files.name(file))), kind: :error)
+  }
+
+  text = await Files.read_text(file)
   lesson = read_lesson(text else "")
     else return toasts.show(say(:not_a_lesson(Files.name(file))), kind: :error)
   desk.add_lesson(lesson)

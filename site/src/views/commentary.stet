@@ -30,7 +30,11 @@ pub view LossReport() {
   live culprits = desk.timeline.report(desk.now)
 
   if not @culprits.is_empty() {
-    <div class="losses" class.long={@culprits.sum(culprit => culprit.missed_writes.size) > 3} role="alert">
+    <div
+      class="losses"
+      class.long={@culprits.sum(culprit => culprit.missed_writes.size) > 3}
+      role="alert"
+    >
       <Icon name={icons.triangle_alert}/>
       <ul>
         for culprit in @culprits {
