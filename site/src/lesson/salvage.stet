@@ -23,7 +23,9 @@ fn reshelve(remnants: [Remnant], open_id: Int?) -> Salvage {
   claim result.unread_count == remnants.count(remnant => remnant.lesson is none)
 
   var entries = List<Entry>(), spare_id = 0
-  for remnant in remnants {
+  for done, remnant in remnants {
+    invariant entries.map(entry => entry.lesson) == remnants[..done].filter_map(one => one.lesson)
+
     lesson = remnant.lesson else continue
     if remnant.id is some(id) and not entries.any(entry => entry.id == id) {
       entries.push(Entry { id, lesson })

@@ -55,7 +55,8 @@ pub fn Tape.branch(self, moment: Size, event: Event) -> Tape {
   }
 
   var branch = @up_to(moment)
-  after = timeline.apply(branch.timeline().moments[moment], event)
+  past = branch.timeline()
+  after = timeline.apply(past.moments[moment], event)
   if is_drawn(moment, event) {
     branch = Tape { drawing: after.heap, has_barrier: after.has_barrier }
   } else {
@@ -64,6 +65,13 @@ pub fn Tape.branch(self, moment: Size, event: Event) -> Tape {
 
   if event is not :barrier(_) { return branch }
   var played = branch.timeline()
+  proof {
+    if moment > 0 {
+      timeline.plays_alike(past, played, min(moment, played.events.size))
+    }
+  }
+
+  prove played.events == branch.events
   played.retell(@timeline(), moment)
   retold = Tape { ..branch, events: played.events }.handmade()
   if retold.events.size > branch.events.size { retold } else { branch }

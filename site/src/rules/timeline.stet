@@ -26,6 +26,16 @@ pub type Timeline { pub readonly moments: List<Collector>, pub readonly events: 
   }
   claim every n, event in @events { follows(@moments[n], event, @moments[n + 1]) }
 
+// Each moment is the very one that `apply` gives, down to the order of its gray objects.
+pub spec fn Timeline.is_played(self) -> Bool {
+  every n, event in @events { gives(@moments[n], event, @moments[n + 1]) }
+}
+
+spec fn gives(before: Collector, event: Event, after: Collector) -> Bool {
+  opaque
+  apply(before, event) returns outcome and identical(outcome, after)
+}
+
 pub spec fn is_wrongly_freed(before: Collector, event: Event, after: Collector, id: Id) -> Bool {
   event is not :sketch(:erase(_))
     and before.heap.objects.has(id)
@@ -102,8 +112,12 @@ pub fn Timeline.new(drawing: Heap, has_barrier: Bool, events: [Event]) -> Timeli
     not can_happen(result.moments[result.events.size], refused)
   }
 
+  claim result.is_played()
+
   var timeline = Timeline { moments: [Collector(drawing, has_barrier)], events: [] }
   for event in events {
+    invariant timeline.is_played()
+
     timeline.add(event) catch _ { break }
   }
 
@@ -114,6 +128,19 @@ fn Timeline.add(edit self, event: Event) {
   next = apply(@moments[@events.size], event)
   @moments.push(next)
   @events.push(event)
+}
+
+// The same events, from the same drawing, lead through the same moments.
+pub proof fn plays_alike(one: Timeline, other: Timeline, to: Size) {
+  require one.is_played() and other.is_played() and identical(one.moments[0], other.moments[0])
+  require to <= one.events.size and to <= other.events.size
+  require every n in 0..to { one.events[n] == other.events[n] }
+
+  claim every n in 0..=to { identical(one.moments[n], other.moments[n]) }
+
+  decreases to
+
+  if to > 0 { plays_alike(one, other, to - 1) }
 }
 
 // The barrier stays on, or off, until the teacher switches it the other way.
