@@ -75,7 +75,8 @@ pub fn Lesson.go_to(edit self, moment: Size) {
 // Goes back to just before the first write that led to the losses in the report, and turns the
 // barrier on.
 pub fn Lesson.replay_with_barrier(edit self) {
-  spec culprits = (old @tape).timeline().report(old @now)
+  spec played = (old @tape).timeline()
+  spec culprits = played.report(old @now)
 
   require @now < @tape.timeline().moments.size
   claim identical(@bookmarks, old @bookmarks)
@@ -92,11 +93,17 @@ pub fn Lesson.replay_with_barrier(edit self) {
   }
 
   claim culprits.is_empty() or @tape.loses_nothing_after(@now)
+  claim culprits.is_empty() or @tape.retells(old @tape, true)
 
   writes = @tape.timeline().report(@now).flat_map(culprit => culprit.missed_writes)
   first = writes.min() else return
   prove every culprit in culprits {
     every write in culprit.missed_writes { writes.has(write) }
+  }
+
+  prove any culprit in culprits { culprit.missed_writes.has(first) }
+  prove first > 1 by {
+    timeline.missed_writes_follow_a_start(played, culprits, first)
   }
 
   tape = @tape.branch(first - 1, :barrier(true)) catch _ {

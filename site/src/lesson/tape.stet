@@ -3,7 +3,10 @@ import json { Json }
 import ../rules/collector { Collector }
 import ../rules/heap { Heap }
 import ../rules/paths { Id, Slot }
-import ../rules/timeline { Event, Timeline, barrier_keeps_the_reachable, can_happen, comes_of }
+import ../rules/timeline {
+  Event, Timeline, barrier_keeps_the_reachable, branches_off, can_happen, changes_among, comes_of,
+  ends_early,
+}
 
 pub data Tape { drawing: Heap, has_barrier: Bool, events: List<Event> = [] }
 pub Tape is Json
@@ -12,6 +15,7 @@ pub fn Tape.timeline(self) -> Timeline {
   claim identical(result.moments[0].heap, @drawing)
     and result.moments[0].has_barrier == @has_barrier
   claim @events.starts_with(result.events)
+  claim result.plays(@events)
 
   // It only stops short at an event that can't happen.
   claim if @events.get(result.events.size) is some(refused) {
@@ -54,27 +58,54 @@ pub fn Tape.branch(self, moment: Size, event: Event) -> Tape {
     }
   }
 
+  claim if succeeds and event is :barrier(is_on) { result.retells(self, is_on) }
+
   var branch = @up_to(moment)
-  past = branch.timeline()
-  after = timeline.apply(past.moments[moment], event)
+  after = timeline.apply(branch.timeline().moments[moment], event)
   if is_drawn(moment, event) {
     branch = Tape { drawing: after.heap, has_barrier: after.has_barrier }
   } else {
     branch.events.push(event)
   }
 
-  if event is not :barrier(_) { return branch }
-  var played = branch.timeline()
+  if event is :barrier(is_on) { branch.retelling(self, moment, is_on) } else { branch }
+}
+
+// This tape ends with a switch at `moment` of `earlier`. Adds the changes that came after that.
+fn Tape.retelling(self, earlier: Tape, moment: Size, is_on: Bool) -> Tape {
+  proved require @records(:barrier(is_on), moment, earlier)
+  proved require @events.size == moment_after(moment, :barrier(is_on))
+  claim identical(result, Tape { ..self, events: result.events })
+    and result.events.starts_with(@events)
+  claim every kept in result.events[@events.size..] { kept is not :barrier(_) }
+  claim result.retells(earlier, is_on)
+
+  first = earlier.timeline()
+  if moment > first.events.size { panic("the moment exists") }
+  var second = @timeline()
+  proof branches_off(first, second, moment, is_on, @events)
+  second.retell(first, moment)
+  spec whole = second
+  retold = Tape { ..self, events: second.events }
+  kept = retold.up_to(max(retold.handmade().events.size, @events.size))
   proof {
-    if moment > 0 {
-      timeline.plays_alike(past, played, min(moment, played.events.size))
-    }
+    if kept.timeline() returns shown { ends_early(first, whole, shown, kept.events) }
   }
 
-  prove played.events == branch.events
-  played.retell(@timeline(), moment)
-  retold = Tape { ..branch, events: played.events }.handmade()
-  if retold.events.size > branch.events.size { retold } else { branch }
+  kept
+}
+
+// This tape plays to its end, and has the changes of `earlier` in their order, collections and
+// phases, as far as it goes. With the barrier on, it has them all.
+pub spec fn Tape.retells(self, earlier: Tape, has_barrier: Bool) -> Bool {
+  opaque
+  if earlier.timeline() returns first and @timeline() returns second {
+    second.events == @events
+      and first.whole_outline().starts_with(second.whole_outline())
+      and if has_barrier and first.reuses_no_id() {
+        changes_among(@events) == changes_among(first.events)
+      }
+  }
 }
 
 // This tape has the same past as `earlier` up to `moment`, and then `event`. If the event is drawn,
@@ -87,7 +118,7 @@ pub spec fn Tape.records(self, event: Event, moment: Int, earlier: Tape) -> Bool
       Collector(@drawing, @has_barrier),
     )
   } else {
-    @drawing == earlier.drawing
+    identical(@drawing, earlier.drawing)
       and @has_barrier == earlier.has_barrier
       and 0 <= moment < @events.size
       and moment <= earlier.events.size

@@ -3,7 +3,7 @@ import json { Json }
 import ./heap { Heap }
 import ./paths { Id, Slot, chains_grow, chains_stay, leads }
 
-part changes, effects, hiding
+part changes, effects, hiding, covering
 
 // `swept` is the pause after the sweep, while the survivors are still black.
 pub type Phase = idle | marking | swept

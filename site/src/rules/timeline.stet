@@ -4,7 +4,7 @@ import ./collector { Change, Collector, Sketch, hides_no_more }
 import ./heap { Heap }
 import ./paths { Id, Links, Slot }
 
-part blame, missed, aftermath, report, retelling
+part blame, missed, aftermath, report, retelling, outline, following
 
 pub type Event = step | barrier(is_on: Bool) | change(Change) | sketch(Sketch)
 pub Event is Json
@@ -29,6 +29,15 @@ pub type Timeline { pub readonly moments: List<Collector>, pub readonly events: 
 // Each moment is the very one that `apply` gives, down to the order of its gray objects.
 pub spec fn Timeline.is_played(self) -> Bool {
   every n, event in @events { gives(@moments[n], event, @moments[n + 1]) }
+}
+
+// This is what comes of playing `events`, which only stops at one that can't happen.
+pub spec fn Timeline.plays(self, events: [Event]) -> Bool {
+  opaque
+  @is_played()
+    and @events.size <= events.size
+    and events[..@events.size] == @events
+    and if events.get(@events.size) is some(refused) { not can_happen(@last(), refused) }
 }
 
 spec fn gives(before: Collector, event: Event, after: Collector) -> Bool {
@@ -112,7 +121,7 @@ pub fn Timeline.new(drawing: Heap, has_barrier: Bool, events: [Event]) -> Timeli
     not can_happen(result.moments[result.events.size], refused)
   }
 
-  claim result.is_played()
+  claim result.plays(events)
 
   var timeline = Timeline { moments: [Collector(drawing, has_barrier)], events: [] }
   for event in events {
