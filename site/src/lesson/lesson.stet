@@ -75,8 +75,7 @@ pub fn Lesson.go_to(edit self, moment: Size) {
 // Goes back to just before the first write that led to the losses in the report, and turns the
 // barrier on.
 pub fn Lesson.replay_with_barrier(edit self) {
-  spec played = (old @tape).timeline()
-  spec culprits = played.report(old @now)
+  spec culprits = (old @tape).timeline().report(old @now)
 
   require @now < @tape.timeline().moments.size
   claim identical(@bookmarks, old @bookmarks)
@@ -102,9 +101,6 @@ pub fn Lesson.replay_with_barrier(edit self) {
   }
 
   prove any culprit in culprits { culprit.missed_writes.has(first) }
-  prove first > 1 by {
-    timeline.missed_writes_follow_a_start(played, culprits, first)
-  }
 
   tape = @tape.branch(first - 1, :barrier(true)) catch _ {
     panic("the barrier can always be switched")

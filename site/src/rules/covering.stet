@@ -25,8 +25,6 @@ pub spec fn Collector.lags(self, first: Collector) -> Bool {
 pub proof fn switching_on_covers(first: Collector, second: Collector) {
   require first.switches_to(second, true) and second.has_barrier
   claim second.covers(first)
-
-  prove every id in first.black { second.color(id) == :black }
 }
 
 pub proof fn a_switch_is_covered(
@@ -37,9 +35,6 @@ pub proof fn a_switch_is_covered(
 ) {
   require second.covers(first) and first.switches_to(next, is_on)
   claim second.covers(next)
-
-  prove every id in next.black { next.color(id) == :black and first.color(id) == :black }
-  prove every id in next.gray { next.color(id) == :gray and second.color(id) != :white }
 }
 
 // The second telling may scan ahead of the first.
@@ -47,17 +42,11 @@ pub proof fn scanning_still_covers(first: Collector, second: Collector, after: C
   require second.covers(first) and second.steps_to(after) and after.has_barrier
   require after.phase == second.phase
   claim after.covers(first)
-
-  prove every id in first.black { after.color(id) == :black }
 }
 
 pub proof fn a_scan_is_covered(first: Collector, next: Collector, second: Collector) {
   require second.covers(first) and first.steps_to(next) and not second.lags(next)
   claim second.covers(next)
-
-  prove next.color(first.gray[0]) == :black and second.black.has(first.gray[0])
-  prove every id in next.black { next.color(id) == :black and second.black.has(id) }
-  prove every id in next.gray { next.color(id) == :gray and second.color(id) != :white }
 }
 
 // Both tellings start, sweep or end a collection.

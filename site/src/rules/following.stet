@@ -55,10 +55,6 @@ proof fn following_covers(first: Timeline, n: Size, second: Collector, after: Co
       collector.a_sketch_is_covered(first.moments[n], first.moments[n + 1], sketch, second, after)
     else => {}
   }
-
-  prove every id: Id {
-    if after.heap.has(id) { second.heap.has(id) or first.moments[n + 1].heap.has(id) }
-  }
 }
 
 proof fn stepping_covers(first: Timeline, n: Size, second: Collector, after: Collector) {
@@ -69,10 +65,6 @@ proof fn stepping_covers(first: Timeline, n: Size, second: Collector, after: Col
   require second.lags(first.moments[n + 1]) and comes_of(second, :step, after)
 
   claim first.is_covered_at(if after.phase == phase { n } else { n + 1 }, after)
-
-  prove every id: Id {
-    if after.heap.has(id) { second.heap.has(id) }
-  }
 
   if after.phase == second.phase {
     collector.scanning_still_covers(first.moments[at], second, after)

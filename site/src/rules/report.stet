@@ -48,15 +48,6 @@ pub spec fn Timeline.has_its_writes(self, culprit: Culprit) -> Bool {
   }
 }
 
-// A collection has to start before it can miss a write, so a replay never switches at the drawing.
-pub proof fn missed_writes_follow_a_start(timeline: Timeline, culprits: [Culprit], at: Size) {
-  require any culprit in culprits {
-    timeline.has_its_writes(culprit) and culprit.missed_writes.has(at)
-  }
-
-  claim at > 1
-}
-
 fn Timeline.culprit(self, hidden_at: Size, all: [Loss]) -> Culprit {
   proved require every loss in all { @is_true_loss(loss) }
   proved require any loss in all { loss.hidden_at == hidden_at }

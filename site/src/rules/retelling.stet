@@ -99,7 +99,6 @@ fn Timeline.tell(edit self, event: Event) {
   }
 
   @add(event)
-  proof outlines_agree(old self, self, (old @events).size)
 }
 
 fn Timeline.last(self) -> read Collector { @moments[@events.size] }
@@ -149,9 +148,6 @@ pub proof fn ends_early(first: Timeline, second: Timeline, shown: Timeline, even
   plays_alike(second, shown, shown.events.size)
   outlines_agree(second, shown, events.size)
   outline_grows(second, events.size, second.events.size)
-  outline_has_the_changes(first, first.events.size)
   outline_has_the_changes(second, second.events.size)
   prove changes_among(second.events[events.size..]).is_empty()
-  prove changes_among(second.events)
-    == changes_among(second.events[..events.size]) + changes_among(second.events[events.size..])
 }

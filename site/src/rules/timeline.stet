@@ -125,8 +125,6 @@ pub fn Timeline.new(drawing: Heap, has_barrier: Bool, events: [Event]) -> Timeli
 
   var timeline = Timeline { moments: [Collector(drawing, has_barrier)], events: [] }
   for event in events {
-    invariant timeline.is_played()
-
     timeline.add(event) catch _ { break }
   }
 
