@@ -60,7 +60,13 @@ pub view FateLabel(card: Card) {
   live frame = frame_of(card.figure)
 
   if card.fate != :in_use {
-    <text class="fate" data-fate={card.fate.name} x={@frame.center().x} y={@frame.bottom() + 24.0}>
+    <text
+      class="fate"
+      aria-hidden="true"
+      data-fate={card.fate.name}
+      x={@frame.center().x}
+      y={@frame.bottom() + 24.0}
+    >
       {say(:fate(card.fate))}
     </text>
   }
