@@ -1,18 +1,14 @@
 import messages
 import random
-import test_tabs { BrowserTab, css, open_tab }
+import test_tabs { css, open_tab }
 import ./lesson/examples { Example }
-import ./reading { card, click_times, colors, fated, grab, head, moment, open_on, stroke }
+import ./reading {
+  caption, card, click_times, colors, fated, grab, head, moment, open_on, position, press_all,
+  stroke,
+}
 
 with test_tabs
 with Intl = messages.English {}
-
-fn caption(tab: BrowserTab) -> Text { tab.texts(css(".caption")).join("") }
-fn position(tab: BrowserTab) -> Text { tab.texts(css(".position")).join("") }
-
-fn press_all(tab: BrowserTab, keys: [Str]) {
-  for key in keys { tab.press(key) }
-}
 
 test "a presentation goes through the bookmarks by key, and stops at each end" {
   tab = open_tab("/")

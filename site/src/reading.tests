@@ -68,3 +68,11 @@ pub fn moment(tab: BrowserTab) -> Text { tab.texts(css(".beads [aria-current=ste
 pub fn click_times(tab: BrowserTab, label: Str, count: Int) {
   for _ in 0..count { tab.click(label) }
 }
+
+pub fn press_all(tab: BrowserTab, keys: [Str]) {
+  for key in keys { tab.press(key) }
+}
+
+// A presentation's caption, and its place, as in "2 / 7".
+pub fn caption(tab: BrowserTab) -> Text { tab.texts(css(".caption")).join("") }
+pub fn position(tab: BrowserTab) -> Text { tab.texts(css(".position")).join("") }

@@ -6,14 +6,40 @@ part of lesson
 pub data Bookmark { key id: Int, tape: Tape, caption: Text = "" }
 pub Bookmark is Json
 
+// A bookmark that has been shown, and where it was in the list, in case it's removed.
+pub data Shown { id: Int, tape: Tape, position: Size }
+
+pub fn Lesson.shown(self, position: Size) -> Shown {
+  Shown { id: @bookmarks[position].id, tape: @bookmarks[position].tape, position }
+}
+
+pub fn Lesson.position_of(self, id: Int) -> Size? {
+  @bookmarks.find_where(bookmark => bookmark.id == id)
+}
+
 // The position of the bookmark for the moment that's being shown.
-pub fn Lesson.bookmark_here(self) -> Size? {
-  here = @so_far()
-  @bookmarks.find_where(bookmark => bookmark.tape == here)
+pub fn Lesson.bookmark_here(self, last_shown: Shown? = none) -> Size? {
+  @bookmark_at(@so_far(), last_shown)
+}
+
+// If several bookmarks end where `tape` does, this is the nearest in the list to the last shown.
+fn Lesson.bookmark_at(self, tape: Tape, last_shown: Shown?) -> Size? {
+  List
+    .filled_by(@bookmarks.size, position => position)
+    .filter(position => @bookmarks[position].tape == tape)
+    .min_by(position => (@distance(position, last_shown), position))
+}
+
+fn Lesson.distance(self, position: Size, last_shown: Shown?) -> Int {
+  shown = last_shown else return 0
+  if @position_of(shown.id) is some(other) { return (Int(position) - other).abs() }
+
+  // It has been removed, and those after it have moved up.
+  if position < shown.position { shown.position - position } else { position + 1 - shown.position }
 }
 
 // The position of the latest bookmark on the way to this moment.
-fn Lesson.bookmark_passed(self) -> Size? {
+fn Lesson.bookmark_passed(self, last_shown: Shown? = none) -> Size? {
   here = @so_far()
   var latest: Size? = none
   for position, bookmark in @bookmarks {
@@ -22,14 +48,14 @@ fn Lesson.bookmark_passed(self) -> Size? {
     latest = position
   }
 
-  latest
+  @bookmark_at(@bookmarks[try latest].tape, last_shown)
 }
 
 // The position of the first bookmark that stepping on from this moment would come to.
-fn Lesson.bookmark_ahead(self) -> Size? {
+fn Lesson.bookmark_ahead(self, last_shown: Shown?) -> Size? {
   ahead = @bookmarks.filter(bookmark => @is_ahead(bookmark.tape))
   nearest = try ahead.min_by(bookmark => bookmark.tape.events.size)
-  @bookmarks.find(nearest)
+  @bookmark_at(nearest.tape, last_shown)
 }
 
 fn Lesson.is_ahead(self, tape: Tape) -> Bool { tape.events.size > @now and @tape.passes(tape) }
@@ -37,19 +63,20 @@ fn Lesson.is_ahead(self, tape: Tape) -> Bool { tape.events.size > @now and @tape
 // How many bookmarks a presentation has been through, including one that's being shown. Stories
 // share their first moments, so between bookmarks that depends on which was shown last: after
 // stepping back from it, the teacher is just before the one that's ahead.
-pub fn Lesson.bookmarks_done(self, last_shown: Tape?) -> Size {
-  has_stepped_back = @bookmark_here() is none and last_shown is some(shown) and @is_ahead(shown)
-  if has_stepped_back and @bookmark_ahead() is some(ahead) { return ahead }
-  if @bookmark_passed() is some(passed) { passed + 1 } else { 0 }
+pub fn Lesson.bookmarks_done(self, last_shown: Shown?) -> Size {
+  has_stepped_back =
+    @bookmark_here() is none and last_shown is some(shown) and @is_ahead(shown.tape)
+  if has_stepped_back and @bookmark_ahead(last_shown) is some(ahead) { return ahead }
+  if @bookmark_passed(last_shown: last_shown) is some(passed) { passed + 1 } else { 0 }
 }
 
-pub fn Lesson.next_bookmark(self, last_shown: Tape? = none) -> Size? {
+pub fn Lesson.next_bookmark(self, last_shown: Shown? = none) -> Size? {
   done = @bookmarks_done(last_shown)
   if done < @bookmarks.size { done } else { none }
 }
 
-pub fn Lesson.previous_bookmark(self, last_shown: Tape? = none) -> Size? {
-  before = @bookmark_here() else @bookmarks_done(last_shown)
+pub fn Lesson.previous_bookmark(self, last_shown: Shown? = none) -> Size? {
+  before = @bookmark_here(last_shown: last_shown) else @bookmarks_done(last_shown)
   if before > 0 { before - 1 } else { none }
 }
 

@@ -90,6 +90,36 @@ test "between bookmarks, the next depends on which way the teacher came" {
   lesson.bookmarks.swap(1, 2)
   lesson.visit(2)
   lesson.go_to(2)
-  expect lesson.next_bookmark(last_shown: lesson.bookmarks[0].tape) == 1
-  expect lesson.next_bookmark(last_shown: lesson.bookmarks[2].tape) == 2
+  expect lesson.next_bookmark(last_shown: lesson.shown(0)) == 1
+  expect lesson.next_bookmark(last_shown: lesson.shown(2)) == 2
+}
+
+// The second, fourth and sixth bookmarks are for moment 1, which is being shown. The others are for
+// moment 3.
+fn with_repeats() -> Lesson {
+  var lesson = told_twice()
+  lesson.visit(0)
+  lesson.bookmarks = List.filled_by(7, id => Bookmark { ..lesson.bookmarks[1 - id % 2], id })
+  lesson
+}
+
+test "of a moment's bookmarks, the nearest to the last shown is shown, and on a tie the earlier" {
+  lesson = with_repeats()
+  expect lesson.bookmark_here() == 1
+  for last, nearest in [1, 1, 1, 3, 3, 5, 5] {
+    expect lesson.bookmark_here(last_shown: lesson.shown(last)) == nearest
+  }
+}
+
+test "the last shown is followed when it's moved, and its place counts when it's removed" {
+  var lesson = with_repeats()
+  shown = lesson.shown(3)
+  lesson.bookmarks.swap(3, 6)
+  expect lesson.bookmark_here(last_shown: shown) == 6
+  for (removed, nearest_id) in [(1, 3), (2, 1), (3, 1), (4, 3), (5, 3), (6, 5)] {
+    var fewer = with_repeats()
+    gone = fewer.shown(removed)
+    fewer.bookmarks.remove(removed)
+    expect fewer.bookmark_here(last_shown: gone) == fewer.position_of(nearest_id)
+  }
 }

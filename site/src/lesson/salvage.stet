@@ -49,7 +49,7 @@ fn parse_entries(text: Str) -> (List<Remnant>, Int?)? {
   for entry in try doc.at("entries").as_list() {
     remnants.push(Remnant {
       id: entry.at("id").as_int(),
-      lesson: sound_lesson(entry.at("lesson").json()),
+      lesson: read_lesson(entry.at("lesson").json()),
     })
   }
 
@@ -63,7 +63,7 @@ fn search_for_entries(text: Str) -> (List<Remnant>, Int?) {
   pieces = text.split_text(`"lesson":`).list()
   remnants = List.filled_by(pieces.size - 1, n => Remnant {
     id: last_number_named(`"id":`, pieces[n]),
-    lesson: sound_lesson(first_value(pieces[n + 1])),
+    lesson: read_lesson(first_value(pieces[n + 1])),
   })
 
   (remnants, last_number_named(`"open_id":`, text))

@@ -60,19 +60,8 @@ pub fn read_shelf(text: Str) -> Shelf? {
 }
 
 pub fn read_lesson(text: Str) -> Lesson? {
-  lesson = try sound_lesson(text)
-  if has_distinct_moments(lesson) { lesson } else { none }
-}
-
-fn sound_lesson(text: Str) -> Lesson? {
   lesson = try json.try_decode<Lesson>(text)
   if is_sound(lesson) { lesson } else { none }
-}
-
-// A presentation can't get past a moment that has two bookmarks. That's no reason to set aside a
-// lesson that's already saved, so it's only asked of a file.
-fn has_distinct_moments(lesson: Lesson) -> Bool {
-  lesson.bookmarks.all(one => lesson.bookmarks.count(other => other.tape == one.tape) == 1)
 }
 
 // The page relies on these things, and the types alone don't promise them.

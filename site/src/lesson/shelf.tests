@@ -31,21 +31,26 @@ test "a lesson isn't read if only a bookmark's tape can't be played" {
   expect read_lesson(json.encode(lesson)) is none
 }
 
-test "a file isn't read if it has two bookmarks for one moment" {
+test "a file is read if it has two bookmarks for one moment" {
   var lesson = Example.lost_object.lesson()
   lesson.bookmarks[1].tape = lesson.bookmarks[0].tape
-  expect read_lesson(json.encode(lesson)) is none
+  expect read_lesson(json.encode(lesson)) == lesson
 }
 
-test "any file that's read can be presented from its first bookmark to its last" (picks: [u8]) {
+test "a file with any choice of bookmarks can be presented from end to end, both ways" (
+  picks: [u8],
+) {
   var lesson = Example.lost_object.lesson()
   slides = copy lesson.bookmarks
   lesson.bookmarks =
     List.filled_by(min(picks.size, 6), id => Bookmark { ..pick(slides, picks[id]), id })
-  var opened = read_lesson(json.encode(lesson)) else return
+  var opened = read_lesson(json.encode(lesson)) else panic("it's a sound lesson")
   for position in 0..opened.bookmarks.size {
     opened.visit(position)
-    expect (opened.next_bookmark() else opened.bookmarks.size) == position + 1
+    last_shown = opened.shown(position)
+    expect opened.bookmark_here(last_shown: last_shown) == position
+    expect (opened.next_bookmark(last_shown: last_shown) else opened.bookmarks.size) == position + 1
+    expect Int(opened.previous_bookmark(last_shown: last_shown) else -1) == Int(position) - 1
   }
 }
 

@@ -2,6 +2,7 @@
 import messages
 import extra/sortable
 import widgets/toasts
+import ../lesson/lesson { Shown }
 import ../lesson/tape { Tape }
 import ./desk
 import ./screen
@@ -18,18 +19,32 @@ var left_behind: List<Tape> = []
 pub live all = desk.lesson.bookmarks
 
 // The position in `all` of this moment's bookmark.
-pub live here = desk.lesson.bookmark_here()
+pub live here = desk.lesson.bookmark_here(last_shown: @last_shown)
 
-// The tape of the last bookmark that was shown, however the teacher came to it.
-var last_shown: Tape? = none
+// The last bookmark that was shown, however the teacher came to it, and the lesson that it's in.
+var place: (Int, Shown)? = none
+
+live last_shown: Shown? = if @place is some((id, shown)) and id == desk.lesson_id {
+  shown
+} else {
+  none
+}
 
 pub live done = desk.lesson.bookmarks_done(@last_shown)
 
 task keep_the_place {
-  restart on @here, desk.lesson_id
+  restart on @here, @all, desk.lesson_id
 
-  if @here is some(position) { @last_shown = @all[position].tape }
+  if @here is some(position) { return keep_place_at(position) }
+  shown = @last_shown else {
+    @place = none
+    return
+  }
+
+  if desk.lesson.position_of(shown.id) is some(position) { keep_place_at(position) }
 }
+
+fn keep_place_at(position: Size) { @place = (desk.lesson_id, desk.lesson.shown(position)) }
 
 // Bookmarks this moment, and puts the cursor in its caption.
 pub fn add() {
@@ -63,6 +78,7 @@ pub fn reorder(move: sortable.Move<Int>) {
 pub fn visit(position: Size) {
   var moved = copy desk.lesson
   moved.visit(position)
+  keep_place_at(position)
   if moved.remembers(desk.tape) { return desk.show(moved) }
   @left_behind.push(desk.tape)
   desk.commit(moved)

@@ -1,0 +1,68 @@
+// Several bookmarks on one moment.
+import messages
+import test_tabs { BrowserTab, css }
+import ./lesson/examples { Example }
+import ./lesson/lesson { Bookmark, Lesson }
+import ./reading { caption, open_on, position, press_all }
+
+with test_tabs
+with Intl = messages.English {}
+
+// Its bookmarks are at moments 2, 3, 2, 4 and 2, and are captioned "a" to "e".
+fn repeats() -> Lesson {
+  var lesson = Example.lost_object.lesson()
+  slides = copy lesson.bookmarks
+  lesson.bookmarks = List.filled_by(5, id => Bookmark {
+    id,
+    tape: slides[[1, 2, 1, 3, 1][id]].tape,
+    caption: "abcde"[id..id + 1],
+  })
+
+  lesson
+}
+
+fn slide(tab: BrowserTab) -> Text { "{position(tab)} {caption(tab)}" }
+
+test "a presentation goes through all of a moment's bookmarks, both ways" {
+  tab = open_on(repeats())
+  tab.press("p")
+  slides = ["1 / 5 a", "2 / 5 b", "3 / 5 c", "4 / 5 d", "5 / 5 e"]
+  for expected in slides {
+    tab.press("right")
+    expect slide(tab) == expected
+  }
+
+  for expected in slides.reversed() {
+    expect slide(tab) == expected
+    tab.press("left")
+  }
+}
+
+test "stepping onto a moment shows its bookmark that's nearest to the last shown" {
+  tab = open_on(repeats())
+  press_all(tab, ["right", "right"])
+  expect tab.value("Caption") == "a"
+  tab.click("Go to bookmark 4")
+  tab.click(css("#moment-2"))
+  expect tab.value("Caption") == "c"
+  tab.click("Go to bookmark 5")
+  press_all(tab, ["left", "right"])
+  expect tab.value("Caption") == "e" and tab.count(css(".bookmark.here")) == 1
+  tab.click("Remove bookmark 5")
+  expect tab.value("Caption") == "c"
+  tab.reload()
+  expect tab.value("Caption") == "a"
+}
+
+test "what was shown in one lesson doesn't choose the bookmark in another" {
+  var lesson = repeats()
+  lesson.visit(0)
+  tab = open_on(lesson)
+  tab.click("Lessons")
+  tab.click("New from an example")
+  tab.click("Cycles")
+  tab.click("Go to bookmark 5")
+  tab.click("Lessons")
+  tab.click("The lost object")
+  expect tab.value("Caption") == "a"
+}
