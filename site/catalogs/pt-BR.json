@@ -96,6 +96,7 @@
   "site/src/views/board.Say.tip: Drag a dot or an arrow's head to change a reference, even between the collector's steps.": "Arraste uma bolinha ou a ponta de uma seta para mudar uma referência, mesmo entre os passos do coletor.",
   "site/src/views/bookmarks.Say.add: Bookmark this moment": "Criar marcador neste momento",
   "site/src/views/bookmarks.Say.add_hint: A bookmark keeps its own copy of the moment, so you can go back and try something else without losing it.": "O marcador guarda sua própria cópia do momento, então você pode voltar e tentar outra coisa sem perdê-lo.",
+  "site/src/views/bookmarks.Say.again: Bookmark again": "Criar outro marcador",
   "site/src/views/bookmarks.Say.caption: Caption": "Legenda",
   "site/src/views/bookmarks.Say.caption_hint: What should your students notice here?": "O que seus alunos devem notar aqui?",
   "site/src/views/bookmarks.Say.list: Bookmarks": "Marcadores",

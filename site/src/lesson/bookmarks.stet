@@ -91,10 +91,23 @@ pub fn Lesson.add_bookmark(edit self) -> ignorable Size {
   if @bookmark_here() is some(position) { return position }
   tape = @so_far()
   position = @bookmarks.find_where(bookmark => bookmark.tape.passes(tape)) else @bookmarks.size
-  var id = 0
-  while @bookmarks.any(bookmark => bookmark.id == id) { id += 1 }
-  @bookmarks.insert(position, Bookmark { id, tape })
+  @bookmarks.insert(position, Bookmark { id: @unused_id(), tape })
   position
+}
+
+// Adds a bookmark for this moment at the end of the list, even if it has one already.
+pub fn Lesson.bookmark_again(edit self) {
+  claim identical(@tape, old @tape) and @now == old @now
+  claim @bookmarks.size == (old @bookmarks).size + 1 and @bookmarks.starts_with(old @bookmarks)
+  claim @bookmarks.last() is some(added) and added.tape == @so_far() and added.caption == ""
+
+  @bookmarks.push(Bookmark { id: @unused_id(), tape: @so_far() })
+}
+
+fn Lesson.unused_id(self) -> Int {
+  var id = 0
+  while @position_of(id) is not none { id += 1 }
+  id
 }
 
 // Shows a bookmark's moment. Stepping on from there leads toward the next bookmarks, unless that

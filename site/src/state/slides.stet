@@ -51,6 +51,18 @@ pub fn add() {
   var changed = copy desk.lesson
   changed.add_bookmark()
   desk.commit(changed)
+  go_to_caption()
+}
+
+pub fn add_again() {
+  var changed = copy desk.lesson
+  changed.bookmark_again()
+  desk.commit(changed)
+  keep_place_at(changed.bookmarks.size - 1)
+  go_to_caption()
+}
+
+fn go_to_caption() {
   screen.show_panel(:bookmarks)
   Window.focus("caption")
 }

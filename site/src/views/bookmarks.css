@@ -1,4 +1,5 @@
 .this-moment {
+  position: relative;
   display: grid;
   flex: none;
   align-content: center;
@@ -9,6 +10,7 @@
 }
 
 .this-moment textarea { height: 5.4rem; min-height: 0; field-sizing: fixed; resize: none }
+.again { position: absolute; top: 0.45rem; right: 1rem }
 
 .bookmark-list { flex: 1; padding: 0.6rem; overflow-y: auto }
 .bookmark-list :global(ul) { gap: 0.3rem }

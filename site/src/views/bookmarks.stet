@@ -12,6 +12,7 @@ import ../state/slides
 table Say             | text: Literal? {
   add                 | `Bookmark this moment`
   add_hint            | `A bookmark keeps its own copy of the moment, so you can go back and try something else without losing it.`
+  again               | `Bookmark again`
   caption             | `Caption`
   caption_hint        | `What should your students notice here?`
   list                | `Bookmarks`
@@ -36,6 +37,9 @@ pub view Bookmarks() {
           on.input={slides.write_caption(bookmark.id, value)}
         ></textarea>
       </label>
+      <button class="again ghost small" on.click={slides.add_again()}>
+        <Icon name={icons.bookmark_plus}/>{say(:again)}
+      </button>
     } else {
       <button on.click={slides.add()}><Icon name={icons.bookmark_plus}/>{say(:add)}</button>
       <small class="muted">{say(:add_hint)}</small>
