@@ -18,6 +18,11 @@ pub fn Collector.hidden(self) -> List<Id> {
   @heap.reachable().filter(id => not @black.has(id) and not findable.has(id))
 }
 
+// Lists the gray objects, and those that a chain of white objects leads to from one.
+pub fn Collector.left_to_scan(self) -> List<Id> {
+  paths.search(@heap.links, @gray, @black).filter(id => not @black.has(id))
+}
+
 // Whether this is a reference from black to white, which the collector will never follow.
 pub fn Collector.is_missed(self, slot: Slot) -> Bool {
   @heap.links.get(slot) is some(target)

@@ -52,6 +52,28 @@ fn random_slot(edit rng: Rng, heap: Heap, holder: Id) -> Slot {
   Slot { holder, field: if heap.variables.has(holder) { 0 } else { rng.below(paths.most_fields) } }
 }
 
+// Makes a few edits to a drawing. New objects are numbered from `first_new_id`, and each is put in
+// the middle of whatever reference its slot held.
+pub fn scrambled(edit rng: Rng, drawing: Heap, first_new_id: Id) -> Heap {
+  var heap = drawing
+  for new_id in first_new_id..first_new_id + 1 + rng.below(4) {
+    object = rng.choice(heap.objects) else break
+    slot = random_slot(edit rng, heap, rng.choice(heap.variables + heap.objects) else object)
+    match rng.below(5) {
+      0 => heap.remove([object])
+      1 => heap.clear(slot)
+      2 => heap.point(slot, object)
+      else => {
+        heap.add_object(new_id)
+        if heap.links.get(slot) is some(target) { heap.point(Slot { holder: new_id }, target) }
+        heap.point(slot, new_id)
+      }
+    }
+  }
+
+  heap
+}
+
 // The other tests would pass and show little if this stopped being so.
 test "the sessions reach the tangled cases" {
   var reports = List<List<Culprit>>()
