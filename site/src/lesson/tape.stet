@@ -11,6 +11,11 @@ import ../rules/timeline {
 pub data Tape { drawing: Heap, has_barrier: Bool, events: List<Event> = [] }
 pub Tape is Json
 
+pub fn Tape.of(played: Timeline) -> Tape {
+  start = played.moments[0]
+  Tape { drawing: start.heap, has_barrier: start.has_barrier, events: played.events }
+}
+
 pub fn Tape.timeline(self) -> Timeline {
   claim identical(result.moments[0].heap, @drawing)
     and result.moments[0].has_barrier == @has_barrier

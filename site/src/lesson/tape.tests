@@ -32,10 +32,6 @@ test "a tape passes through its own moments, and no other's" {
   expect not story().passes(Tape { ..story().up_to(2), has_barrier: true })
 }
 
-fn tape_of(played: Timeline) -> Tape {
-  Tape { drawing: played.moments[0].heap, has_barrier: false, events: played.events }
-}
-
 // A change, the collection and the phase that it was made in, and what had been scanned by then.
 data Cue { moment: Int, change: Event, collection: Int, phase: Phase, scanned: List<Id> }
 
@@ -62,7 +58,7 @@ test "a switch leaves each change in its collection and phase, and switching on 
   seed: u32,
   is_on: Bool,
 ) {
-  tape = tape_of(session(seed))
+  tape = Tape.of(session(seed))
   first = cues(tape).map(cue => (cue.change, cue.collection, cue.phase))
   for moment in 0..tape.events.size {
     second =
@@ -77,7 +73,7 @@ test "after a switch, each later change waits for its cue, until one can't be ma
   is_on: Bool,
   was_on: Bool,
 ) {
-  var tape = tape_of(session(seed))
+  var tape = Tape.of(session(seed))
   if was_on { tape = tape.branch(0, :barrier(true)) }
   moment = 1 + Int(position) % tape.events.size
   past = tape.timeline().moments[..moment + 1].map(collector => collector.phase)

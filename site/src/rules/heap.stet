@@ -28,6 +28,13 @@ pub spec fn Heap.is_held_by(self, holders: [Id], id: Id) -> Bool {
 
 pub fn Heap.has(self, id: Id) -> Bool { @variables.has(id) or @objects.has(id) }
 
+// It has the same variables, objects and references, in whatever order.
+pub fn Heap.is_like(self, other: Heap) -> Bool {
+  Set.of(@variables) == Set.of(other.variables)
+    and Set.of(@objects) == Set.of(other.objects)
+    and @links == other.links
+}
+
 // Lists the variables, and the objects that they lead to.
 pub fn Heap.reachable(self) -> List<Id> {
   claim every id: Id { result.has(id) == @reaches(id) }

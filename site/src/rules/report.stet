@@ -41,6 +41,11 @@ pub fn Timeline.report(self, now: Size) -> List<Culprit> {
   culprits
 }
 
+// The objects that the last moment's report has, by their numbers.
+pub fn Timeline.lost_at_end(self) -> List<Id> {
+  @report(@events.size).flat_map(culprit => culprit.losses.map(loss => loss.object)).sorted()
+}
+
 // It has all the missed writes for its losses, and no others. There's at least one.
 pub spec fn Timeline.has_its_writes(self, culprit: Culprit) -> Bool {
   not culprit.missed_writes.is_empty() and every at: Size {
