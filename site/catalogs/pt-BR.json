@@ -55,6 +55,8 @@
   "site/src/lesson/narration.Say.swept: {count, plural, =0 {Nothing is gray or white, so nothing is freed.} one {Nothing is gray, so what's still white is freed: {names}.} other {Nothing is gray, so all that's still white is freed: {names}.}}": "{count, plural, =0 {Não há nada cinza nem branco, então nada é liberado.} one {Não há mais cinza, então o que continua branco é liberado: {names}.} other {Não há mais cinza, então tudo o que continua branco é liberado: {names}.}}",
   "site/src/lesson/narration.Say.unheard: The barrier is off, so the collector isn't told.": "A barreira está desligada, então o coletor não é avisado.",
   "site/src/lesson/narration.Say.watching: From now on, the collector hears of each reference that's written while it marks.": "A partir de agora, o coletor fica sabendo de cada referência escrita durante a marcação.",
+  "site/src/state/desk.Say.other_lesson: Your correction was canceled, because another lesson was opened.": "Sua correção foi cancelada porque outra aula foi aberta.",
+  "site/src/state/desk.Say.other_tab: Your correction was canceled, because of a change in another tab.": "Sua correção foi cancelada por causa de uma mudança em outra aba.",
   "site/src/state/edits.Say.collecting: That has to wait until this collection is over. To make an object now, drag from an empty dot.": "Isso precisa esperar o fim desta coleta. Para criar um objeto agora, arraste uma bolinha vazia.",
   "site/src/state/edits.Say.dropped: Your later changes were dropped. Undo brings them back.": "Suas mudanças posteriores foram descartadas. Use Desfazer para recuperá-las.",
   "site/src/state/edits.Say.full: The board is full. Move or erase something first.": "O quadro está cheio. Mova ou apague algo primeiro.",
@@ -63,6 +65,8 @@
   "site/src/state/keys.Action.add_bookmark: Bookmark this moment": "Criar marcador neste momento",
   "site/src/state/keys.Action.add_object: Add an object": "Adicionar um objeto",
   "site/src/state/keys.Action.add_variable: Add a variable": "Adicionar uma variável",
+  "site/src/state/keys.Action.apply: Apply the correction": "Aplicar a correção",
+  "site/src/state/keys.Action.correct: Correct the drawing": "Corrigir o desenho",
   "site/src/state/keys.Action.deselect: Let go of the selection or the drag": "Soltar a seleção ou cancelar o arrasto",
   "site/src/state/keys.Action.erase: Erase what's selected": "Apagar a seleção",
   "site/src/state/keys.Action.first_bookmark: First bookmark": "Primeiro marcador",
@@ -103,11 +107,16 @@
   "site/src/views/bookmarks.Say.none_yet: There are no bookmarks yet. They become the slides of your presentation.": "Ainda não há marcadores. Eles viram os slides da sua apresentação.",
   "site/src/views/bookmarks.Say.remove: Remove bookmark {number}": "Remover o marcador {number}",
   "site/src/views/bookmarks.Say.visit: Go to bookmark {number}": "Ir para o marcador {number}",
+  "site/src/views/bookmarks.Say.waiting: You can use the bookmarks again once you apply or cancel the correction.": "Você poderá usar os marcadores de novo depois de aplicar ou cancelar a correção.",
   "site/src/views/commentary.Say.hidden_by: Hidden by": "Quem escondeu foi",
   "site/src/views/commentary.Say.lost: {count, plural, one {{names} was freed while still reachable.} other {{names} were freed while still reachable.}}": "{count, plural, one {{names} foi liberado enquanto ainda era alcançável.} other {{names} foram liberados enquanto ainda eram alcançáveis.}}",
   "site/src/views/commentary.Say.missed: The collector never saw": "O coletor não viu",
   "site/src/views/commentary.Say.moment: moment {number}": "momento {number}",
   "site/src/views/commentary.Say.replay: Replay with the barrier on": "Repetir com a barreira ligada",
+  "site/src/views/correction.Say.apply: Apply": "Aplicar",
+  "site/src/views/correction.Say.cancel: Cancel": "Cancelar",
+  "site/src/views/correction.Say.hint: Nothing is saved until you apply.": "Nada é salvo até você aplicar.",
+  "site/src/views/correction.Say.title: Correcting the drawing": "Corrigindo o desenho",
   "site/src/views/damage_notice.Say.all_found: The text that was saved in this browser is damaged, but every lesson that was found in it was read.": "O texto salvo neste navegador está danificado, mas todas as aulas encontradas nele foram lidas.",
   "site/src/views/damage_notice.Say.discard: Discard the saved text": "Descartar o texto salvo",
   "site/src/views/damage_notice.Say.download: Download the saved text": "Baixar o texto salvo",
@@ -161,6 +170,7 @@
   "site/src/views/status.Say.queue: Waiting to be scanned": "Na fila para serem examinados",
   "site/src/views/toolbar.Say.object: Object": "Objeto",
   "site/src/views/toolbar.Say.variable: Variable": "Variável",
+  "site/src/views/top_bar.Say.correct: Correct the drawing": "Corrigir o desenho",
   "site/src/views/top_bar.Say.name: Garbage Collection for Lessons": "Coleta de Lixo para Aulas",
   "site/src/views/top_bar.Say.open: Open a lesson from a file": "Abrir uma aula de um arquivo",
   "site/src/views/top_bar.Say.title: Title of the lesson": "Título da aula",

@@ -3,10 +3,12 @@ import widgets/dialog
 import widgets/toasts
 import widgets/tooltips
 import ./state/damage
+import ./state/desk
 import ./state/keys
 import ./state/screen
 import ./views/board { Board }
 import ./views/commentary { Commentary, LossReport }
+import ./views/correction { CorrectionBar }
 import ./views/damage_notice { DamageNotice }
 import ./views/key_sheet { KeySheet }
 import ./views/presentation { Presentation }
@@ -32,11 +34,14 @@ view Editor() {
     <TopBar/>
     <main class="stage">
       for text in damage.texts { <DamageNotice text={text}/> }
+      if desk.is_correcting { <CorrectionBar/> }
       <Toolbar/>
       <Board/>
-      <LossReport/>
-      <Commentary/>
-      <Transport/>
+      if not desk.is_correcting {
+        <LossReport/>
+        <Commentary/>
+        <Transport/>
+      }
     </main>
     <SidePanel/>
   </div>

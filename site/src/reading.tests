@@ -76,3 +76,8 @@ pub fn press_all(tab: BrowserTab, keys: [Str]) {
 // A presentation's caption, and its place, as in "2 / 7".
 pub fn caption(tab: BrowserTab) -> Text { tab.texts(css(".caption")).join("") }
 pub fn position(tab: BrowserTab) -> Text { tab.texts(css(".position")).join("") }
+
+// Each without the button that dismisses it.
+pub fn notices(tab: BrowserTab) -> List<Text> {
+  tab.texts(css(".toast")).map(text => text.replace(" ×", ""))
+}

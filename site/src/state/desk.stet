@@ -1,11 +1,21 @@
-// The saved lessons, the one that's open, the way through its moments, and Undo.
+// The saved lessons, the one that's open, the way through its moments, any correction, and Undo.
+import messages
 import storage
 import extra/undo
+import widgets/toasts
 import ../board/scene { Scene }
+import ../lesson/correction { Correction }
 import ../lesson/examples { Example }
 import ../lesson/lesson { Lesson }
 import ../lesson/shelf { Shelf, read_shelf, salvage }
 import ./damage
+
+table Say      | text: Literal? {
+  other_lesson | `Your correction was canceled, because another lesson was opened.`
+  other_tab    | `Your correction was canceled, because of a change in another tab.`
+}
+
+Say is translated
 
 const time_per_step = 1100ms
 
@@ -13,21 +23,29 @@ live saved = storage.slot(
   damage.shelf_key,
   Shelf.of(Example.lost_object.lesson()),
   from_text: read_shelf,
-  on.outside_change: start_afresh(),
+  on.outside_change: start_afresh(:other_tab),
 )
 
-live other_tabs = storage.watch(damage.shelf_key, on.outside_change: look_for_damage())
+live other_tabs = storage.watch(damage.shelf_key, on.outside_change: look_at_other_tabs())
 
-pub var history = undo.History<Lesson>.new(max_steps: 200)
+pub var history = new_history()
 pub var is_playing = false
 
 // Names the text that the latest change was typed into, or the card that it moved by key.
 var typing_in: Text? = none
 
+// While there's one, its draft stands in for the lesson, and the lesson's own history waits.
+pub var correction: Correction? = none
+var waiting_history = new_history()
+
+fn new_history() -> undo.History<Lesson> { undo.History<Lesson>.new(max_steps: 200) }
+
 // A damaged text's sound lessons stand in for it, unless there's later work that couldn't be saved.
 pub live shelf = if @saved.has_failed { @saved.value } else { damage.salvaged else @saved.value }
 pub live lesson_id = @shelf.open().id
-pub live lesson = @shelf.open().lesson
+pub live saved_lesson = @shelf.open().lesson
+pub live is_correcting = @correction is not none
+pub live lesson = if @correction is some(correction) { correction.draft } else { @saved_lesson }
 pub live tape = @lesson.tape
 pub live now = @lesson.now
 pub live figures = @lesson.figures
@@ -59,6 +77,7 @@ pub fn show(moved: Lesson) {
 }
 
 fn save(changed: Lesson) {
+  if edit @correction is some(correction) { return correction.revise(changed) }
   id = @lesson_id
   change_shelf(it => it.save(id, changed))
 }
@@ -76,6 +95,14 @@ fn change_shelf(make_change: pure fn(edit Shelf)) {
 fn look_for_damage() {
   @saved.read_again()
   damage.look(@saved.is_unreadable)
+}
+
+// The slot doesn't tell of one damaged text that has replaced another.
+fn look_at_other_tabs() {
+  look_for_damage()
+  if @correction is some(correction) and correction.original != @saved_lesson {
+    start_afresh(:other_tab)
+  }
 }
 
 task look_at_what_was_saved {
@@ -101,23 +128,49 @@ pub fn discard_damaged(text: Str) {
 pub fn open_lesson(id: Int) {
   if id == @lesson_id { return }
   change_shelf(it => it.open_id = id)
-  start_afresh()
+  start_afresh(:other_lesson)
 }
 
 pub fn add_lesson(added: Lesson) {
   change_shelf(it => it.add(added))
-  start_afresh()
+  start_afresh(:other_lesson)
 }
 
 pub fn remove_lesson(id: Int) {
   change_shelf(it => it.remove(id, Lesson.blank("")))
-  start_afresh()
+  start_afresh(:other_lesson)
 }
 
-// Undo mustn't put one lesson in another's place, or erase what another tab has done.
-fn start_afresh() {
+// Neither Undo nor a correction may put one lesson in another's place, or erase what another tab
+// has done.
+fn start_afresh(reason: Say) {
+  if @is_correcting { toasts.show(say(reason), kind: :warning) }
+  end_correction()
   @history.clear()
   @is_playing = false
+  @typing_in = none
+}
+
+pub fn start_correction() {
+  if @is_correcting { return }
+  @correction = Correction(@saved_lesson)
+  @waiting_history = replace(edit @history, new_history())
+  @is_playing = false
+  @typing_in = none
+}
+
+pub fn apply_correction() {
+  // Another tab's change may not have been heard of yet.
+  look_at_other_tabs()
+  corrected = (@correction else return).outcome().lesson
+  end_correction()
+  commit(corrected)
+}
+
+pub fn end_correction() {
+  if not @is_correcting { return }
+  @correction = none
+  @history = replace(edit @waiting_history, new_history())
   @typing_in = none
 }
 

@@ -3,6 +3,7 @@ import browser
 import messages
 import widgets/shortcuts { Command, Keys }
 import ../board/geometry { Side }
+import ./correcting
 import ./desk
 import ./edits
 import ./hand
@@ -27,6 +28,8 @@ pub table Action    | text: Literal? {
   move_up           | `Move what's selected up`
   move_down         | `Move what's selected down`
   deselect          | `Let go of the selection or the drag`
+  correct           | `Correct the drawing`
+  apply             | `Apply the correction`
   undo              | `Undo`
   redo              | `Redo`
   present           | `Present`
@@ -37,14 +40,19 @@ pub table Action    | text: Literal? {
 
 Action is translated
 
-const editing_keys: List<(Action, Keys)> = [
-  (:next_moment, "right"), (:previous_moment, "left"), (:play, "k"),
-  (:next_bookmark, "down"), (:previous_bookmark, "up"), (:add_bookmark, "m"),
+const drawing_keys: List<(Action, Keys)> = [
   (:add_object, "o"), (:add_variable, "v"), (:erase, "delete"), (:deselect, "escape"),
   (:move_left, "shift+left"), (:move_right, "shift+right"),
   (:move_up, "shift+up"), (:move_down, "shift+down"),
-  (:present, "p"),
 ]
+
+const editing_keys: List<(Action, Keys)> = [
+  (:next_moment, "right"), (:previous_moment, "left"), (:play, "k"),
+  (:next_bookmark, "down"), (:previous_bookmark, "up"), (:add_bookmark, "m"),
+  (:correct, "c"), (:present, "p"),
+]
+
+const correcting_keys: List<(Action, Keys)> = [(:apply, "mod+enter")]
 
 const presenting_keys: List<(Action, Keys)> = [
   (:next_bookmark, "right"), (:previous_bookmark, "left"),
@@ -52,14 +60,18 @@ const presenting_keys: List<(Action, Keys)> = [
   (:full_screen, "f"), (:stop_presenting, "escape"),
 ]
 
-const shared_keys: List<(Action, Keys)> = [
+const story_keys: List<(Action, Keys)> = [
   (:first_bookmark, "home"), (:last_bookmark, "end"), (:switch_barrier, "b"),
+]
+
+const shared_keys: List<(Action, Keys)> = [
   (:undo, "mod+z"), (:redo, "mod+shift+z"), (:show_keys, "?"),
 ]
 
 // These aren't worth a line of help. A presenter's remote sends Page Down and Page Up.
+const drawing_synonyms: List<(Action, Keys)> = [(:erase, "backspace")]
 const editing_synonyms: List<(Action, Keys)> = [
-  (:next_bookmark, "pagedown"), (:previous_bookmark, "pageup"), (:erase, "backspace"),
+  (:next_bookmark, "pagedown"), (:previous_bookmark, "pageup"),
 ]
 
 const presenting_synonyms: List<(Action, Keys)> = [
@@ -67,11 +79,25 @@ const presenting_synonyms: List<(Action, Keys)> = [
   (:previous_bookmark, "pageup"), (:previous_bookmark, "up"),
 ]
 
-pub live commands =
-  commands_for((if screen.is_presenting { presenting_keys } else { editing_keys }) + shared_keys)
+pub live commands = commands_for(
+  if screen.is_presenting {
+    presenting_keys + story_keys + shared_keys
+  } else if desk.is_correcting {
+    correcting_keys + drawing_keys + shared_keys
+  } else {
+    editing_keys + drawing_keys + story_keys + shared_keys
+  }
+)
 
-live synonyms =
-  commands_for(if screen.is_presenting { presenting_synonyms } else { editing_synonyms })
+live synonyms = commands_for(
+  if screen.is_presenting {
+    presenting_synonyms
+  } else if desk.is_correcting {
+    drawing_synonyms
+  } else {
+    editing_synonyms + drawing_synonyms
+  }
+)
 
 var listener = shortcuts.Listener()
 
@@ -88,7 +114,7 @@ pub fn press(key: KeyEvent) {
     return
   }
 
-  // A closed list is a field of the form, so it only passes on Escape, Undo and Redo.
+  // A closed list is a field of the form, so it only passes on Escape, Undo, Redo and Apply.
   is_in_list = target?.closest("[role=combobox]") is not none
   if is_in_list and not (key.key == "Escape" or key.ctrl or key.meta) { return }
 
@@ -121,6 +147,8 @@ fn run(id: Action) {
       hand.select(none)
       Window.focus("page")
     }
+    :correct => correcting.start()
+    :apply => correcting.apply()
     :undo => desk.undo()
     :redo => desk.redo()
     :present => screen.present()

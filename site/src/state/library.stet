@@ -50,7 +50,7 @@ pub action delete_open_lesson() {
 }
 
 pub fn download() {
-  Files.download(File([json.encode(desk.lesson)], "{title_of(desk.lesson)}.json"))
+  Files.download(File([json.encode(desk.saved_lesson)], "{title_of(desk.saved_lesson)}.json"))
 }
 
 pub action open_file(file: File) {

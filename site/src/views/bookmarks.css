@@ -17,6 +17,8 @@
 .bookmark-list :global(li) { gap: 0; padding: 0; border-color: transparent; background: none }
 .bookmark-list :global(li:has(.here)) { border-color: var(--primary); background: var(--accent) }
 
+.waiting { margin: 0.3rem 0.4rem 0.6rem; font-size: 0.85rem }
+
 .bookmark { display: flex; flex: 1; align-items: center; min-width: 0; scroll-margin: 0.6rem }
 .bookmark > .icon { flex: none; color: var(--muted-foreground) }
 

@@ -17,6 +17,7 @@ table Say             | text: Literal? {
   caption_hint        | `What should your students notice here?`
   list                | `Bookmarks`
   none_yet            | `There are no bookmarks yet. They become the slides of your presentation.`
+  waiting             | `You can use the bookmarks again once you apply or cancel the correction.`
   visit(number: Int)  | `Go to bookmark {number}`
   remove(number: Int) | `Remove bookmark {number}`
 }
@@ -24,6 +25,11 @@ table Say             | text: Literal? {
 Say is translated
 
 pub view Bookmarks() {
+  if desk.is_correcting {
+    <div class="bookmark-list"><p class="waiting muted">{say(:waiting)}</p></div>
+    return
+  }
+
   <div class="this-moment">
     if slides.here is some(position) and slides.all.get(position) is some(bookmark) {
       <label>

@@ -35,6 +35,7 @@ pub view Status() {
         role="switch"
         aria-label={say(:barrier)}
         checked={is_on}
+        disabled={desk.is_correcting}
         on.change={edits.act(:barrier(checked))}
       />
     </label>

@@ -3,6 +3,7 @@ import icons { Icon }
 import locale
 import messages
 import uploads
+import ../state/correcting
 import ../state/desk
 import ../state/library
 import ../state/screen
@@ -16,6 +17,7 @@ table Say  | text: Literal? {
   open     | `Open a lesson from a file`
   name     | `Garbage Collection for Lessons`
   keys     | `Keyboard shortcuts`
+  correct  | `Correct the drawing`
   present  | `Present`
 }
 
@@ -70,7 +72,18 @@ pub view TopBar() {
       <Icon name={icons.keyboard}/>
     </button>
     <LanguageLink/>
-    <button id="present" class="present" on.click={screen.present()}>
+    <button
+      id="correct"
+      class="ghost"
+      aria-label={say(:correct)}
+      data-tip={say(:correct)}
+      data-tip-keys="C"
+      disabled={desk.is_correcting}
+      on.click={correcting.start()}
+    >
+      <Icon name={icons.pencil}/><span class="wide-only">{say(:correct)}</span>
+    </button>
+    <button id="present" class="present" disabled={desk.is_correcting} on.click={screen.present()}>
       <Icon name={icons.presentation}/>{say(:present)}
     </button>
   </header>
