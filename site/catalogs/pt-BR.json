@@ -113,10 +113,16 @@
   "site/src/views/commentary.Say.missed: The collector never saw": "O coletor não viu",
   "site/src/views/commentary.Say.moment: moment {number}": "momento {number}",
   "site/src/views/commentary.Say.replay: Replay with the barrier on": "Repetir com a barreira ligada",
+  "site/src/views/correction.Say.all_kept: Every change is kept.": "Todas as mudanças são mantidas.",
   "site/src/views/correction.Say.apply: Apply": "Aplicar",
   "site/src/views/correction.Say.cancel: Cancel": "Cancelar",
   "site/src/views/correction.Say.hint: Nothing is saved until you apply.": "Nada é salvo até você aplicar.",
+  "site/src/views/correction.Say.left_out: {count, plural, one {{changes} would be left out.} other {{changes} would be left out.}}": "{count, plural, one {{changes} ficaria de fora.} other {{changes} ficariam de fora.}}",
+  "site/src/views/correction.Say.nothing: nothing": "nenhuma",
+  "site/src/views/correction.Say.outcome: What applying would do": "O que acontece se você aplicar",
   "site/src/views/correction.Say.title: Correcting the drawing": "Corrigindo o desenho",
+  "site/src/views/correction.Say.unreached: {count, plural, =0 {Every bookmark is reached.} one {One bookmark isn't reached, since it starts from another drawing.} other {# bookmarks aren't reached, since they start from other drawings.}}": "{count, plural, =0 {A correção chega a todos os marcadores.} one {A correção não chega a um marcador, que parte de outro desenho.} other {A correção não chega a # marcadores, que partem de outros desenhos.}}",
+  "site/src/views/correction.Say.warning: Bookmark {number} would lose {after} where it lost {before}. Check its caption.": "O marcador {number} passaria a ter outras perdas. Antes: {before}. Depois: {after}. Confira a legenda.",
   "site/src/views/damage_notice.Say.all_found: The text that was saved in this browser is damaged, but every lesson that was found in it was read.": "O texto salvo neste navegador está danificado, mas todas as aulas encontradas nele foram lidas.",
   "site/src/views/damage_notice.Say.discard: Discard the saved text": "Descartar o texto salvo",
   "site/src/views/damage_notice.Say.download: Download the saved text": "Baixar o texto salvo",

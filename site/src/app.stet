@@ -8,7 +8,7 @@ import ./state/keys
 import ./state/screen
 import ./views/board { Board }
 import ./views/commentary { Commentary, LossReport }
-import ./views/correction { CorrectionBar }
+import ./views/correction { CorrectionBar, CorrectionOutcome }
 import ./views/damage_notice { DamageNotice }
 import ./views/key_sheet { KeySheet }
 import ./views/presentation { Presentation }
@@ -37,7 +37,9 @@ view Editor() {
       if desk.is_correcting { <CorrectionBar/> }
       <Toolbar/>
       <Board/>
-      if not desk.is_correcting {
+      if desk.is_correcting {
+        <CorrectionOutcome/>
+      } else {
         <LossReport/>
         <Commentary/>
         <Transport/>

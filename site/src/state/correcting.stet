@@ -1,6 +1,9 @@
 // Starting and ending a correction of the drawing. The desk holds it meanwhile.
+import ../lesson/correction { Outcome }
 import ./desk
 import ./screen { Panel }
+
+pub live outcome: Outcome? = desk.correction.map(correction => correction.outcome())
 
 // Editing brings up the form, so the teacher's own panel is put back afterward.
 var panel_before = Panel.bookmarks

@@ -34,7 +34,7 @@
   -webkit-line-clamp: 3;
 }
 
-.visit svg { flex: none; width: 6.4rem; height: 3.2rem; border-radius: 0.35rem; background: var(--paper) }
+.thumbnail { flex: none; width: 6.4rem; height: 3.2rem; border-radius: 0.35rem; background: var(--paper) }
 
 path { fill: none; stroke: var(--ink); stroke-width: 10 }
 path:is([data-stroke="missed"], [data-stroke="dangling"]) { stroke: var(--alarm); stroke-width: 20 }

@@ -6,6 +6,8 @@ import ../board/layout { bounds, frame_of }
 import ../board/scene { Scene }
 import ../lesson/lesson { Bookmark }
 import ../lesson/narration { headline_at }
+import ../lesson/tape { Tape }
+import ../state/correcting
 import ../state/desk
 import ../state/slides
 
@@ -25,8 +27,18 @@ table Say             | text: Literal? {
 Say is translated
 
 pub view Bookmarks() {
-  if desk.is_correcting {
-    <div class="bookmark-list"><p class="waiting muted">{say(:waiting)}</p></div>
+  if correcting.outcome is some(outcome) {
+    <div class="bookmark-list" tabindex="0">
+      <p class="waiting muted">{say(:waiting)}</p>
+      for bookmark in outcome.lesson.bookmarks {
+        <div class="bookmark">
+          <div class="visit">
+            <Thumbnail tape={bookmark.tape}/>
+            <span class="summary">{summary(bookmark)}</span>
+          </div>
+        </div>
+      }
+    </div>
     return
   }
 
@@ -92,7 +104,7 @@ view Row(bookmark: Bookmark) {
       aria-current={if @is_here { "true" } else { "false" }}
       on.click={slides.visit(@position)}
     >
-      <Thumbnail scene={Scene(desk.figures, bookmark.tape.timeline(), bookmark.tape.events.size)}/>
+      <Thumbnail tape={bookmark.tape}/>
       <span class="summary">{summary(bookmark)}</span>
     </button>
     <button
@@ -105,12 +117,15 @@ view Row(bookmark: Bookmark) {
   </div>
 }
 
-view Thumbnail(scene: Scene) {
-  <svg viewBox="0 0 {bounds.width} {bounds.height}" aria-hidden="true">
-    for arrow in scene.arrows {
+// A small picture of the moment at which `tape` ends.
+pub view Thumbnail(tape: Tape) {
+  live scene = Scene(desk.figures, tape.timeline(), tape.events.size)
+
+  <svg class="thumbnail" viewBox="0 0 {bounds.width} {bounds.height}" aria-hidden="true">
+    for arrow in @scene.arrows {
       <path data-stroke={arrow.stroke.name} d={arrow.curve.line_svg()}/>
     }
-    for card in scene.cards {
+    for card in @scene.cards {
       frame = frame_of(card.figure)
       <rect
         class.variable={card.figure.is_variable}

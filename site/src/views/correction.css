@@ -12,3 +12,18 @@
 .correction-bar strong { margin-right: 0.4rem }
 .correction-bar button { flex: none }
 .correction-bar button:not(.primary) { background: #fff; color: inherit }
+
+.outcome { flex: none; border-top: 3px solid var(--chalk) }
+
+/* It has room for two warnings, so that the board seldom changes size between edits. */
+.findings { min-height: 5.2rem; max-height: 25dvh; padding: 0.4rem 1rem; overflow-y: auto; outline-offset: -2px }
+.findings p { margin: 0 }
+.caution { font-weight: 600 }
+.caution::before { content: "▲ " / ""; color: var(--alarm) }
+.reach { color: var(--muted-foreground) }
+
+.pictures { display: flex; gap: 0.5rem; margin: 0; padding: 0.2rem 1rem 0.6rem; overflow-x: auto; list-style: none; scrollbar-width: thin }
+.pictures li { position: relative; display: flex; flex: none; margin: 0; border-radius: 0.35rem }
+.pictures b { position: absolute; right: 0.25rem; bottom: 0; color: var(--ink); font-size: 0.75rem }
+.warned { outline: 2px solid var(--alarm) }
+.unreached { opacity: 0.45 }

@@ -1,13 +1,25 @@
 // What's around the board while the drawing is being corrected.
 import icons { Icon }
+import locale
 import messages
+import ../lesson/correction { Warning }
+import ../lesson/narration { headline, names }
+import ../rules/paths { Id }
 import ../state/correcting
+import ../state/desk
+import ./bookmarks { Thumbnail }
 
 table Say | text: Literal? {
   title   | `Correcting the drawing`
   hint    | `Nothing is saved until you apply.`
   apply   | `Apply`
   cancel  | `Cancel`
+  outcome | `What applying would do`
+  left_out(count: Int, changes: Text) | `{count, plural, one {{changes} would be left out.} other {{changes} would be left out.}}`
+  warning(number: Int, after: Text, before: Text) | `Bookmark {number} would lose {after} where it lost {before}. Check its caption.`
+  nothing | `nothing`
+  all_kept | `Every change is kept.`
+  unreached(count: Int) | `{count, plural, =0 {Every bookmark is reached.} one {One bookmark isn't reached, since it starts from another drawing.} other {# bookmarks aren't reached, since they start from other drawings.}}`
 }
 
 Say is translated
@@ -19,4 +31,43 @@ pub view CorrectionBar() {
     <button class="primary" on.click={correcting.apply()}>{say(:apply)}</button>
     <button on.click={correcting.cancel()}>{say(:cancel)}</button>
   </section>
+}
+
+// The pictures are here as well as in the side panel, where the form covers them.
+pub view CorrectionOutcome() {
+  correction = desk.correction else return
+  outcome = correcting.outcome else return
+
+  <section class="outcome" aria-label={say(:outcome)}>
+    <div class="findings" role="status" tabindex="0">
+      if not outcome.left_out.is_empty() {
+        changes = locale.list(outcome.left_out.map(event => headline(desk.figures, desk.collector, event)))
+        <p class="caution">{say(:left_out(outcome.left_out.size, changes))}</p>
+      }
+      for warning in outcome.warnings { <p class="caution">{words_for(warning)}</p> }
+      <p class="reach">
+        if outcome.left_out.is_empty() { "{say(:all_kept)} " }
+        if not outcome.lesson.bookmarks.is_empty() { {say(:unreached(correction.unreached_count()))} }
+      </p>
+    </div>
+    <ol class="pictures" aria-hidden="true" tabindex="-1">
+      for position, bookmark in outcome.lesson.bookmarks {
+        <li
+          class.warned={outcome.warnings.any(warning => warning.position == position)}
+          class.unreached={not correction.reaches(correction.original.bookmarks[position].tape)}
+        >
+          <Thumbnail tape={bookmark.tape}/>
+          <b>"{position + 1}"</b>
+        </li>
+      }
+    </ol>
+  </section>
+}
+
+fn words_for(warning: Warning) -> Text {
+  say(:warning(warning.position + 1, lost(warning.lost_after), lost(warning.lost_before)))
+}
+
+fn lost(objects: [Id]) -> Text {
+  if objects.is_empty() { say(:nothing) } else { names(desk.figures, objects) }
 }

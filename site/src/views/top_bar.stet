@@ -74,14 +74,13 @@ pub view TopBar() {
     <LanguageLink/>
     <button
       id="correct"
-      class="ghost"
-      aria-label={say(:correct)}
+      class="correct ghost"
       data-tip={say(:correct)}
       data-tip-keys="C"
       disabled={desk.is_correcting}
       on.click={correcting.start()}
     >
-      <Icon name={icons.pencil}/><span class="wide-only">{say(:correct)}</span>
+      <Icon name={icons.pencil}/>{say(:correct)}
     </button>
     <button id="present" class="present" disabled={desk.is_correcting} on.click={screen.present()}>
       <Icon name={icons.presentation}/>{say(:present)}

@@ -1,0 +1,160 @@
+// How a lesson follows a correction, and what the page says of that beforehand.
+import messages
+import test_tabs { BrowserTab, css, open_tab, role }
+import ./lesson/examples { Example }
+import ./lesson/narration { headline_at }
+import ./reading {
+  caption, click_times, colors, fated, moment, open_on, pick, position, press_all, saved, select,
+}
+import ./stories { story, steps }
+
+with test_tabs
+with Intl = messages.English {}
+
+fn warnings(tab: BrowserTab) -> List<Text> { tab.texts(css(".outcome .caution")) }
+fn reach(tab: BrowserTab) -> Text { tab.texts(css(".outcome .reach")).join("") }
+
+fn moments(tab: BrowserTab) -> List<Int> {
+  saved(tab).bookmarks.map(bookmark => Int(bookmark.tape.events.size))
+}
+
+fn captions(tab: BrowserTab) -> List<Text> { saved(tab).bookmarks.map(it => it.caption) }
+
+// What led to each moment of the recording.
+fn recording(tab: BrowserTab) -> List<Text> {
+  lesson = saved(tab)
+  List.filled_by(
+    lesson.tape.events.size,
+    n => headline_at(lesson.figures, lesson.tape.timeline(), n + 1),
+  )
+}
+
+fn point(tab: BrowserTab, holder: Str, slot: Str, target: Str) {
+  select(tab, holder)
+  pick(tab, slot, target)
+}
+
+const loses_nothing = "Bookmark 5 would lose nothing where it lost C. Check its caption."
+
+test "an object that's put at the head of the list is scanned first in both stories" {
+  tab = open_tab("/")
+  tab.click("Go to bookmark 5")
+  before = saved(tab)
+  tab.click("Correct the drawing")
+  expect warnings(tab).is_empty()
+    and reach(tab) == "Every change is kept. Every bookmark is reached."
+  point(tab, "list", "list", "a new object")
+  expect warnings(tab) == ["A.last = C and B.next = null would be left out.", loses_nothing]
+  expect reach(tab) == "Every bookmark is reached."
+  point(tab, "F", "F.a", "A")
+  expect warnings(tab).is_empty()
+
+  tab.click("Apply")
+  expect recording(tab) == [
+    "Start from the variables",
+    "Scan F",
+    "Scan A",
+    "A.last = C",
+    "B.next = null",
+    "Scan B",
+    "Sweep",
+  ]
+  expect moments(tab) == [0, 3, 4, 5, 7, 5, 9]
+  expect captions(tab) == before.bookmarks.map(bookmark => bookmark.caption)
+  expect moment(tab) == "7" and fated(tab, "lost") == "C"
+  expect tab.has_text(css(".losses"), "Hidden by B.next = null (moment 5)")
+
+  after = saved(tab)
+  tab.click("Undo")
+  expect saved(tab) == before and tab.is_disabled("Undo")
+  tab.click("Redo")
+  expect saved(tab) == after
+}
+
+test "an object that's put at the end of the list is lost with C, and the pictures show it" {
+  tab = open_tab("/")
+  tab.click("Correct the drawing")
+  point(tab, "C", "C.next", "a new object")
+  expect warnings(tab) == ["Bookmark 5 would lose C and F where it lost C. Check its caption."]
+  expect tab.texts(css(".pictures .warned")) == ["5"]
+  expect tab.count(css(".pictures rect")) == 7 * 7
+  expect tab.count(css(".pictures .warned rect[data-fate=lost]")) == 2
+  tab.click(role(:tab, "Bookmarks"))
+  expect tab.count(css(".bookmark rect[data-fate=lost]")) == 2
+  expect tab.count(css(".side-panel [role=tabpanel] :is(button, textarea)")) == 0
+
+  tab.click("Apply")
+  expect moments(tab) == [0, 2, 3, 4, 6, 4, 9]
+  tab.click("Go to bookmark 7")
+  expect recording(tab)[5..] == ["Scan B", "Scan C", "Scan F", "Sweep"]
+  expect fated(tab, "freed") == "D E" and colors(tab) == " |  | A B C F"
+}
+
+test "a variable that holds C saves it, and the warning has the names as they are now" {
+  tab = open_tab("/")
+  tab.click("Correct the drawing")
+  tab.click("Add a variable")
+  pick(tab, "x", "C")
+  expect warnings(tab) == [loses_nothing]
+  select(tab, "C")
+  tab.type("Name", "Cida")
+  expect warnings(tab) == [loses_nothing.replace("C.", "Cida.")]
+}
+
+fn expect_every_slide(tab: BrowserTab) {
+  slides = Example.lost_object.lesson().bookmarks.map(bookmark => bookmark.caption)
+  press_all(tab, ["p", "home"])
+  for n, words in slides {
+    expect position(tab) == "{n + 1} / 7" and caption(tab) == words
+    tab.press("right")
+  }
+
+  for n, words in reverse slides {
+    expect position(tab) == "{n + 1} / 7" and caption(tab) == words
+    tab.press("left")
+  }
+
+  tab.press("escape")
+}
+
+test "erasing C brings two bookmarks together, and all seven are still presented" {
+  tab = open_tab("/")
+  tab.click("Go to bookmark 3")
+  tab.click("Correct the drawing")
+  select(tab, "C")
+  tab.click("Erase C")
+  expect warnings(tab) == ["A.last = C would be left out.", loses_nothing]
+  tab.click("Apply")
+  expect moments(tab) == [0, 2, 2, 3, 5, 3, 6] and tab.value("Caption") == captions(tab)[2]
+  expect_every_slide(tab)
+  tab.reload()
+  expect_every_slide(tab)
+
+  tab.click("Lessons")
+  tab.click("Download this lesson")
+  other = open_tab("/", browser: "school")
+  other.add_file("aula.json", "application/json", tab.downloads()[0].body)
+  other.type(css("input[type=file]"), "aula.json")
+  expect moments(other) == [0, 2, 2, 3, 5, 3, 6]
+  expect_every_slide(other)
+}
+
+test "an erasing that's left out is named, even if it comes after the moment that's shown" {
+  var lesson = story("AB", [(1, 0, 2)], steps(5) + [:sketch(:erase(2))])
+  lesson.go_to(0)
+  tab = open_on(lesson)
+  tab.click("Correct the drawing")
+  point(tab, "A", "A.a", "null")
+  expect warnings(tab) == ["Erase B would be left out."] and reach(tab) == ""
+}
+
+test "the outcome is in Portuguese too" {
+  tab = open_tab("/?lang=pt-BR")
+  tab.click("Corrigir o desenho")
+  select(tab, "C")
+  tab.click("Apagar C")
+  expect warnings(tab) == [
+    "A.last = C ficaria de fora.",
+    "O marcador 5 passaria a ter outras perdas. Antes: C. Depois: nenhuma. Confira a legenda.",
+  ]
+}
