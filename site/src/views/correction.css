@@ -23,7 +23,7 @@
 .reach { color: var(--muted-foreground) }
 
 .pictures { display: flex; gap: 0.5rem; margin: 0; padding: 0.2rem 1rem 0.6rem; overflow-x: auto; list-style: none; scrollbar-width: thin }
-.pictures li { position: relative; display: flex; flex: none; margin: 0; border-radius: 0.35rem }
-.pictures b { position: absolute; right: 0.25rem; bottom: 0; color: var(--ink); font-size: 0.75rem }
-.warned { outline: 2px solid var(--alarm) }
+.pictures li { display: flex; flex: none; gap: 0.25rem; margin: 0 }
+.pictures b { font-size: 0.8rem }
+.warned :global(svg) { outline: 2px solid var(--alarm) }
 .unreached { opacity: 0.45 }

@@ -56,8 +56,8 @@ pub view CorrectionOutcome() {
           class.warned={outcome.warnings.any(warning => warning.position == position)}
           class.unreached={not correction.reaches(correction.original.bookmarks[position].tape)}
         >
-          <Thumbnail tape={bookmark.tape}/>
           <b>"{position + 1}"</b>
+          <Thumbnail tape={bookmark.tape}/>
         </li>
       }
     </ol>

@@ -21,6 +21,5 @@ h1 { display: flex; flex: none; align-items: center; gap: 0.5rem; margin: 0 0.8r
 @media (max-width: 52rem) {
   .top-bar { flex-wrap: wrap; row-gap: 0.5rem }
   h1 { margin: 0 auto 0 0 }
-  .title { flex-basis: calc(100% - 12.5rem); order: 1; margin: 0 }
-  .correct { order: 1 }
+  .title { flex-basis: 100%; order: 1; margin: 0 }
 }

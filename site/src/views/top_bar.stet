@@ -74,7 +74,7 @@ pub view TopBar() {
     <LanguageLink/>
     <button
       id="correct"
-      class="correct ghost"
+      class="ghost"
       data-tip={say(:correct)}
       data-tip-keys="C"
       disabled={desk.is_correcting}
