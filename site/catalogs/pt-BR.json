@@ -129,6 +129,7 @@
   "site/src/views/damage_notice.Say.fresh_start: The lessons that were saved in this browser can't be read, so this is a fresh start.": "Não foi possível ler as aulas salvas neste navegador, então este é um recomeço.",
   "site/src/views/damage_notice.Say.unread: {count, plural, one {One lesson couldn't be read.} other {# lessons couldn't be read.}}": "{count, plural, one {Não foi possível ler uma aula.} other {Não foi possível ler # aulas.}}",
   "site/src/views/drawing.Say.fate: {fate, select, garbage {unreachable} hidden {hidden!} lost {wrongly freed!} other {freed}}": "{fate, select, garbage {inalcançável} hidden {escondido!} lost {perdido!} other {liberado}}",
+  "site/src/views/drawing.Say.later: comes later": "aparece depois",
   "site/src/views/drawing.Say.object: {name}, {fill, select, white {white} gray {gray} black {black} other {freed}}": "{name}, {fill, select, white {branco} gray {cinza} black {preto} other {liberado}}",
   "site/src/views/drawing.Say.variable: Variable {name}": "Variável {name}",
   "site/src/views/guide.Say.black: <b>Black</b> has been scanned, and won't be again.": "<b>Preto</b> já foi examinado e não será de novo.",

@@ -1,6 +1,7 @@
 // How a lesson follows a correction, and what the page says of that beforehand.
 import messages
 import test_tabs { BrowserTab, css, open_tab, role }
+import ./board/layout { frame_of }
 import ./lesson/examples { Example }
 import ./lesson/narration { headline_at }
 import ./reading {
@@ -157,4 +158,52 @@ test "the outcome is in Portuguese too" {
     "A.last = C ficaria de fora.",
     "O marcador 5 passaria a ter outras perdas. Antes: C. Depois: nenhuma. Confira a legenda.",
   ]
+}
+
+test "a new card takes neither the name nor the place of one that's made later" {
+  tab = open_on(Example.floating_garbage.lesson())
+  expect moments(tab) == [0, 3, 4, 8, 14] and tab.count(css(".later-card")) == 0
+  tab.click("Correct the drawing")
+  expect tab.texts(css(".later-card text")) == ["E", "comes later"]
+  point(tab, "C", "C.left", "a new object")
+  expect colors(tab) == "A B C D F |  | " and warnings(tab).is_empty()
+  tab.click("Apply")
+  [.., e, f] = saved(tab).figures else panic("both are kept")
+  expect e.name == "E" and f.name == "F" and not frame_of(e).overlaps(frame_of(f))
+  expect moments(tab) == [0, 3, 4, 9, 16]
+  tab.click("Go to bookmark 5")
+  expect recording(tab)[11..] == ["Scan A", "Scan C", "Scan F", "Scan E", "Sweep"]
+  expect fated(tab, "freed") == "B D"
+}
+
+test "the board fills up around a card that only a bookmark's story makes" {
+  var lesson = Example.floating_garbage.lesson()
+  lesson.drop_later_moments()
+  tab = open_on(lesson)
+  tab.click("Correct the drawing")
+
+  // The change that makes E is left out meanwhile.
+  point(tab, "A", "A.right", "null")
+  while tab.count(css(".toast")) == 0 { tab.click("Add an object") }
+  point(tab, "A", "A.right", "C")
+  tab.click("Apply")
+  figures = saved(tab).figures
+  expect figures.size > 8
+  for added in figures[6..] {
+    expect added.name != "E" and not frame_of(added).overlaps(frame_of(figures[5]))
+  }
+}
+
+test "a correction can remove a field that only the old drawing used, and not one that a change does" {
+  tab = open_tab("/")
+  tab.click("Correct the drawing")
+  point(tab, "list", "list", "null")
+  select(tab, "A")
+  expect tab.is_disabled("Remove the last field")
+  select(tab, "D")
+  expect tab.is_disabled("Remove the last field")
+  pick(tab, "D.next", "null")
+  tab.click("Remove the last field")
+  tab.click("Apply")
+  expect saved(tab).figures[4].fields.is_empty()
 }

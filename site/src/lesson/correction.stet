@@ -1,6 +1,7 @@
 // Correcting the drawing of a finished lesson, so that its recording and its bookmarks follow.
-import ../rules/paths { Id }
+import ../rules/paths { Id, Slot }
 import ../rules/timeline { Event }
+import ./figure { Figure }
 import ./lesson { Lesson }
 import ./tape { Tape }
 
@@ -19,6 +20,32 @@ fn draft_of(lesson: Lesson) -> Lesson {
 }
 
 pub fn Correction.reaches(self, tape: Tape) -> Bool { tape.drawing.is_like(@original.tape.drawing) }
+
+// Every object and variable in the stories that are reached, as they were first told. A change
+// that's left out for now may come back with the next edit, so what it makes counts too.
+fn Correction.cast(self) -> List<Id> {
+  Set.of(@original.tapes().filter(tape => @reaches(tape)).flat_map(tape => tape.ids())).keys()
+}
+
+// What's made or drawn later in those stories.
+pub fn Correction.later_ids(self) -> List<Id> {
+  @cast().filter(id => not @original.tape.drawing.has(id))
+}
+
+pub fn Correction.new_figure(self, is_variable: Bool) -> Figure {
+  @draft.new_figure(is_variable, others: @cast())
+}
+
+// The old drawing no longer holds on to a field, unless it's that of a story which isn't reached.
+pub fn Correction.can_remove_field(self, id: Id) -> Bool {
+  if not @draft.can_remove_field(id) { return false }
+  last = Slot { holder: id, field: @draft.figures[id].fields.size - 1 }
+  not @original.tapes().any(tape => if @reaches(tape) {
+    tape.events.any(event => event.slots().has(last))
+  } else {
+    tape.slots().has(last)
+  })
+}
 
 // The bookmark at `position` would report other lost objects, so its caption may turn false.
 pub data Warning { key position: Size, lost_before: List<Id>, lost_after: List<Id> }

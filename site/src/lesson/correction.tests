@@ -151,3 +151,13 @@ test "the scrambled drawings leave changes out, and alter reports" {
   expect outcomes.count(outcome => not outcome.left_out.is_empty()) >= 30
   expect outcomes.count(outcome => not outcome.warnings.is_empty()) >= 10
 }
+
+test "a field stays if a bookmark that isn't reached has it in its drawing" {
+  var lesson = Example.lost_object.lesson()
+  lesson.act(:change(:clear(Slot { holder: 4 })))
+  expect Correction(lesson).unreached_count() == 7 and not Correction(lesson).can_remove_field(4)
+}
+
+test "a new object doesn't take the name of one that the correction has erased" {
+  expect lost_object_after([:sketch(:erase(3))]).new_figure(false).name == "F"
+}

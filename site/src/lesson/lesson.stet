@@ -143,10 +143,10 @@ pub fn Lesson.add(edit self, take figure: Figure, slot: Slot? = none) -> Id {
   id
 }
 
-// A figure that has a name of its own, and has yet to be given a place.
-pub fn Lesson.new_figure(self, is_variable: Bool) -> Figure {
+// A figure that has yet to be given a place. Nothing on the tape has its name, nor do `others`.
+pub fn Lesson.new_figure(self, is_variable: Bool, others: [Id] = []) -> Figure {
   letters = if is_variable { "xyzwpq" } else { "ABCDEFGHJKLMNPQRSTUVWXYZ" }
-  name = unused_name(letters, @tape.ids().map(id => @figures[id].name))
+  name = unused_name(letters, (@tape.ids() + others).map(id => @figures[id].name))
   Figure {
     name,
     place: Place { x: 0, y: 0 },

@@ -1,5 +1,6 @@
 import messages
 import ../board/scene { Scene }
+import ./correction { Correction }
 import ./examples { Example }
 import ./lesson { Bookmark }
 import ./narration { account_at, headline_at }
@@ -167,4 +168,37 @@ test "whatever the teacher does, every moment can be told and the lesson reads b
   }
 
   expect read_lesson(json.encode(lesson)) == lesson
+}
+
+// The page offers only the edits to a drawing, and has the correction name cards and keep fields.
+fn revise(edit correction: Correction, deed: Deed) {
+  var draft = copy correction.draft
+  ids = draft.tape.ids()
+  match deed {
+    :forward | :go_to(_) | :flip | :bookmark | :visit(_) | :drop_later => {}
+    :add(is_variable) => _ = draft.add(correction.new_figure(is_variable))
+    :remove_field(n) => if not ids.is_empty() and correction.can_remove_field(pick(ids, n)) {
+      draft.remove_field(pick(ids, n))
+    }
+    else => perform(edit draft, deed)
+  }
+
+  correction.revise(draft)
+}
+
+test "whatever the teacher has done, and then corrects, the lesson reads back" (
+  deeds: List<Deed>,
+  edits: List<Deed>,
+) {
+  var lesson = Example.lost_object.lesson()
+  for deed in deeds[..min(deeds.size, 15)] {
+    perform(edit lesson, deed) catch _ {}
+  }
+
+  var correction = Correction(lesson)
+  for deed in edits[..min(edits.size, 15)] {
+    revise(edit correction, deed) catch _ {}
+    corrected = correction.outcome().lesson
+    expect read_lesson(json.encode(corrected)) == corrected
+  }
 }

@@ -8,6 +8,7 @@ import ../lesson/lesson { Lesson }
 import ../rules/collector { Refusal }
 import ../rules/paths { Id, Slot }
 import ../rules/timeline { Event }
+import ./correcting
 import ./desk
 
 table Say                  | text: Literal? {
@@ -29,7 +30,7 @@ pub fn act(event: Event) {
 // Draws an object or a variable, at a point or wherever there's room. An object that's made for a
 // slot is the program's doing, and so can be made during a collection.
 pub fn add(is_variable: Bool, at: Point? = none, slot: Slot? = none) -> ignorable Id? {
-  figure = place(desk.lesson.new_figure(is_variable), at) else {
+  figure = place(new_figure(is_variable), at) else {
     toasts.show(say(:full), kind: :warning)
     return none
   }
@@ -44,9 +45,15 @@ pub fn add(is_variable: Bool, at: Point? = none, slot: Slot? = none) -> ignorabl
   id
 }
 
+pub fn new_figure(is_variable: Bool) -> Figure {
+  if desk.correction is some(correction) { return correction.new_figure(is_variable) }
+  desk.lesson.new_figure(is_variable)
+}
+
 fn place(figure: Figure, at: Point?) -> Figure? {
   if at is some(center) { return layout.centered(figure, center) }
-  layout.in_free_space(figure, desk.scene.cards.map(card => layout.frame_of(card.figure)))
+  taken = desk.scene.cards.map(card => card.id) + correcting.later_ids
+  layout.in_free_space(figure, taken.map(id => layout.frame_of(desk.figures[id])))
 }
 
 pub fn redraw(id: Id, figure: Figure) {
@@ -80,7 +87,13 @@ pub fn add_field(id: Id) {
   desk.commit(changed)
 }
 
+pub fn can_remove_field(id: Id) -> Bool {
+  if desk.correction is some(correction) { return correction.can_remove_field(id) }
+  desk.lesson.can_remove_field(id)
+}
+
 pub fn remove_field(id: Id) {
+  if not can_remove_field(id) { return }
   var changed = copy desk.lesson
   changed.remove_field(id)
   desk.commit(changed)

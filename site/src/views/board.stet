@@ -6,11 +6,12 @@ import ../board/layout { bounds }
 import ../board/scene { Scene }
 import ../lesson/code { slot_code }
 import ../lesson/figure { Figure }
+import ../state/correcting
 import ../state/desk
 import ../state/edits
 import ../state/hand
 import ../state/screen
-import ./drawing { ArrowShape, CardShape, FateLabel }
+import ./drawing { ArrowShape, CardShape, FateLabel, LaterCard }
 import ./preview { Preview }
 
 table Say | text: Literal? {
@@ -42,6 +43,7 @@ pub view Board(window: Frame = bounds) {
       on.pointercancel={hand.cancel()}
       on.dblclick={add_object_at(board_point(event, window))}
     >
+      for id in correcting.later_ids { <LaterCard figure={desk.figures[id]}/> }
       for card in @scene.cards {
         <CardShape
           card={card}

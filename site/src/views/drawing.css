@@ -51,6 +51,10 @@ text {
   font: 700 23px var(--font-sans);
 }
 
+.later-card { --text: var(--faint-ink); font-size: 24px; pointer-events: none }
+.later-card rect { fill: none; stroke: var(--faint-ink); stroke-width: 2; stroke-dasharray: 2 7; stroke-linecap: round }
+.later-card .when { font: italic 20px var(--font-sans) }
+
 .halo { fill: none; stroke: transparent; stroke-width: 5; transition: stroke 300ms }
 .scanned .halo { stroke: var(--collector) }
 .selected .halo, .figure:focus-visible .halo { stroke: var(--program) }

@@ -3,10 +3,12 @@ import messages
 import ../board/geometry { Curve }
 import ../board/layout { frame_of, header_height, row_height }
 import ../board/scene { Card, Fate, Fill, Stroke }
+import ../lesson/figure { Figure }
 
 table Say                        | text: Literal? {
   object(name: Text, fill: Fill) | `{name}, {fill, select, white {white} gray {gray} black {black} other {freed}}`
   variable(name: Text)           | `Variable {name}`
+  later | `comes later`
   fate(fate: Fate)               | `{fate, select, garbage {unreachable} hidden {hidden!} lost {wrongly freed!} other {freed}}`
 }
 
@@ -70,6 +72,17 @@ pub view FateLabel(card: Card) {
       {say(:fate(card.fate))}
     </text>
   }
+}
+
+// The place of a card that isn't there yet, so that another isn't put over it unawares.
+pub view LaterCard(figure: Figure) {
+  live frame = frame_of(figure)
+
+  <g class="later-card" aria-hidden="true" transform="translate({@frame.left} {@frame.top})">
+    <rect width={@frame.width} height={@frame.height} rx="12"/>
+    <text x={@frame.width / 2.0} y={header_height / 2.0}>{figure.name}</text>
+    <text class="when" x={@frame.width / 2.0} y={@frame.height + 24.0}>{say(:later)}</text>
+  </g>
 }
 
 pub view ArrowShape(curve: Curve, stroke: Stroke, ...g) {

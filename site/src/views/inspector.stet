@@ -34,7 +34,7 @@ pub view Inspector(id: Id) {
     </label>
     for field in 0..@figure.slot_count() { <SlotRow slot={Slot { holder: id, field }}/> }
     if not @figure.is_variable {
-      can_remove = desk.lesson.can_remove_field(id)
+      can_remove = edits.can_remove_field(id)
       <div class="row">
         <button
           class="small"

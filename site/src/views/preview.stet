@@ -8,6 +8,7 @@ import ../rules/collector { Change }
 import ../rules/paths { Slot }
 import ../rules/timeline
 import ../state/desk
+import ../state/edits
 import ../state/hand
 import ./drawing { ArrowShape }
 
@@ -31,7 +32,7 @@ pub view Preview() {
         <Label change={change} figures={desk.figures} at={drag.at}/>
       }
       :create(_, at) => {
-        figure = layout.centered(desk.lesson.new_figure(false), at)
+        figure = layout.centered(edits.new_figure(false), at)
         frame = frame_of(figure)
         <rect
           class="outline"
