@@ -1,11 +1,13 @@
 // How a lesson follows a correction, and what the page says of that beforehand.
 import messages
-import test_tabs { BrowserTab, css, open_tab, role }
+import test_tabs { BrowserTab, css, open_tab, role, wait }
 import ./board/layout { frame_of }
 import ./lesson/examples { Example }
+import ./lesson/lesson { Lesson }
 import ./lesson/narration { headline_at }
 import ./reading {
-  caption, click_times, colors, fated, moment, open_on, pick, position, press_all, saved, select,
+  caption, card, click_times, colors, dot, fated, moment, notices, open_on, pick, position,
+  press_all, saved, select, stroke,
 }
 import ./stories { story, steps }
 
@@ -206,4 +208,61 @@ test "a correction can remove a field that only the old drawing used, and not on
   tab.click("Remove the last field")
   tab.click("Apply")
   expect saved(tab).figures[4].fields.is_empty()
+}
+
+const parted = "The bookmarks keep their own drawing. For them to follow, undo this edit and choose “Correct the drawing”."
+
+fn bookmark(tab: BrowserTab) { tab.press_in(css("#page"), "m") }
+
+test "a drawing is built up slide by slide, and a correction reaches the slides that share it" {
+  tab = open_on(Lesson.blank(""))
+  tab.click("Add a variable")
+  pick(tab, "x", "a new object")
+  bookmark(tab)
+  expect notices(tab).is_empty()
+  tab.click("Add an object")
+  expect notices(tab) == ["{parted} Got it"]
+  wait(1m)
+  point(tab, "A", "A.a", "B")
+  expect notices(tab).is_empty()
+  bookmark(tab)
+  tab.click("Write barrier")
+  click_times(tab, "Next", 2)
+  bookmark(tab)
+
+  tab.click("Correct the drawing")
+  point(tab, "B", "B.a", "a new object")
+  expect reach(tab)
+    == "Every change is kept. One bookmark isn't reached, since it starts from another drawing."
+  expect tab.texts(css(".pictures .unreached")) == ["1"] and notices(tab).is_empty()
+  tab.click("Apply")
+  tab.click("Go to bookmark 1")
+  expect colors(tab) == "A |  | " and tab.count(css(".board .variable")) == 1
+  tab.click("Go to bookmark 2")
+  expect colors(tab) == "A B C |  | " and tab.is_checked("Write barrier")
+  tab.click("Go to bookmark 3")
+  expect colors(tab) == "C | B | A" and moment(tab) == "2" and not tab.is_checked("Write barrier")
+}
+
+test "nothing points to correcting in a presentation, or for a name or a later change" {
+  tab = open_tab("/")
+  select(tab, "B")
+  tab.type("Name", "Bia")
+  tab.click("Next")
+  point(tab, "C", "C.next", "A")
+  expect notices(tab).is_empty()
+  tab.click("Undo")
+  press_all(tab, ["escape", "p", "home"])
+  tab.drag(dot("C.next"), card("D"))
+  expect stroke(tab, "C.next → D") == "plain" and notices(tab).is_empty()
+  tab.press("escape")
+  expect notices(tab).is_empty()
+}
+
+test "the notice about correcting goes as a presentation or a correction starts" {
+  tab = open_tab("/")
+  tab.press("o")
+  expect tab.is_visible(parted)
+  press_all(tab, ["ctrl+z", each("p", "c")])
+  expect notices(tab).is_empty()
 }

@@ -154,3 +154,9 @@ pub fn Lesson.has_dropped_from(self, tape: Tape) -> Bool {
     .filter(event => event != :step)
     .any(event => @tape.events.count(it => it == event) < tape.events.count(it => it == event))
 }
+
+// Whether some bookmark starts from the drawing of `tape`, and the recording no longer does.
+pub fn Lesson.has_parted_from(self, tape: Tape) -> Bool {
+  not @tape.drawing.is_like(tape.drawing)
+    and @bookmarks.any(bookmark => bookmark.tape.drawing.is_like(tape.drawing))
+}

@@ -10,6 +10,7 @@ import ../rules/paths { Id, Slot }
 import ../rules/timeline { Event }
 import ./correcting
 import ./desk
+import ./screen
 
 table Say                  | text: Literal? {
   out_of_reach(name: Text) | `The program can't reach {name}. During a collection, you can only use what it can reach.`
@@ -17,6 +18,8 @@ table Say                  | text: Literal? {
   senseless                | `That wouldn't change anything.`
   full                     | `The board is full. Move or erase something first.`
   dropped                  | `Your later changes were dropped. Undo brings them back.`
+  parted | `The bookmarks keep their own drawing. For them to follow, undo this edit and choose “Correct the drawing”.`
+  understood | `Got it`
 }
 
 Say is translated
@@ -112,10 +115,24 @@ pub fn replay_with_barrier() {
 }
 
 // Going another way in the past can drop what came after, which is worth a word if it was made by
-// hand.
+// hand. So is an edit to the drawing that the bookmarks won't follow.
 fn commit_branch(changed: Lesson) {
   if changed.has_dropped_from(desk.tape) { toasts.show(say(:dropped)) }
+  if changed.has_parted_from(desk.tape) and not screen.is_presenting { point_to_correcting() }
   desk.commit(changed)
+}
+
+// Only a toast that has a button can be taken away, and this one mustn't stay into a presentation.
+action point_to_correcting() {
+  restart if running
+
+  _ = await toasts.show_with_button(say(:parted), say(:understood))
+}
+
+task stop_pointing {
+  run while screen.is_presenting or desk.is_correcting
+
+  point_to_correcting.stop()
 }
 
 fn explain(refusal: Refusal) {
