@@ -7,7 +7,11 @@ import ./screen { Panel }
 pub live outcome: Outcome? = desk.correction.map(correction => correction.outcome())
 
 // The cards that aren't in the drawing, and come later in the stories.
-pub live later_ids: List<Id> = if desk.correction is some(correction) { correction.later_ids() } else { [] }
+pub live later_ids: List<Id> = if desk.correction is some(correction) {
+  correction.later_ids()
+} else {
+  []
+}
 
 // Editing brings up the form, so the teacher's own panel is put back afterward.
 var panel_before = Panel.bookmarks

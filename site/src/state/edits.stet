@@ -18,8 +18,8 @@ table Say                  | text: Literal? {
   senseless                | `That wouldn't change anything.`
   full                     | `The board is full. Move or erase something first.`
   dropped                  | `Your later changes were dropped. Undo brings them back.`
-  parted | `The bookmarks keep their own drawing. For them to follow, undo this edit and choose “Correct the drawing”.`
-  understood | `Got it`
+  parted                   | `The bookmarks keep their own drawing. For them to follow, undo this edit and choose “Correct the drawing”.`
+  understood               | `Got it`
 }
 
 Say is translated

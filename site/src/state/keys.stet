@@ -70,6 +70,7 @@ const shared_keys: List<(Action, Keys)> = [
 
 // These aren't worth a line of help. A presenter's remote sends Page Down and Page Up.
 const drawing_synonyms: List<(Action, Keys)> = [(:erase, "backspace")]
+
 const editing_synonyms: List<(Action, Keys)> = [
   (:next_bookmark, "pagedown"), (:previous_bookmark, "pageup"),
 ]

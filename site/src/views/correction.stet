@@ -9,17 +9,17 @@ import ../state/correcting
 import ../state/desk
 import ./bookmarks { Thumbnail }
 
-table Say | text: Literal? {
-  title   | `Correcting the drawing`
-  hint    | `Nothing is saved until you apply.`
-  apply   | `Apply`
-  cancel  | `Cancel`
-  outcome | `What applying would do`
+table Say                             | text: Literal? {
+  title                               | `Correcting the drawing`
+  hint                                | `Nothing is saved until you apply.`
+  apply                               | `Apply`
+  cancel                              | `Cancel`
+  outcome                             | `What applying would do`
   left_out(count: Int, changes: Text) | `{count, plural, one {{changes} would be left out.} other {{changes} would be left out.}}`
   warning(number: Int, after: Text, before: Text) | `Bookmark {number} would lose {after} where it lost {before}. Check its caption.`
-  nothing | `nothing`
-  all_kept | `Every change is kept.`
-  unreached(count: Int) | `{count, plural, =0 {Every bookmark is reached.} one {One bookmark isn't reached, since it starts from another drawing.} other {# bookmarks aren't reached, since they start from other drawings.}}`
+  nothing                             | `nothing`
+  all_kept                            | `Every change is kept.`
+  unreached(count: Int)               | `{count, plural, =0 {Every bookmark is reached.} one {One bookmark isn't reached, since it starts from another drawing.} other {# bookmarks aren't reached, since they start from other drawings.}}`
 }
 
 Say is translated
@@ -41,13 +41,16 @@ pub view CorrectionOutcome() {
   <section class="outcome" aria-label={say(:outcome)}>
     <div class="findings" role="status" tabindex="0">
       if not outcome.left_out.is_empty() {
-        changes = locale.list(outcome.left_out.map(event => headline(desk.figures, desk.collector, event)))
+        changes =
+          locale.list(outcome.left_out.map(event => headline(desk.figures, desk.collector, event)))
         <p class="caution">{say(:left_out(outcome.left_out.size, changes))}</p>
       }
       for warning in outcome.warnings { <p class="caution">{words_for(warning)}</p> }
       <p class="reach">
         if outcome.left_out.is_empty() { "{say(:all_kept)} " }
-        if not outcome.lesson.bookmarks.is_empty() { {say(:unreached(correction.unreached_count()))} }
+        if not outcome.lesson.bookmarks.is_empty() {
+          {say(:unreached(correction.unreached_count()))}
+        }
       </p>
     </div>
     <ol class="pictures" aria-hidden="true" tabindex="-1">

@@ -27,6 +27,12 @@ pub view DamageNotice(text: Text) {
       }
     </div>
     <button class="small" on.click={damage.download(text)}>{say(:download)}</button>
-    <button class="danger small" disabled={desk.is_correcting} on.click={desk.discard_damaged(text)}>{say(:discard)}</button>
+    <button
+      class="danger small"
+      disabled={desk.is_correcting}
+      on.click={desk.discard_damaged(text)}
+    >
+      {say(:discard)}
+    </button>
   </div>
 }

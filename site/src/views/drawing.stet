@@ -8,7 +8,7 @@ import ../lesson/figure { Figure }
 table Say                        | text: Literal? {
   object(name: Text, fill: Fill) | `{name}, {fill, select, white {white} gray {gray} black {black} other {freed}}`
   variable(name: Text)           | `Variable {name}`
-  later | `comes later`
+  later                          | `comes later`
   fate(fate: Fate)               | `{fate, select, garbage {unreachable} hidden {hidden!} lost {wrongly freed!} other {freed}}`
 }
 
