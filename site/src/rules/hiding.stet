@@ -18,8 +18,19 @@ pub fn Collector.hidden(self) -> List<Id> {
   @heap.reachable().filter(id => not @black.has(id) and not findable.has(id))
 }
 
-// Lists the gray objects, and those that a chain of white objects leads to from one.
+// It's gray, or a chain of white objects leads to it from a gray one.
+pub spec fn Collector.has_yet_to_scan(self, id: Id) -> Bool {
+  not @black.has(id) and leads(@heap.links, @gray, @black, id)
+}
+
+// It's in another phase than `goal`, or has yet to scan something that's black there.
+pub spec fn Collector.is_behind(self, goal: Collector) -> Bool {
+  @phase != goal.phase or any id in goal.black { @has_yet_to_scan(id) }
+}
+
 pub fn Collector.left_to_scan(self) -> List<Id> {
+  claim every id: Id { result.has(id) == @has_yet_to_scan(id) }
+
   paths.search(@heap.links, @gray, @black).filter(id => not @black.has(id))
 }
 

@@ -4,7 +4,7 @@ import ./collector { Change, Collector, Sketch, hides_no_more }
 import ./heap { Heap }
 import ./paths { Id, Links, Slot }
 
-part blame, missed, aftermath, report, retelling, outline, following, redrawing
+part blame, missed, aftermath, report, retelling, outline, following, redrawing, landing
 
 pub type Event = step | barrier(is_on: Bool) | change(Change) | sketch(Sketch)
 pub Event is Json
