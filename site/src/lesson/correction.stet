@@ -1,6 +1,7 @@
 // Correcting the drawing of a finished lesson, so that its recording and its bookmarks follow.
+import ../rules/heap { Heap }
 import ../rules/paths { Id, Slot }
-import ../rules/timeline { Event }
+import ../rules/timeline { Event, lands_alike, lands_level, loses_only, plays_alike }
 import ./figure { Figure }
 import ./lesson { Lesson }
 import ./tape { Tape }
@@ -54,14 +55,50 @@ pub data Warning { key position: Size, lost_before: List<Id>, lost_after: List<I
 pub data Outcome { lesson: Lesson, left_out: List<Event> = [], warnings: List<Warning> = [] }
 
 pub fn Correction.outcome(self) -> Outcome {
+  spec before = @original
+  spec is_redrawn = @draft.tape.drawing != @original.tape.drawing
+
+  claim result.lesson.bookmarks.size == before.bookmarks.size
+  claim every position, was in before.bookmarks {
+    now = result.lesson.bookmarks[position]
+    now.id == was.id
+      and now.caption == was.caption
+      and if is_redrawn and @reaches(was.tape) {
+        follows(now.tape, was.tape, @draft.tape.drawing, result.left_out)
+      } else {
+        identical(now.tape, was.tape)
+      }
+  }
+
+  claim if is_redrawn {
+    follows(result.lesson.tape, before.tape, @draft.tape.drawing, result.left_out)
+      and result.lesson.now
+        == before.tape.timeline().redrawn(@draft.tape.drawing).landings[before.now]
+  } else {
+    identical(result.lesson.tape, before.tape) and result.lesson.now == before.now
+  }
+
   tidied = Lesson { ..@original, title: @draft.title, figures: @draft.figures }
   drawing = @draft.tape.drawing
   if drawing == @original.tape.drawing { return Outcome { lesson: tidied } }
 
   recording = @original.tape.timeline().redrawn(drawing)
+  spec from_recording = recording.left_out
   var bookmarks = copy @original.bookmarks
   var left_out = recording.left_out, warnings = List<Warning>()
   for position, bookmark in @original.bookmarks {
+    invariant bookmarks.size == before.bookmarks.size
+    invariant every event in from_recording { left_out.has(event) }
+    invariant every other, was in before.bookmarks {
+      bookmarks[other].id == was.id
+        and bookmarks[other].caption == was.caption
+        and if other < position and @reaches(was.tape) {
+          follows(bookmarks[other].tape, was.tape, drawing, left_out)
+        } else {
+          identical(bookmarks[other].tape, was.tape)
+        }
+    }
+
     if not @reaches(bookmark.tape) { continue }
     first = bookmark.tape.timeline()
     second = first.redrawn(drawing)
@@ -83,4 +120,55 @@ pub fn Correction.outcome(self) -> Outcome {
 
 pub fn Correction.unreached_count(self) -> Size {
   @original.bookmarks.count(bookmark => not @reaches(bookmark.tape))
+}
+
+// `tape` is `was` told again from `drawing`, and whatever that leaves out is among `named`.
+spec fn follows(tape: Tape, was: Tape, drawing: Heap, named: [Event]) -> Bool {
+  told = was.timeline().redrawn(drawing)
+  identical(tape, Tape.of(told.timeline)) and every event in told.left_out { named.has(event) }
+}
+
+// Such a tape plays to its end, which is in the same collection and phase as before. Nothing that
+// the teacher did has gone from it without being named.
+pub proof fn a_story_holds(tape: Tape, was: Tape, drawing: Heap, named: [Event]) {
+  spec first = was.timeline()
+  spec told = first.redrawn(drawing)
+  spec second = tape.timeline()
+
+  require was.timeline() returns _
+    and first.redrawn(drawing) returns _
+    and tape.timeline() returns _
+  require follows(tape, was, drawing, named)
+
+  claim second.events == tape.events
+  claim second.is_level_with(second.events.size, first, first.events.size)
+  claim loses_only(named, first.events, tape.events)
+
+  lands_level(first, told, first.events.size)
+  plays_alike(second, told.timeline, second.events.size)
+  timeline.collections_agree(second, told.timeline, second.events.size)
+}
+
+// A bookmark that was on the way to another still is.
+pub proof fn stays_on_the_way(
+  near: Tape,
+  far: Tape,
+  was_near: Tape,
+  was_far: Tape,
+  drawing: Heap,
+  named: [Event],
+) {
+  spec begun = was_near.timeline()
+  spec whole = was_far.timeline()
+
+  require was_near.timeline() returns _ and begun.redrawn(drawing) returns _
+  require was_far.timeline() returns _ and whole.redrawn(drawing) returns _
+  require was_far.passes(was_near) and identical(was_far.drawing, was_near.drawing)
+  require begun.events == was_near.events and whole.events == was_far.events
+  require follows(near, was_near, drawing, named) and follows(far, was_far, drawing, named)
+
+  claim far.passes(near)
+
+  plays_alike(begun, whole, begun.events.size)
+  lands_alike(begun, whole, begun.redrawn(drawing), whole.redrawn(drawing), begun.events.size)
 }

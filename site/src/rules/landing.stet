@@ -10,6 +10,16 @@ pub spec fn Timeline.collections(self, to: Int) -> Int {
   @collections(to - 1) + if has_started { 1 } else { 0 }
 }
 
+pub proof fn collections_agree(one: Timeline, other: Timeline, to: Size) {
+  require to <= one.events.size and to <= other.events.size
+  require every n in 0..=to { one.moments[n].phase == other.moments[n].phase }
+  claim one.collections(to) == other.collections(to)
+
+  decreases to
+
+  if to > 0 { collections_agree(one, other, to - 1) }
+}
+
 // Moment `at` is in the same collection and phase as moment `n` of `first`.
 pub spec fn Timeline.is_level_with(self, at: Int, first: Timeline, n: Int) -> Bool {
   0 <= at < @moments.size
