@@ -146,7 +146,6 @@ pub proof fn a_story_holds(tape: Tape, was: Tape, drawing: Heap, named: [Event])
 
   lands_level(first, told, first.events.size)
   plays_alike(second, told.timeline, second.events.size)
-  timeline.collections_agree(second, told.timeline, second.events.size)
 }
 
 // A bookmark that was on the way to another still is.

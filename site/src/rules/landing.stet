@@ -10,16 +10,6 @@ pub spec fn Timeline.collections(self, to: Int) -> Int {
   @collections(to - 1) + if has_started { 1 } else { 0 }
 }
 
-pub proof fn collections_agree(one: Timeline, other: Timeline, to: Size) {
-  require to <= one.events.size and to <= other.events.size
-  require every n in 0..=to { one.moments[n].phase == other.moments[n].phase }
-  claim one.collections(to) == other.collections(to)
-
-  decreases to
-
-  if to > 0 { collections_agree(one, other, to - 1) }
-}
-
 // Moment `at` is in the same collection and phase as moment `n` of `first`.
 pub spec fn Timeline.is_level_with(self, at: Int, first: Timeline, n: Int) -> Bool {
   0 <= at < @moments.size
@@ -80,7 +70,6 @@ pub proof fn lands_alike(one: Timeline, other: Timeline, told: Redrawn, also: Re
 
   if n > 0 {
     lands_alike(one, other, told, also, n - 1)
-    plays_alike(told.timeline, also.timeline, told.landings[n - 1])
     plays_alike(told.timeline, also.timeline, min(told.landings[n], also.landings[n]))
   }
 }

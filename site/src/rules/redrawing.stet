@@ -14,7 +14,6 @@ pub fn Timeline.redrawn(self, drawing: Heap) -> Redrawn {
   var second = Timeline(drawing, @moments[0].has_barrier, [])
   var landings: List<Size> = [0], left_out = List<Event>()
   for n, event in @events {
-    invariant identical(second.moments[0], Collector(drawing, @moments[0].has_barrier))
     invariant second.is_played() and landings.size == n + 1
     invariant landings[0] == 0 and landings[n] == second.events.size
     invariant every k in 0..n { second.stands_for(self, k, landings[k], landings[k + 1]) }
@@ -40,7 +39,6 @@ fn Timeline.step_until_level_with(edit self, goal: Collector) {
   claim @catches_up(goal, from, @events.size)
 
   while @last().phase != goal.phase or @last().left_to_scan().any(id => goal.black.has(id)) {
-    invariant @is_played() and @is_longer(old self)
     invariant every m in from..@events.size { @events[m] == :step and @moments[m].is_behind(goal) }
 
     @add(:step) catch _ { panic("the collector can always take a step") }
