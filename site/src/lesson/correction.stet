@@ -128,8 +128,8 @@ spec fn follows(tape: Tape, was: Tape, drawing: Heap, named: [Event]) -> Bool {
   identical(tape, Tape.of(told.timeline)) and every event in told.left_out { named.has(event) }
 }
 
-// Such a tape plays to its end, which is in the same collection and phase as before. Nothing that
-// the teacher did has gone from it without being named.
+// Such a tape has its own barrier still, and plays to its end, which is in the same collection and
+// phase as before. Nothing that the teacher did has gone from it without being named.
 pub proof fn a_story_holds(tape: Tape, was: Tape, drawing: Heap, named: [Event]) {
   spec first = was.timeline()
   spec told = first.redrawn(drawing)
@@ -140,6 +140,7 @@ pub proof fn a_story_holds(tape: Tape, was: Tape, drawing: Heap, named: [Event])
     and tape.timeline() returns _
   require follows(tape, was, drawing, named)
 
+  claim identical(tape.drawing, drawing) and tape.has_barrier == was.has_barrier
   claim second.events == tape.events
   claim second.is_level_with(second.events.size, first, first.events.size)
   claim loses_only(named, first.events, tape.events)
