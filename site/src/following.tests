@@ -6,7 +6,7 @@ import ./lesson/examples { Example }
 import ./lesson/lesson { Lesson }
 import ./lesson/narration { headline_at }
 import ./reading {
-  caption, card, click_times, colors, dot, fated, moment, notices, open_on, pick, position,
+  caption, card, click_times, colors, dot, fated, grab, moment, notices, open_on, pick, position,
   press_all, saved, select, stroke,
 }
 import ./stories { story, steps }
@@ -265,4 +265,16 @@ test "the notice about correcting goes as a presentation or a correction starts"
   expect tab.is_visible(parted)
   press_all(tab, ["ctrl+z", each("p", "c")])
   expect notices(tab).is_empty()
+}
+
+test "a drag in a correction promises the name that the new object gets, and the page fits a phone" {
+  tab = open_on(Example.floating_garbage.lesson())
+  tab.click("Correct the drawing")
+  grab(tab, dot("C.left"))
+  box = tab.bounding_box(card("D"))
+  tab.point_at(card("D"), box.width / 2.0, box.height * 7.0)
+  expect tab.texts(css(".preview text")) == ["C.left = new F"]
+  tab.pointer_up()
+  tab.resize(360, 740)
+  expect stroke(tab, "C.left → F") == "plain" and not tab.overflows_horizontally(css("html"))
 }
