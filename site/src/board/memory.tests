@@ -18,6 +18,14 @@ data Memory {
 fn Memory.follow(edit self, before: Collector, event: Event, after: Collector) {
   match event {
     :change(:point(slot, id)) | :change(:create(slot, id)) => @references[slot] = id
+    :change(:clone(slot, id, original, field_count)) => {
+      for from, target in copy @references {
+        if from.holder != original or from.field >= field_count or @fates.has(target) { continue }
+        @references[Slot { holder: id, field: from.field }] = target
+      }
+
+      @references[slot] = id
+    }
     :change(:clear(slot)) => _ = @references.swap_remove(slot)
     :change(:move(from, to)) => {
       target = @references.swap_remove(from) else panic("a move has something to move")

@@ -13,6 +13,8 @@ pub fn change_code(figures: [Figure], change: Change) -> Text {
     :point(slot, target) => "{slot_code(figures, slot)} = {figures[target].name}"
     :clear(slot) => "{slot_code(figures, slot)} = null"
     :create(slot, object) => "{slot_code(figures, slot)} = new {figures[object].name}"
+    :clone(slot, object, original, _) =>
+      "{slot_code(figures, slot)} = new {figures[object].name}({figures[original].name})"
     :move(from, to) => {
       source = slot_code(figures, from)
       "{slot_code(figures, to)} = {source}; {source} = null"

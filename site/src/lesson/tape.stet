@@ -170,7 +170,8 @@ pub fn Tape.slots(self) -> List<Slot> {
 // Lists every object and variable that's there at some moment.
 pub fn Tape.ids(self) -> List<Id> {
   added = @events.filter_map(event => match event {
-    :change(:create(_, id)) | :sketch(:add_object(id)) | :sketch(:add_variable(id)) => some(id)
+    :change(:create(_, id)) | :change(:clone(_, id, _, _)) => some(id)
+    :sketch(:add_object(id)) | :sketch(:add_variable(id)) => some(id)
     else => none
   })
 

@@ -1,12 +1,14 @@
 // What the teacher can do between the collector's steps.
 part of collector
 
-// What the running program does to its references.
+// What the running program does to its references. A clone is a new object whose first
+// `field_count` fields point where those of the original do.
 pub type Change =
   | point(slot: Slot, target: Id)
   | clear(slot: Slot)
   | move(from: Slot, to: Slot)
   | create(slot: Slot, object: Id)
+  | clone(slot: Slot, object: Id, original: Id, field_count: FieldCount)
 
 // What's drawn or rubbed out by hand, as no program could.
 pub type Sketch = add_variable(Id) | add_object(Id) | erase(Id)
@@ -60,10 +62,17 @@ pub fn Collector.change(edit self, change: Change) {
     :create(slot, object) => {
       @check_holder(slot)
       if @heap.has(object) { fail Refusal.senseless }
-      @heap.add_object(object)
+      @allocate(object)
+      @heap.point(slot, object)
+    }
+    :clone(slot, object, original, field_count) => {
+      if not @heap.objects.has(original) or @heap.has(object) { fail Refusal.senseless }
+      @check_reach(original)
+      @check_holder(slot)
+      @allocate(object)
+      @copy_fields(original, object, field_count)
 
-      // A new object is born black, since the collector may be done with its holder.
-      if @phase != :idle { @black.push(object) }
+      // This comes last, since the slot may be one of the original's.
       @heap.point(slot, object)
     }
   }
@@ -92,6 +101,23 @@ pub fn Collector.sketch(edit self, sketch: Sketch) {
       if @phase != :idle { fail Refusal.collecting }
       if not @heap.has(id) { fail Refusal.senseless }
       @heap.remove([id])
+    }
+  }
+}
+
+// A new object is born black, since the collector may be done with its holder.
+fn Collector.allocate(edit self, object: Id) {
+  proved require not @heap.has(object)
+
+  @heap.add_object(object)
+  if @phase != :idle { @black.push(object) }
+}
+
+// A black copy is never scanned, so each of its references has to go through the barrier.
+fn Collector.copy_fields(edit self, original: Id, object: Id, field_count: FieldCount) {
+  for field in 0..field_count {
+    if @heap.links.get(Slot { holder: original, field }) is some(target) {
+      @write(Slot { holder: object, field }, target)
     }
   }
 }

@@ -75,3 +75,30 @@ test "a copy into a black object hides nothing until the original is cleared" {
   collector.change(:point(Slot { holder: 2, field: 1 }, 3))
   expect collector.hidden().is_empty()
 }
+
+test "a copy holds what its original did just before, even in the field that it's put in" {
+  var collector = Collector(heap_of([0], [1, 2], [(1, 0, 1), (1, 1, 2), (1, 2, 2)]), true)
+  collector.change(:clone(Slot { holder: 1 }, 9, 1, 2))
+  expect collector.heap
+    == heap_of([0], [1, 2, 9], [(1, 0, 9), (1, 1, 2), (1, 2, 2), (9, 0, 1), (9, 1, 2)])
+}
+
+test "a copy is born black, so what it holds is lost unless the barrier shades it" (
+  has_barrier: Bool,
+) {
+  var collector = half_marked(has_barrier)
+  collector.change(:clone(Slot { holder: 1, field: 1 }, 9, 2, 1))
+  expect collector.color(9) == :black
+  expect collector.color(3) == if has_barrier { :gray } else { :white }
+  collector.change(:clear(Slot { holder: 2 }))
+  expect survivors(collector) == if has_barrier { [1, 2, 3, 9] } else { [1, 2, 9] }
+}
+
+test "only an object can be copied, and during a collection garbage is neither copied nor given one" {
+  var collector = half_marked(true)
+  expect collector.change(:clone(Slot { holder: 0 }, 9, 4, 1)) fails :out_of_reach(4)
+  expect collector.change(:clone(Slot { holder: 4 }, 9, 1, 1)) fails :out_of_reach(4)
+  expect collector.change(:clone(Slot { holder: 1 }, 9, 0, 1)) fails :senseless
+  expect collector.change(:clone(Slot { holder: 1 }, 3, 2, 1)) fails :senseless
+  expect collector == half_marked(true)
+}

@@ -69,7 +69,7 @@ pub proof fn a_turn_is_covered(
 
 pub proof fn a_change_is_allowed(first: Collector, change: Change, second: Collector) {
   require second.covers(first) and first.allows_change(change)
-  require if change is :create(_, object) { not second.heap.has(object) }
+  require if change is :create(_, object) | :clone(_, object, _, _) { not second.heap.has(object) }
   claim second.allows_change(change)
 
   chains_grow(second.heap.links, second.heap.variables, [])
@@ -84,7 +84,7 @@ pub proof fn a_change_is_covered(
   after: Collector,
 ) {
   require second.covers(first) and first.allows_change(change) and after.has_barrier
-  require if change is :create(_, object) { not second.heap.has(object) }
+  require if change is :create(_, object) | :clone(_, object, _, _) { not second.heap.has(object) }
   require first.changes_to(next, change) and second.changes_to(after, change)
   claim after.covers(next)
 

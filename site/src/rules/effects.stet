@@ -67,6 +67,10 @@ pub spec fn Collector.allows_change(self, change: Change) -> Bool {
     :move(from, to) =>
       @may_touch(from.holder) and @may_touch(to.holder) and @heap.links.has(from) and from != to
     :create(slot, object) => @may_touch(slot.holder) and not @heap.has(object)
+    :clone(slot, object, original, _) => @may_touch(slot.holder)
+      and @may_touch(original)
+      and @heap.objects.has(original)
+      and not @heap.has(object)
   }
 }
 
@@ -75,7 +79,7 @@ spec fn Collector.may_touch(self, id: Id) -> Bool {
 }
 
 // A change writes the slots that it names, and no others. An object that it makes during a
-// collection is black, and the barrier shades the target of the reference that it stores.
+// collection is black, and the barrier shades the target of each reference that it stores.
 pub spec fn Collector.changes_to(self, after: Collector, change: Change) -> Bool {
   is_watched = @has_barrier and @phase == :marking
   after.phase == @phase
@@ -89,16 +93,25 @@ pub spec fn Collector.changes_to(self, after: Collector, change: Change) -> Bool
         == if change.makes(id) and @phase != :idle {
           :black
         } else {
-          @shaded(id, is_watched and change.stores(@heap) == id)
+          @shaded(id, is_watched and (change.stores(@heap) == id or change.copies(id, @heap)))
         }
     }
 }
 
-spec fn Change.makes(self, id: Id) -> Bool { self is :create(_, object) and object == id }
+spec fn Change.makes(self, id: Id) -> Bool {
+  self is :create(_, object) | :clone(_, object, _, _) and object == id
+}
+
+// It gives a copy a reference to `id`.
+spec fn Change.copies(self, id: Id, heap: Heap) -> Bool {
+  self is :clone(_, _, original, field_count) and any slot, target in heap.links {
+    slot.holder == original and slot.field < field_count and target == id
+  }
+}
 
 spec fn Change.stores(self, heap: Heap) -> Id? {
   match self {
-    :point(_, target) | :create(_, target) => target
+    :point(_, target) | :create(_, target) | :clone(_, target, _, _) => target
     :move(from, _) => heap.links.get(from)
     :clear(_) => none
   }
@@ -106,7 +119,11 @@ spec fn Change.stores(self, heap: Heap) -> Id? {
 
 spec fn Change.leaves_in(self, slot: Slot, heap: Heap) -> Id? {
   match self {
-    :point(to, _) | :create(to, _) | :move(_, to) if slot == to => @stores(heap)
+    :point(to, _) | :create(to, _) | :clone(to, _, _, _) | :move(_, to) if slot == to =>
+      @stores(heap)
+    :clone(_, object, original, field_count)
+      if slot.holder == object and slot.field < field_count =>
+        heap.links.get(Slot { holder: original, field: slot.field })
     :clear(from) | :move(from, _) if slot == from => none
     else => heap.links.get(slot)
   }

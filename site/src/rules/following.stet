@@ -4,7 +4,10 @@ part of timeline
 // Whatever is made or drawn has never been there before.
 pub spec fn Timeline.reuses_no_id(self) -> Bool {
   every n, event in @events {
-    if event is :change(:create(_, id)) | :sketch(:add_object(id)) | :sketch(:add_variable(id)) {
+    if event is :change(:create(_, id))
+        | :change(:clone(_, id, _, _))
+        | :sketch(:add_object(id))
+        | :sketch(:add_variable(id)) {
       not @has_had(id, n)
     }
   }

@@ -16,6 +16,7 @@ pub spec fn Timeline.stands_unseen(self, slot: Slot, at: Int, until: Int) -> Boo
 spec fn Event.stores_in(self, slot: Slot) -> Bool {
   match self {
     :change(:point(to, _)) | :change(:move(_, to)) => to == slot
+    :change(:clone(_, object, _, field_count)) => slot.holder == object and slot.field < field_count
     else => false
   }
 }

@@ -6,6 +6,7 @@ pub type Id = Int
 
 pub const most_fields = 4
 pub type Field = Int where 0 <= it < most_fields
+pub type FieldCount = Int where 0 <= it <= most_fields
 
 // A place that can hold a reference. A variable has just one, which is its field 0.
 pub data Slot { holder: Id, field: Field = 0 }

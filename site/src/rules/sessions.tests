@@ -7,7 +7,7 @@ import ./heaps { heap_of }
 import ./paths { Id, Slot }
 import ./timeline { Culprit, Event, Timeline, apply }
 
-const session_length = 40
+const session_length = 44
 pub const most_ids = 9 + session_length
 
 // Variable 0 holds a tree of six objects, and 7 and 8 are a cycle of garbage.
@@ -34,7 +34,7 @@ fn random_event(edit rng: Rng, now: Collector, new_id: Id) -> Event? {
   white = heap.reachable().filter(id => heap.objects.has(id) and now.color(id) == :white)
   unscanned = heap.links.keys().filter(from => now.gray.has(from.holder))
   is_vacant = not heap.links.has(black_slot)
-  match rng.below(40) {
+  match rng.below(43) {
     0..=11 if is_vacant => :change(:point(black_slot, try rng.choice(white)))
     12..=15 => :change(:clear(try rng.choice(unscanned)))
     16..=21 if is_vacant => :change(:move(try rng.choice(unscanned), black_slot))
@@ -44,6 +44,10 @@ fn random_event(edit rng: Rng, now: Collector, new_id: Id) -> Event? {
     27 => :sketch(if rng.chance(0.5) { :add_variable(new_id) } else { :add_object(new_id) })
     28 => :sketch(:erase(slot.holder))
     29 => :barrier(not now.has_barrier)
+    30..=32 => {
+      original = try rng.choice(heap.objects)
+      :change(:clone(slot, new_id, original, 1 + rng.below(paths.most_fields)))
+    }
     else => :step
   }
 }
@@ -76,12 +80,15 @@ pub fn scrambled(edit rng: Rng, drawing: Heap, first_new_id: Id) -> Heap {
 
 // The other tests would pass and show little if this stopped being so.
 test "the sessions reach the tangled cases" {
-  var reports = List<List<Culprit>>()
+  var reports = List<List<Culprit>>(), missed_copies = 0
   for seed in 0..200 {
     played = session(u32(seed))
     for n, event in played.events {
       if event == :step and played.moments[n].next_step() == :sweep {
-        reports.push(played.report(n + 1))
+        report = played.report(n + 1)
+        writes = report.flat_map(culprit => culprit.missed_writes)
+        missed_copies += writes.count(at => played.events[at - 1] is :change(:clone(_, _, _, _)))
+        reports.push(report)
       }
     }
   }
@@ -89,4 +96,5 @@ test "the sessions reach the tangled cases" {
   expect reports.count(report => report.size > 1) >= 10
   expect reports.count(report => report.any(culprit => culprit.missed_writes.size > 1)) >= 10
   expect reports.count(report => Set.of(report.map(it => it.losses[0].freed_at)).size > 1) >= 10
+  expect missed_copies >= 10
 }

@@ -14,6 +14,8 @@ pub fn Event.slots(self) -> List<Slot> {
   match self {
     :change(:point(slot, _)) | :change(:clear(slot)) | :change(:create(slot, _)) => [slot]
     :change(:move(from, to)) => [from, to]
+    :change(:clone(slot, object, _, field_count)) =>
+      [slot] + List.filled_by(field_count, field => Slot { holder: object, field })
     else => []
   }
 }

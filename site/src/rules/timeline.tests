@@ -24,6 +24,20 @@ test "an object that's hidden twice is traced to the second time" {
   expect timeline.losses(7).map(loss => loss.hidden_at) == [6, 6]
 }
 
+test "a copy can be the write that the collector missed" {
+  clone = Event.change(:clone(Slot { holder: 1, field: 1 }, 9, 2, 1))
+  timeline = Timeline(list(), false, [:step, :step, clone, clear_original, :step, :step])
+  expect timeline.lost_at_end() == [3, 4]
+  expect timeline.report(6).map(it => (it.hidden_at, it.missed_writes)) == [(4, [3])]
+}
+
+test "a copy that's put in its original's field can hide what that held, all by itself" {
+  clone = Event.change(:clone(Slot { holder: 2 }, 9, 2, 1))
+  timeline = Timeline(list(), false, [:step, :step, clone, :step, :step])
+  expect timeline.lost_at_end() == [3, 4]
+  expect timeline.report(5).map(it => (it.hidden_at, it.missed_writes)) == [(3, [3])]
+}
+
 test "a timeline stops at an event that can't happen" {
   expect Timeline(list(), true, [:step, :sketch(:erase(1)), :step]).events == [:step]
 }
@@ -40,7 +54,14 @@ test "the barrier stays as it was set, and still works in the next collection" {
 }
 
 // A move in a random session. Its numbers are taken modulo what there is, so most moves make sense.
-type Move = step | flip | point(u8, Bool, u8) | clear(u8) | move(u8, u8, Bool) | create(u8, Bool)
+type Move =
+  | step
+  | flip
+  | point(u8, Bool, u8)
+  | clear(u8)
+  | move(u8, u8, Bool)
+  | create(u8, Bool)
+  | clone(u8, Bool, u8)
 
 fn event_for(move: Move, now: Collector, new_id: Id) -> Event {
   holders = now.heap.reachable()
@@ -53,6 +74,8 @@ fn event_for(move: Move, now: Collector, new_id: Id) -> Event {
     :move(slot, holder, is_second) if not slots.is_empty() =>
       :change(:move(pick(slots, slot), slot_among(holders, holder, is_second)))
     :create(holder, is_second) => :change(:create(slot_among(holders, holder, is_second), new_id))
+    :clone(holder, is_second, original) =>
+      :change(:clone(slot_among(holders, holder, is_second), new_id, pick(holders, original), 2))
     else => :step
   }
 }
