@@ -33,6 +33,7 @@
   "site/src/lesson/narration.Say.barrier_on: Barrier on": "Barreira ligada",
   "site/src/lesson/narration.Say.born_black: {name} is born black, so this collection will leave it alone.": "{name} nasce preto, então esta coleta não vai liberá-lo.",
   "site/src/lesson/narration.Say.caught_up: It first makes up for what it missed, and shades {names} gray.": "Antes, ele recupera o que deixou passar e pinta {names} de cinza.",
+  "site/src/lesson/narration.Say.copied: {name} is a copy of {original}.": "{name} é uma cópia de {original}.",
   "site/src/lesson/narration.Say.draw: Draw {name}": "Desenhar {name}",
   "site/src/lesson/narration.Say.drawing: The drawing": "O desenho",
   "site/src/lesson/narration.Say.erase: Erase {name}": "Apagar {name}",
@@ -146,6 +147,7 @@
   "site/src/views/guide.Say.variable: <b>Blue</b> is a variable, where every collection starts.": "<b>Azul</b> é uma variável, de onde toda coleta parte.",
   "site/src/views/guide.Say.white: <b>White</b> hasn't been found, and is freed if it never is.": "<b>Branco</b> ainda não foi encontrado, e será liberado se nunca for.",
   "site/src/views/inspector.Say.add_field: Add a field": "Adicionar campo",
+  "site/src/views/inspector.Say.copy_into: Copy into…": "Copiar para…",
   "site/src/views/inspector.Say.dangling: {name} (freed)": "{name} (liberado)",
   "site/src/views/inspector.Say.erase: Erase {name}": "Apagar {name}",
   "site/src/views/inspector.Say.field_in_use: The last field stays while any moment or bookmark uses it.": "O último campo fica enquanto algum momento ou marcador o usar.",

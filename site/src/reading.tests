@@ -63,6 +63,25 @@ pub fn pick(tab: BrowserTab, slot: Str, choice: Str) {
   tab.click(role(:option, choice))
 }
 
+// Copies an object into a slot such as "A.next", from its form.
+pub fn copy_into(tab: BrowserTab, original: Str, slot: Str) {
+  select(tab, original)
+  tab.click("Copy into…")
+  tab.click(role(:menuitem, slot))
+}
+
+// Every arrow on the board, as in "A.next → B, list → A".
+pub fn arrows(tab: BrowserTab) -> Text {
+  List
+    .filled_by(tab.count(css(".board .arrow")), n => tab.name_of(css(".board .arrow:nth-child({n + 1} of .arrow)")))
+    .sorted()
+    .join(", ")
+}
+
+pub fn fields(tab: BrowserTab, name: Str) -> Text {
+  tab.texts(css(".board [data-name='{name}'] .field")).join(" ")
+}
+
 pub fn moment(tab: BrowserTab) -> Text { tab.texts(css(".beads [aria-current=step]")).join(" ") }
 
 pub fn click_times(tab: BrowserTab, label: Str, count: Int) {

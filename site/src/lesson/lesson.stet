@@ -143,6 +143,23 @@ pub fn Lesson.add(edit self, take figure: Figure, slot: Slot? = none) -> Id {
   id
 }
 
+// Makes a copy of `original`, shown as `figure`, for `slot` to point at.
+pub fn Lesson.add_copy(edit self, take figure: Figure, original: Id, slot: Slot) {
+  spec id = (old @figures).size
+  spec field_count = (old @figures)[original].fields.size
+
+  require 0 <= original < @figures.size and figure.fields == @figures[original].fields
+  claim if fails { identical(self, old self) }
+  claim identical(@bookmarks, old @bookmarks)
+  claim if succeeds { @figures == old @figures + [old figure] }
+  claim if succeeds {
+    @has_recorded(:change(:clone(slot, id, original, field_count)), old self)
+  }
+
+  @act(:change(:clone(slot, @figures.size, original, figure.fields.size)))
+  @figures.push(figure)
+}
+
 // A figure that has yet to be given a place. Nothing on the tape has its name, nor do `others`.
 pub fn Lesson.new_figure(self, is_variable: Bool, others: [Id] = []) -> Figure {
   letters = if is_variable { "xyzwpq" } else { "ABCDEFGHJKLMNPQRSTUVWXYZ" }

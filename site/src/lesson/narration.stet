@@ -29,6 +29,7 @@ table Say                                      | text: Literal? {
   caught_up(names: Text)                       | `It first makes up for what it missed, and shades {names} gray.`
   not_watching                                 | `From now on, references can change behind the collector's back.`
   not_marking                                  | `The collector isn't marking, so there's nothing to tell it.`
+  copied(name: Text, original: Text)           | `{name} is a copy of {original}.`
   born_black(name: Text)                       | `{name} is born black, so this collection will leave it alone.`
   shaded(names: Text)                          | `The write barrier tells the collector, which shades {names} gray.`
   nothing_to_shade                             | `The write barrier has nothing white to shade.`
@@ -84,7 +85,7 @@ pub fn account_at(figures: [Figure], timeline: Timeline, moment: Size) -> Text {
   sentences: List<Say> = match timeline.events[moment - 1] {
     :step => about_step(figures, before, after)
     :change(change) =>
-      [about_change(figures, before, change, after)] + about_hiding(figures, before, after)
+      about_change(figures, before, change, after) + about_hiding(figures, before, after)
     :barrier(false) => [:not_watching]
     :barrier(true) => {
       shaded = newly_gray(before, after)
@@ -123,8 +124,28 @@ fn about_step(figures: [Figure], before: Collector, after: Collector) -> List<Sa
   }
 }
 
-fn about_change(figures: [Figure], before: Collector, change: Change, after: Collector) -> Say {
-  if change is :create(_, id) and after.phase != :idle { return :born_black(figures[id].name) }
+fn about_change(
+  figures: [Figure],
+  before: Collector,
+  change: Change,
+  after: Collector,
+) -> List<Say> {
+  barrier = about_barrier(figures, before, after)
+  match change {
+    :create(_, id) if after.phase != :idle => [:born_black(figures[id].name)]
+    :clone(_, id, original, _) => {
+      copied = Say.copied(figures[id].name, figures[original].name)
+      if after.phase == :idle {
+        [copied, barrier]
+      } else {
+        [copied, :born_black(figures[id].name), barrier]
+      }
+    }
+    else => [barrier]
+  }
+}
+
+fn about_barrier(figures: [Figure], before: Collector, after: Collector) -> Say {
   if after.phase != :marking { return :not_marking }
   if not after.has_barrier { return :unheard }
   shaded = newly_gray(before, after)

@@ -35,6 +35,18 @@ test "a change is told by what the barrier made of it" {
     .starts_with("x = new D / D is born black")
 }
 
+test "a copy is told with its color, and what the barrier made of its fields" {
+  clone = Event.change(:clone(Slot { holder: 2 }, 4, 2, 2))
+  born =
+    "B.a = new D(B) / D is a copy of B. D is born black, so this collection will leave it alone."
+  expect told(true, [:step, :step, clone])
+    == "{born} The write barrier tells the collector, which shades C gray."
+  expect told(false, [:step, :step, clone])
+    .starts_with("{born} The barrier is off, so the collector isn't told. C is now hidden")
+  expect told(true, List.filled(6, Event.step) + [clone])
+    == "B.a = new D(B) / D is a copy of B. The collector isn't marking, so there's nothing to tell it."
+}
+
 test "a hidden object is found again by a new reference, and not by being let go" {
   restore = Event.change(:point(Slot { holder: 2 }, 3))
   let_go = Event.change(:clear(Slot { holder: 1, field: 1 }))

@@ -124,6 +124,7 @@ type Deed =
   | clear(u8)
   | move(u8, u8)
   | create(u8)
+  | clone(u8, u8)
   | add(Bool)
   | erase(u8)
   | add_field(u8)
@@ -147,6 +148,11 @@ fn perform(edit lesson: Lesson, deed: Deed) {
     :clear(slot) => lesson.act(:change(:clear(pick(slots, slot))))
     :move(from, to) => lesson.act(:change(:move(pick(slots, from), pick(slots, to))))
     :create(slot) => _ = lesson.add(lesson.new_figure(false), slot: pick(slots, slot))
+    :clone(slot, id) => {
+      original = pick(ids, id)
+      figure = Figure { ..lesson.new_figure(false), fields: lesson.figures[original].fields }
+      lesson.add_copy(figure, original, pick(slots, slot))
+    }
     :add(is_variable) => _ = lesson.add(lesson.new_figure(is_variable))
     :erase(id) => lesson.act(:sketch(:erase(pick(ids, id))))
     :add_field(id) => lesson.add_field(pick(ids, id))

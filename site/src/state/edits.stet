@@ -48,6 +48,18 @@ pub fn add(is_variable: Bool, at: Point? = none, slot: Slot? = none) -> ignorabl
   id
 }
 
+pub fn copy_into(original: Id, slot: Slot) {
+  unplaced = Figure { ..new_figure(false), fields: desk.figures[original].fields }
+  figure = place(unplaced, none) else {
+    toasts.show(say(:full), kind: :warning)
+    return
+  }
+
+  var changed = copy desk.lesson
+  changed.add_copy(figure, original, slot) catch refusal { return explain(refusal) }
+  commit_branch(changed)
+}
+
 pub fn new_figure(is_variable: Bool) -> Figure {
   if desk.correction is some(correction) { return correction.new_figure(is_variable) }
   desk.lesson.new_figure(is_variable)

@@ -1,5 +1,6 @@
 .inspector { --gap: 0.75rem }
-.inspector > .danger { justify-self: start; align-self: start; margin-top: 0.5rem }
+.inspector > button { justify-self: start; align-self: start }
+.inspector > .danger { margin-top: 0.5rem }
 
 input, code, .target { font-family: var(--font-code) }
 

@@ -19,6 +19,7 @@ table Say                 | text: Literal? {
   add_field               | `Add a field`
   remove_field            | `Remove the last field`
   field_in_use            | `The last field stays while any moment or bookmark uses it.`
+  copy_into | `Copy into…`
   erase(name: Text)       | `Erase {name}`
 }
 
@@ -50,6 +51,7 @@ pub view Inspector(id: Id) {
       if not can_remove and not @figure.fields.is_empty() {
         <small class="muted">{say(:field_in_use)}</small>
       }
+      <CopyMenu original={id}/>
     }
     <button class="danger small" on.click={edits.act(:sketch(:erase(id)))}>
       <Icon name={icons.eraser}/>
@@ -102,7 +104,7 @@ view SlotRow(slot: Slot) {
       disabled={@target is none or @is_dangling}
     >
       view label() { <Icon name={icons.arrow_right_left}/> }
-      for other in other_slots(slot) key other {
+      for other in living_slots().filter(it => it != slot) key other {
         <menus.MenuItem on.click={edits.act(:change(:move(slot, other)))}>
           {say(:move_to(slot_code(desk.figures, other)))}
         </menus.MenuItem>
@@ -143,9 +145,19 @@ view TargetList(slot: Slot, target: Id?, is_dangling: Bool) {
   </menus.Select>
 }
 
-fn other_slots(slot: Slot) -> List<Slot> {
-  desk.scene.cards
-    .filter(card => card.fill != :freed)
-    .flat_map(card => card.slots())
-    .filter(other => other != slot)
+view CopyMenu(original: Id) {
+  live slots = living_slots()
+
+  <menus.Menu class="small" disabled={@slots.is_empty()}>
+    view label() { <Icon name={icons.copy_plus}/> {say(:copy_into)} }
+    for slot in @slots key slot {
+      <menus.MenuItem on.click={edits.copy_into(original, slot)}>
+        {slot_code(desk.figures, slot)}
+      </menus.MenuItem>
+    }
+  </menus.Menu>
+}
+
+fn living_slots() -> List<Slot> {
+  desk.scene.cards.filter(card => card.fill != :freed).flat_map(card => card.slots())
 }
