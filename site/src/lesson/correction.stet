@@ -6,18 +6,36 @@ import ./figure { Figure }
 import ./lesson { Lesson }
 import ./tape { Tape }
 
-// The draft is a lesson that has only a drawing, so it's edited as any other is at moment 0.
-pub type Correction { pub readonly original: Lesson, pub readonly draft: Lesson }
+pub type Correction {
+  pub readonly saved: Lesson,
 
-pub fn Correction.new(take original: Lesson) -> Correction {
-  draft = draft_of(original)
-  Correction { original, draft }
+  // The saved lesson, except that its copies don't take the fields that the draft has removed.
+  pub readonly original: Lesson,
+
+  // A lesson that has only a drawing, so it's edited as any other is at moment 0.
+  pub readonly draft: Lesson,
 }
 
-pub fn Correction.revise(edit self, edited: Lesson) { @draft = draft_of(edited) }
+pub fn Correction.new(saved: Lesson) -> Correction {
+  Correction { saved, original: saved, draft: draft_of(saved) }
+}
+
+pub fn Correction.revise(edit self, edited: Lesson) {
+  if edited.removed_fields != @draft.removed_fields {
+    @original = @saved
+    for removed in edited.removed_fields { @original.stop_copying(removed) }
+  }
+
+  @draft = draft_of(edited)
+}
 
 fn draft_of(lesson: Lesson) -> Lesson {
-  Lesson { title: lesson.title, figures: lesson.figures, tape: lesson.tape.up_to(0) }
+  Lesson {
+    title: lesson.title,
+    figures: lesson.figures,
+    tape: lesson.tape.up_to(0),
+    removed_fields: lesson.removed_fields,
+  }
 }
 
 pub fn Correction.reaches(self, tape: Tape) -> Bool { tape.drawing.is_like(@original.tape.drawing) }
@@ -41,11 +59,19 @@ pub fn Correction.new_figure(self, is_variable: Bool) -> Figure {
 pub fn Correction.can_remove_field(self, id: Id) -> Bool {
   if not @draft.can_remove_field(id) { return false }
   last = Slot { holder: id, field: @draft.figures[id].fields.size - 1 }
-  not @original.tapes().any(tape => if @reaches(tape) {
-    tape.events.any(event => event.slots().has(last))
-  } else {
-    tape.slots().has(last)
-  })
+  not @original.tapes()
+    .any(tape => if @reaches(tape) { tape.changes_use(last) } else { tape.uses(last) })
+}
+
+// The draft as it would be without an object's last field, if that can be removed.
+pub fn Correction.without_last_field(self, id: Id) -> Lesson {
+  var draft = copy @draft
+  if @can_remove_field(id) {
+    draft.remove_field(id)
+    draft.removed_fields.push(Slot { holder: id, field: draft.figures[id].fields.size })
+  }
+
+  draft
 }
 
 // The bookmark at `position` would report other lost objects, so its caption may turn false.

@@ -19,9 +19,13 @@ pub data Lesson {
   // The moment that's being shown.
   now: Size = 0,
   bookmarks: List<Bookmark> = [],
+
+  // Only a correction's draft has any, since it has no copies of its own to stop. They're kept here
+  // so that Undo takes them back.
+  removed_fields: List<Slot> = [],
 } where now <= tape.events.size
 
-pub Lesson is Json
+pub Lesson is Json { skip removed_fields }
 
 pub fn Lesson.blank(title: Str) -> Lesson {
   Lesson { title, tape: Tape { drawing: Heap(), has_barrier: true } }
@@ -183,9 +187,18 @@ pub fn Lesson.tapes(self) -> List<Tape> { [@tape] + @bookmarks.map(bookmark => b
 // An object has the same fields at every moment, so one that's ever used has to stay.
 pub fn Lesson.can_remove_field(self, id: Id) -> Bool {
   count = @figures[id].fields.size
-  count > 0 and not @tapes().any(tape => tape.slots().has(Slot { holder: id, field: count - 1 }))
+  count > 0 and not @tapes().any(tape => tape.uses(Slot { holder: id, field: count - 1 }))
 }
 
 pub fn Lesson.remove_field(edit self, id: Id) {
-  if @can_remove_field(id) { @figures[id].fields.pop() }
+  if not @can_remove_field(id) { return }
+  @figures[id].fields.pop()
+  @stop_copying(Slot { holder: id, field: @figures[id].fields.size })
+}
+
+pub fn Lesson.stop_copying(edit self, removed: Slot) {
+  var tape = copy @tape
+  tape.stop_copying(removed)
+  @load(tape, @now)
+  for edit bookmark in @bookmarks { bookmark.tape.stop_copying(removed) }
 }

@@ -183,8 +183,8 @@ fn revise(edit correction: Correction, deed: Deed) {
   match deed {
     :forward | :go_to(_) | :flip | :bookmark | :visit(_) | :drop_later => {}
     :add(is_variable) => _ = draft.add(correction.new_figure(is_variable))
-    :remove_field(n) => if not ids.is_empty() and correction.can_remove_field(pick(ids, n)) {
-      draft.remove_field(pick(ids, n))
+    :remove_field(n) => if not ids.is_empty() {
+      draft = correction.without_last_field(pick(ids, n))
     }
     else => perform(edit draft, deed)
   }

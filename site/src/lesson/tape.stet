@@ -162,9 +162,48 @@ pub fn moment_after(moment: Size, event: Event) -> Size {
 // Before the collector's first step, a change becomes part of the drawing, and takes no time.
 pub fn is_drawn(moment: Size, event: Event) -> Bool { moment == 0 and event != :step }
 
-// Lists every slot that's used at some moment.
+// Lists every slot that's drawn or written at some moment.
 pub fn Tape.slots(self) -> List<Slot> {
   @drawing.links.keys() + @events.flat_map(event => event.slots())
+}
+
+pub fn Tape.uses(self, slot: Slot) -> Bool { @drawing.links.has(slot) or @changes_use(slot) }
+
+// A copy only uses a field, of either object, if it takes a reference from it.
+pub fn Tape.changes_use(self, slot: Slot) -> Bool {
+  var sources = List<(Size, Slot)>()
+  for moment, event in @events {
+    is_written = if event is :change(:clone(into, _, _, _)) {
+      into == slot
+    } else {
+      event.slots().has(slot)
+    }
+
+    if is_written { return true }
+    if copied_from(event, slot) is some(source) { sources.push((moment, source)) }
+  }
+
+  if sources.is_empty() { return false }
+  played = @timeline()
+  sources.any(((moment, source)) => played.moments[moment].heap.links.has(source))
+}
+
+// The field that a copy reads, if `slot` is that field or the one that it fills.
+fn copied_from(event: Event, slot: Slot) -> Slot? {
+  :change(:clone(_, object, original, field_count)) = event else return none
+  is_copied = (slot.holder == object or slot.holder == original) and slot.field < field_count
+  if is_copied { Slot { holder: original, field: slot.field } } else { none }
+}
+
+// `removed` was an object's last field. No new telling may fill it, or copy one that takes its
+// place.
+pub fn Tape.stop_copying(edit self, removed: Slot) {
+  for edit event in @events {
+    if copied_from(event, removed) is not none
+        and event is :change(:clone(slot, object, original, _)) {
+      event = :change(:clone(slot, object, original, removed.field))
+    }
+  }
 }
 
 // Lists every object and variable that's there at some moment.

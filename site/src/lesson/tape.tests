@@ -100,3 +100,16 @@ test "after a switch, each later change waits for its cue, until one can't be ma
   while expected.last() == :step { expected.pop() }
   expect tape.branch(moment, :barrier(is_on)) == Tape { ..tape, events: expected }
 }
+
+test "a copy that stops taking a field that no change uses makes the same moments" (seed: u32) {
+  tape = Tape.of(session(seed))
+  for id in tape.ids() {
+    var shorter = copy tape
+    for field in reverse 0..paths.most_fields {
+      if shorter.changes_use(Slot { holder: id, field }) { break }
+      shorter.stop_copying(Slot { holder: id, field })
+    }
+
+    expect shorter == tape or shorter.timeline().moments == tape.timeline().moments
+  }
+}

@@ -100,7 +100,7 @@ fn look_for_damage() {
 // The slot doesn't tell of one damaged text that has replaced another.
 fn look_at_other_tabs() {
   look_for_damage()
-  if @correction is some(correction) and correction.original != @saved_lesson {
+  if @correction is some(correction) and correction.saved != @saved_lesson {
     start_afresh(:other_tab)
   }
 }

@@ -109,6 +109,7 @@ pub fn can_remove_field(id: Id) -> Bool {
 
 pub fn remove_field(id: Id) {
   if not can_remove_field(id) { return }
+  if desk.correction is some(correction) { return desk.commit(correction.without_last_field(id)) }
   var changed = copy desk.lesson
   changed.remove_field(id)
   desk.commit(changed)
