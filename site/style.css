@@ -43,6 +43,13 @@
 
 .toolbar { display: flex; flex-wrap: wrap; align-items: center; gap: 0.5rem; padding: 0.5rem 1rem }
 .toolbar .phase { margin-left: 1rem }
+.toolbar .collector-status { flex-wrap: wrap }
+
+/* The status takes a row of its own unless its longest words fit, so no step makes the board jump. */
+@media (width > 52rem) {
+  .toolbar .collector-status { flex-basis: 21.5rem }
+  .toolbar .collector-status:lang(pt) { flex-basis: 26rem }
+}
 
 /* On a narrow screen the panel goes under the board, and the page scrolls. */
 @media (max-width: 52rem) {

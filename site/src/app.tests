@@ -1,4 +1,4 @@
-import test_tabs { BrowserTab, css, open_tab, wait }
+import test_tabs { BrowserTab, css, open_tab, role, wait }
 import ./reading { click_times, colors, fated, stroke }
 
 with test_tabs
@@ -115,6 +115,41 @@ test "the editor and the presentation fit a phone, in the longer language" {
   expect not tab.overflows_horizontally(css("html"))
   tab.click("Apresentar")
   expect not tab.overflows_horizontally(css("html"))
+}
+
+test "the barrier's switch is whole and clear of the side panel, and the board holds still" {
+  set_time_limit(240s)
+  language = each("en", "pt-BR")
+  tab = open_tab("/?lang={language}")
+  for width in [320, 360, 560, 641, 832, 833, 850, 870, 900, 920, 940, 960, 1280] {
+    tab.resize(width, 700)
+    var heights = Set<Int>()
+
+    // These go through each phase with the barrier off, then with it on, and into a correction.
+    for key in ["home", "down", "down", "down", "down", "down", "end", "home", "c"] {
+      tab.press(key)
+      (switch, stage) = (tab.bounding_box(css(".barrier")), tab.bounding_box(css(".stage")))
+      expect switch.x >= 0.0 and switch.x + switch.width <= stage.width
+      expect not switch.overlaps(tab.bounding_box(css(".side-panel")))
+      heights.add(tab.bounding_box(css(".toolbar")).height.to_int_clamped(0, 700))
+    }
+
+    tab.press("ctrl+enter")
+    expect width <= 832 or heights.size == 1
+  }
+}
+
+test "in Portuguese at 850 pixels, the switch and the first tab can be clicked in each phase" {
+  tab = open_tab("/?lang=pt-BR")
+  tab.resize(850, 700)
+  for (number, phase) in [(1, "Sem coleta"), (2, "Marcando"), (5, "Varrido")] {
+    tab.click("Ir para o marcador {number}")
+    expect tab.texts(css(".phase")) == [phase] and not tab.is_checked("Barreira de escrita")
+    tab.click(role(:tab, "Marcadores"))
+    tab.click("Barreira de escrita")
+    expect tab.is_checked("Barreira de escrita")
+    tab.click("Desfazer")
+  }
 }
 
 test "random clicking breaks nothing" {
