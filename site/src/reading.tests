@@ -73,7 +73,10 @@ pub fn copy_into(tab: BrowserTab, original: Str, slot: Str) {
 // Every arrow on the board, as in "A.next → B, list → A".
 pub fn arrows(tab: BrowserTab) -> Text {
   List
-    .filled_by(tab.count(css(".board .arrow")), n => tab.name_of(css(".board .arrow:nth-child({n + 1} of .arrow)")))
+    .filled_by(
+      tab.count(css(".board .arrow")),
+      n => tab.name_of(css(".board .arrow:nth-child({n + 1} of .arrow)")),
+    )
     .sorted()
     .join(", ")
 }

@@ -15,6 +15,8 @@ pub type Correction {
   // A lesson that has only a drawing, so it's edited as any other is at moment 0.
   pub readonly draft: Lesson,
 }
+  claim @original.is_but_for_copied_fields(@saved)
+  claim if @draft.removed_fields.is_empty() { identical(@original, @saved) }
 
 pub fn Correction.new(saved: Lesson) -> Correction {
   Correction { saved, original: saved, draft: draft_of(saved) }
@@ -23,7 +25,11 @@ pub fn Correction.new(saved: Lesson) -> Correction {
 pub fn Correction.revise(edit self, edited: Lesson) {
   if edited.removed_fields != @draft.removed_fields {
     @original = @saved
-    for removed in edited.removed_fields { @original.stop_copying(removed) }
+    for removed in edited.removed_fields {
+      invariant @original.is_but_for_copied_fields(@saved)
+
+      @original.stop_copying(removed)
+    }
   }
 
   @draft = draft_of(edited)

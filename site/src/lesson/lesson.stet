@@ -196,7 +196,21 @@ pub fn Lesson.remove_field(edit self, id: Id) {
   @stop_copying(Slot { holder: id, field: @figures[id].fields.size })
 }
 
+pub spec fn Lesson.is_but_for_copied_fields(self, other: Lesson) -> Bool {
+  @now == other.now
+    and @tape.is_but_for_copied_fields(other.tape)
+    and @bookmarks.size == other.bookmarks.size
+    and every position, was in other.bookmarks {
+      now = @bookmarks[position]
+      now.id == was.id
+        and now.caption == was.caption
+        and now.tape.is_but_for_copied_fields(was.tape)
+    }
+}
+
 pub fn Lesson.stop_copying(edit self, removed: Slot) {
+  claim @is_but_for_copied_fields(old self)
+
   var tape = copy @tape
   tape.stop_copying(removed)
   @load(tape, @now)

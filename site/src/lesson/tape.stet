@@ -198,12 +198,28 @@ fn copied_from(event: Event, slot: Slot) -> Slot? {
 // `removed` was an object's last field. No new telling may fill it, or copy one that takes its
 // place.
 pub fn Tape.stop_copying(edit self, removed: Slot) {
+  claim @is_but_for_copied_fields(old self)
+
   for edit event in @events {
     if copied_from(event, removed) is not none
         and event is :change(:clone(slot, object, original, _)) {
       event = :change(:clone(slot, object, original, removed.field))
     }
   }
+}
+
+// It's the same as `other`, except that its copies may take fewer fields.
+pub spec fn Tape.is_but_for_copied_fields(self, other: Tape) -> Bool {
+  identical(self, Tape { ..other, events: @events })
+    and @events.size == other.events.size
+    and every n, event in @events {
+      if event is :change(:clone(slot, object, original, fewer))
+          and other.events[n] is :change(:clone(_, _, _, count)) {
+        fewer <= count and other.events[n] == :change(:clone(slot, object, original, count))
+      } else {
+        event == other.events[n]
+      }
+    }
 }
 
 // Lists every object and variable that's there at some moment.

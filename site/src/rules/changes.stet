@@ -115,11 +115,50 @@ fn Collector.allocate(edit self, object: Id) {
 
 // A black copy is never scanned, so each of its references has to go through the barrier.
 fn Collector.copy_fields(edit self, original: Id, object: Id, field_count: FieldCount) {
+  proved require @heap.objects.has(object) and object != original and not @doomed.has(original)
+  proved require every field: Field { not @heap.links.has(Slot { holder: object, field }) }
+  claim @has_copied(old self, original, object, field_count)
+
   for field in 0..field_count {
+    invariant @has_copied(old self, original, object, field)
+
     if @heap.links.get(Slot { holder: original, field }) is some(target) {
       @write(Slot { holder: object, field }, target)
     }
   }
+}
+
+// All that has happened since `before` is that the first `count` fields were copied.
+spec fn Collector.has_copied(
+  self,
+  before: Collector,
+  original: Id,
+  object: Id,
+  count: Int,
+) -> Bool {
+  links = before.heap.links
+  (@phase, @has_barrier, @black, @doomed)
+      == (before.phase, before.has_barrier, before.black, before.doomed)
+    and @heap.variables == before.heap.variables
+    and @heap.objects == before.heap.objects
+    and (every slot: Slot {
+      @heap.links.get(slot)
+        == if slot.holder == object and slot.field < count {
+          links.get(Slot { holder: original, field: slot.field })
+        } else {
+          links.get(slot)
+        }
+    })
+    and every id: Id {
+      @gray.has(id)
+        == (before.gray.has(id)
+          or (@has_barrier
+            and @phase == :marking
+            and not @black.has(id)
+            and any slot, target in links {
+              slot.holder == original and slot.field < count and target == id
+            }))
+    }
 }
 
 // Stores a reference, and then runs the write barrier, which is Dijkstra's.

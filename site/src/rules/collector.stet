@@ -1,7 +1,7 @@
 // An incremental mark-and-sweep collector, with the usual three colors.
 import json { Json }
 import ./heap { Heap }
-import ./paths { FieldCount, Id, Slot, chains_grow, chains_stay, leads }
+import ./paths { Field, FieldCount, Id, Slot, chains_grow, chains_stay, leads }
 
 part changes, effects, hiding, covering
 

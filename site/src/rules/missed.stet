@@ -55,6 +55,10 @@ proof fn only_a_write_is_missed(before: Collector, event: Event, after: Collecto
   require can_happen(before, event) and comes_of(before, event, after) and after.is_missed(slot)
   claim before.phase == :marking and not before.has_barrier
   claim if event.slots().has(slot) { event.stores_in(slot) } else { before.is_missed(slot) }
+
+  if event is :change(:clone(_, object, _, field_count)) and slot.holder == object {
+    prove slot.field < field_count and event.slots()[slot.field + 1] == slot
+  }
 }
 
 // Lists just the missed writes for a loss, by the moments that came of them. There's always one.

@@ -152,6 +152,27 @@ pub proof fn plays_alike(one: Timeline, other: Timeline, to: Size) {
   if to > 0 { plays_alike(one, other, to - 1) }
 }
 
+// A copy starts with just the references that its original held, and no other changes but the one
+// that was chosen.
+pub proof fn a_copy_is_faithful(before: Collector, event: Event, after: Collector) {
+  spec was = before.heap.links
+  spec now = after.heap.links
+
+  require can_happen(before, event) and comes_of(before, event, after)
+
+  claim if event is :change(:clone(chosen, object, original, field_count)) {
+    now.get(chosen) == object and every slot: Slot {
+      if slot.holder != object {
+        slot == chosen or now.get(slot) == was.get(slot)
+      } else if slot.field < field_count {
+        now.get(slot) == was.get(Slot { holder: original, field: slot.field })
+      } else {
+        not now.has(slot)
+      }
+    }
+  }
+}
+
 // The barrier stays on, or off, until the teacher switches it the other way.
 pub proof fn barrier_stays_as_set(timeline: Timeline, from: Size, to: Size) {
   spec is_on = timeline.moments[from].has_barrier

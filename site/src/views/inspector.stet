@@ -19,7 +19,7 @@ table Say                 | text: Literal? {
   add_field               | `Add a field`
   remove_field            | `Remove the last field`
   field_in_use            | `The last field stays while any moment or bookmark uses it.`
-  copy_into | `Copy into…`
+  copy_into               | `Copy into…`
   erase(name: Text)       | `Erase {name}`
 }
 
