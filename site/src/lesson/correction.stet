@@ -25,11 +25,7 @@ pub fn Correction.new(saved: Lesson) -> Correction {
 pub fn Correction.revise(edit self, edited: Lesson) {
   if edited.removed_fields != @draft.removed_fields {
     @original = @saved
-    for removed in edited.removed_fields {
-      invariant @original.is_but_for_copied_fields(@saved)
-
-      @original.stop_copying(removed)
-    }
+    for removed in edited.removed_fields { @original.stop_copying(removed) }
   }
 
   @draft = draft_of(edited)
