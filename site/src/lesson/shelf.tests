@@ -26,6 +26,33 @@ test "a lesson that has been tampered with isn't read" {
   }
 }
 
+test "a file from before there were copies plays as it did, and is written back the same" {
+  text =
+    `{"title":"Old","figures":[{"name":"x","place":{"x":0,"y":0},"is_variable":true,"fields":[]},`
+      + `{"name":"A","place":{"x":0,"y":0},"is_variable":false,"fields":["a","b"]},`
+      + `{"name":"B","place":{"x":0,"y":0},"is_variable":false,"fields":["a","b"]},`
+      + `{"name":"C","place":{"x":0,"y":0},"is_variable":false,"fields":["a","b"]}],`
+      + `"tape":{"drawing":{"variables":[0],"objects":[1,2],`
+      + `"links":[[{"holder":0,"field":0},1],[{"holder":1,"field":0},2]]},"has_barrier":true,`
+      + `"events":["step",{"barrier":false},`
+      + `{"change":{"move":[{"holder":1,"field":0},{"holder":0,"field":0}]}},`
+      + `{"change":{"create":[{"holder":2,"field":0},3]}},"step","step"]},"now":6,"bookmarks":[]}`
+  lesson = read_lesson(text) else panic("it's a sound lesson")
+  played = lesson.tape.timeline()
+  expect List.filled_by(5, n => headline_at(lesson.figures, played, n + 2))
+    == ["Barrier off", "x = A.a; A.a = null", "B.a = new C", "Scan A", "Sweep"]
+  expect played.lost_at_end() == [2] and json.encode(lesson) == text
+}
+
+test "a file isn't read if a copy in it fills a field that the object doesn't have" {
+  var lesson = Example.lost_object.lesson()
+  lesson.visit(1)
+  perform(edit lesson, :clone(0, 1))
+  expect lesson.figures[6].fields == ["next", "last"] and read_lesson(json.encode(lesson)) == lesson
+  lesson.figures[6].fields.pop()
+  expect read_lesson(json.encode(lesson)) is none
+}
+
 test "a lesson isn't read if only a bookmark's tape can't be played" {
   var lesson = Example.lost_object.lesson()
   lesson.bookmarks[6].tape.events.insert(1, :sketch(:erase(1)))
