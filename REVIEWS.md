@@ -32,3 +32,28 @@ README.md names each of these, and each could hurt.
 - **The language link is a reload, and loses unsaved work without asking.** Press C, add an object, and click "PT": the correction is gone, with no notice. It also empties Undo. So an edit at moment 0 that a bookmark left behind is gone for good, just after the page has said "Undo brings them back". One step in a second tab empties Undo too.
 
 I couldn't reproduce the slowness with hundreds of objects that README.md's Limits describes. On the built site, my lesson with 400 new objects in 3,206 moments opened in half a second, and a step or an edit took about a tenth. I didn't try killing the browser.
+
+## 2027-01-09, a second review, at 9885b40
+
+The code hasn't changed, so the two bugs above are still open. I used the built site in Chromium, and looked where that review didn't:
+
+- **Controls:** reordering bookmarks by key and by mouse, Play while starting a correction or another lesson, full screen, double clicks, a drag by touch, Ctrl+Z in text fields, and keys after a clicked button has gone.
+- **Words and looks:** long titles, names and captions, emoji and control characters through a download and back, dark mode, and a short window.
+- **Saving:** the browser's Back after work in the other language, blocked storage, a full browser with two tabs, six kinds of damaged text, and 150 lessons.
+- **At random:** 24 sessions of 400 clicks, keys and drags, in both languages, with some keys pressed during a drag. Nothing panicked, and every saved lesson read back. These didn't check the three rules again.
+
+I found one bug, which loses no work.
+
+### Bug
+
+**3. In a presentation, a long title hides the queue of gray objects, and pushes the barrier's switch under the other controls.**
+
+- *Input.* In Portuguese, in a window of 1366 × 768, start from the example "Lixo flutuante". Title it "Estruturas de Dados, aula 12: coleta de lixo incremental e barreira de escrita", which is 78 of the 80 characters allowed. Present, go to slide 2, and click the middle of the switch.
+- *Right answer.* The queue shows B and C, "2 / 5" can be read, and the click turns the barrier off, all as with the example's own title. This is the view that the teacher records, and README.md says that its words fit the window.
+- *What it did.* The queue looked empty while B and C were gray. The counter and its arrows were drawn over "LIGADA", and couldn't be read. The click opened the list of keys, and the barrier stayed on. At 1920 × 1080, the click went to slide 3 instead.
+- *Other titles.* An English one of 80 characters also put the switch under the controls, at both sizes. At 1366 × 768, "Aula 12: coleta de lixo incremental e a barreira de escrita", which has 59, left the switch clear, but the queue showed part of B and none of C.
+
+### For the owner to decide
+
+- **Tidying a later moment can spoil earlier slides.** README.md says that places are shared by the whole lesson, but the board doesn't show which open space is taken at other moments. In "The lost object", go to bookmark 7, step once, and drag C to the open space where D was. At bookmark 1, D now covers C, so B seems to point at an object that's "unreachable". Unlike bug 2, this needs no retelling.
+- **Once a save has failed, one step in another tab stops the first tab from saving, even after room is made.** I filled the browser with 5 MB of lessons, and added a bookmark, which the page said it couldn't save. With one tab, deleting a lesson then saved the bookmark. If → had been pressed in a second tab meanwhile, neither the bookmark nor the deletion was saved. The tabs also showed different bookmarks, though README.md says that they all show the same lesson. The warning stays, and nothing that was saved is overwritten, so I haven't called it a bug.
