@@ -1,8 +1,10 @@
 // Keeping the place in a presentation, whatever is changed live.
 import messages
+import random
 import test_tabs { BrowserTab, css, open_tab }
+import ./lesson/examples { Example }
 import ./lesson/lesson { Lesson }
-import ./reading { arrows, caption, card, dot, open_on, pick, position, press_all, select }
+import ./reading { arrows, caption, card, dot, open_on, pick, position, press_all, saved, select }
 
 with test_tabs
 with Intl = messages.English {}
@@ -59,4 +61,59 @@ test "a replay or a change keeps the place, unless it comes to a bookmark's own 
   press_all(tab, ["home", "right"])
   tab.drag(dot("A.last"), card("C"))
   expect slide(tab).starts_with("3 / 7 The program gives A a reference to C.")
+}
+
+table Deed | keys: Str? {
+  forward  | "right"
+  back     | "left"
+  step     | "shift+right"
+  unstep   | "shift+left"
+  switch   | "b"
+  undo     | "ctrl+z"
+  replay   | none
+  trace    | none
+}
+
+type Deeds = List<Deed> where it.size <= 8
+
+fn perform(tab: BrowserTab, deed: Deed) {
+  if deed.keys is some(keys) { return tab.press(keys) }
+  if tab.count(css(".losses")) == 0 { return }
+  tab.click(
+    css(if deed == :replay { ".losses > button" } else { ".losses span:first-of-type button" })
+  )
+}
+
+test "only coming to a bookmark, or stepping back from one, changes the place" (
+  seed: u32,
+  deeds: Deeds,
+) {
+  var lesson = Example.lost_object.lesson(), rng = random.new(seed)
+
+  // Without its fourth slide, the report leads to a moment that has no bookmark.
+  lesson.bookmarks.remove(3)
+  rng.shuffle(edit lesson.bookmarks)
+  var number = 1 + rng.below(6), is_at_slide = true
+  lesson.visit(number - 1)
+  tab = open_on(lesson)
+  tab.press("p")
+  for deed in deeds {
+    before = saved(tab)
+    perform(tab, deed)
+    moment = saved(tab).so_far()
+    found = lesson.bookmarks.find_where(bookmark => bookmark.tape == moment)
+    named = if is_at_slide { number - 1 } else { number }
+    if deed == :forward and number < 6 { expect found == number }
+    if deed == :back and named > 0 { expect found == named - 1 }
+
+    if found is some(index) {
+      number = index + 1
+    } else if deed == :unstep and is_at_slide and before.now > 0 {
+      number -= 1
+    }
+
+    is_at_slide = found is not none
+    expect position(tab) == "{number} / 6"
+    expect caption(tab) == if is_at_slide { lesson.bookmarks[number - 1].caption } else { "" }
+  }
 }
