@@ -1,7 +1,7 @@
 // Keeping the place in a presentation, whatever is changed live.
 import messages
 import random
-import test_tabs { BrowserTab, css, open_tab }
+import test_tabs { BrowserTab, css, open_tab, wait }
 import ./lesson/examples { Example }
 import ./lesson/lesson { Lesson }
 import ./reading { arrows, caption, card, dot, open_on, pick, position, press_all, saved, select }
@@ -116,4 +116,34 @@ test "only coming to a bookmark, or stepping back from one, changes the place" (
     expect position(tab) == "{number} / 6"
     expect caption(tab) == if is_at_slide { lesson.bookmarks[number - 1].caption } else { "" }
   }
+}
+
+test "playing on after a switch keeps the place, and a step back from no bookmark does too" {
+  tab = open_tab("/")
+  press_all(tab, ["p", "end", "left", "b", "k"])
+  wait(1m)
+  expect slide(tab) == "6 / 7" and tab.texts(css(".phase")) == ["Swept"]
+  tab.press("shift+left")
+  expect slide(tab) == "6 / 7" and tab.texts(css(".phase")) == ["Marking"]
+}
+
+test "a presentation that starts between bookmarks keeps that place" {
+  tab = open_tab("/")
+  press_all(tab, ["end", "left", "p"])
+  expect slide(tab) == "6 / 7"
+  for _ in 0..3 { tab.press("shift+right") }
+  expect slide(tab) == "7 / 7"
+  press_all(tab, ["escape", "home", "right", "p", "b", "ctrl+z"])
+  expect slide(tab) == "1 / 7"
+}
+
+test "the place follows its bookmark when another tab removes some, and stays in its lesson" {
+  (first, second) = (open_tab("/"), open_tab("/"))
+  press_all(first, ["p", "end", "left", "b"])
+  second.click("Remove bookmark 1")
+  expect slide(first) == "5 / 6"
+  second.click("Remove bookmark 5")
+  expect slide(first) == "4 / 5"
+  for label in ["Lessons", "New from an example", "Cycles", "Next"] { second.click(label) }
+  expect slide(first) == "1 / 5"
 }

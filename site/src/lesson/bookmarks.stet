@@ -60,23 +60,44 @@ fn Lesson.bookmark_ahead(self, last_shown: Shown?) -> Size? {
 
 fn Lesson.is_ahead(self, tape: Tape) -> Bool { tape.events.size > @now and @tape.passes(tape) }
 
-// How many bookmarks a presentation has been through, including one that's being shown. Stories
-// share their first moments, so between bookmarks that depends on which was shown last: after
+// How far a presentation has come. It names a bookmark, since Undo or another tab can reorder them.
+pub type Progress = at_start | past(Shown)
+
+pub fn Lesson.progress(self, done: Size) -> Progress {
+  if done == 0 { :at_start } else { :past(@shown(done - 1)) }
+}
+
+fn Lesson.done_at(self, progress: Progress) -> Size {
+  :past(shown) = progress else return 0
+  if @position_of(shown.id) is some(position) { return position + 1 }
+
+  // It has been removed, which leaves those that came before it.
+  min(shown.position, @bookmarks.size)
+}
+
+// How many bookmarks the teacher has been through, including one that's being shown. Between
+// bookmarks, a presentation has its own `progress`. Otherwise it's worked out from the story.
+// Stories share their first moments, so that depends on which bookmark was shown last: after
 // stepping back from it, the teacher is just before the one that's ahead.
-pub fn Lesson.bookmarks_done(self, last_shown: Shown?) -> Size {
-  has_stepped_back =
-    @bookmark_here() is none and last_shown is some(shown) and @is_ahead(shown.tape)
+pub fn Lesson.bookmarks_done(self, last_shown: Shown?, progress: Progress?) -> Size {
+  if @bookmark_here(last_shown: last_shown) is some(here) { return here + 1 }
+  if progress is some(held) { return @done_at(held) }
+  has_stepped_back = last_shown is some(shown) and @is_ahead(shown.tape)
   if has_stepped_back and @bookmark_ahead(last_shown) is some(ahead) { return ahead }
   if @bookmark_passed(last_shown: last_shown) is some(passed) { passed + 1 } else { 0 }
 }
 
-pub fn Lesson.next_bookmark(self, last_shown: Shown? = none) -> Size? {
-  done = @bookmarks_done(last_shown)
+pub fn Lesson.next_bookmark(self, last_shown: Shown? = none, progress: Progress? = none) -> Size? {
+  done = @bookmarks_done(last_shown, progress)
   if done < @bookmarks.size { done } else { none }
 }
 
-pub fn Lesson.previous_bookmark(self, last_shown: Shown? = none) -> Size? {
-  before = @bookmark_here(last_shown: last_shown) else @bookmarks_done(last_shown)
+pub fn Lesson.previous_bookmark(
+  self,
+  last_shown: Shown? = none,
+  progress: Progress? = none,
+) -> Size? {
+  before = @bookmark_here(last_shown: last_shown) else @bookmarks_done(last_shown, progress)
   if before > 0 { before - 1 } else { none }
 }
 

@@ -129,7 +129,7 @@ fn run(id: Action) {
 
   match id {
     :next_moment => desk.go_forward()
-    :previous_moment => desk.go_to(desk.now - 1)
+    :previous_moment => slides.step_back()
     :play => desk.play_or_pause()
     :next_bookmark => slides.go_forward()
     :previous_bookmark => slides.go_back()

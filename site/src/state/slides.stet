@@ -2,7 +2,7 @@
 import messages
 import extra/sortable
 import widgets/toasts
-import ../lesson/lesson { Shown }
+import ../lesson/lesson { Progress, Shown }
 import ../lesson/tape { Tape }
 import ./desk
 import ./screen
@@ -30,7 +30,27 @@ live last_shown: Shown? = if @place is some((id, shown)) and id == desk.lesson_i
   none
 }
 
-pub live done = desk.lesson.bookmarks_done(@last_shown)
+// A live change can lead away from every bookmark's story, so a presentation remembers how far it
+// has come, and in which lesson.
+var held: (Int, Progress)? = none
+
+live progress: Progress? = if @held is some((id, held)) and id == desk.lesson_id {
+  held
+} else {
+  none
+}
+
+pub live done = desk.lesson.bookmarks_done(@last_shown, @progress)
+
+task hold_the_progress {
+  restart on @done, @all, desk.lesson_id, screen.is_presenting
+
+  hold(@done)
+}
+
+fn hold(count: Size) {
+  @held = if screen.is_presenting { (desk.lesson_id, desk.lesson.progress(count)) } else { none }
+}
 
 task keep_the_place {
   restart on @here, @all, desk.lesson_id
@@ -107,10 +127,17 @@ task mention_what_was_left {
 // A lesson with no bookmarks is presented a step at a time.
 pub fn go_forward() {
   if @all.is_empty() { return desk.go_forward() }
-  visit(desk.lesson.next_bookmark(last_shown: @last_shown) else return)
+  visit(desk.lesson.next_bookmark(last_shown: @last_shown, progress: @progress) else return)
 }
 
 pub fn go_back() {
   if @all.is_empty() { return desk.go_to(desk.now - 1) }
-  visit(desk.lesson.previous_bookmark(last_shown: @last_shown) else return)
+  visit(desk.lesson.previous_bookmark(last_shown: @last_shown, progress: @progress) else return)
+}
+
+// One step back from a bookmark is just before it in the list.
+pub fn step_back() {
+  left = copy @here
+  desk.go_to(desk.now - 1)
+  if left is some(position) and @here is none { hold(position) }
 }
