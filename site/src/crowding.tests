@@ -1,0 +1,135 @@
+// Cards that a new telling of a story brings together.
+import messages
+import test_tabs { BrowserTab, css, role, wait }
+import ./board/layout { frame_of }
+import ./lesson/figure { Figure }
+import ./lesson/lesson { Lesson }
+import ./reading {
+  arrows, click_times, copy_into, fated, moment, notices, open_on, pick, saved, select,
+}
+
+with test_tabs
+with Intl = messages.English {}
+
+const c_stays = "C and B overlap, and there's no room to move C."
+
+fn point(tab: BrowserTab, slot: Str, target: Str) {
+  select(tab, slot.cut('.').0)
+  pick(tab, slot, target)
+}
+
+fn are_apart(figures: [Figure]) -> Bool {
+  frames = figures.map(frame_of)
+  frames.all(frame => frames.count(other => other.overlaps(frame)) == 1)
+}
+
+// The corner of each object in the correction's pictures.
+fn pictured(tab: BrowserTab) -> List<Text> {
+  List.filled_by(tab.count(css(".pictures rect:not(.variable)")), n => {
+    rect = css(".pictures rect:nth-child({n + 1} of rect:not(.variable))")
+    ["x", "y"].filter_map(name => tab.attribute(rect, name)).join(" ")
+  })
+}
+
+fn corners(figures: [Figure]) -> List<Text> { figures.map(it => "{it.place.x} {it.place.y}") }
+
+// B is freed, and C is then made where it was.
+fn make_c_after_b() -> BrowserTab {
+  tab = open_on(Lesson.blank(""))
+  tab.click("Add a variable")
+  point(tab, "x", "a new object")
+  tab.click("Add an object")
+  click_times(tab, "Next", 4)
+  point(tab, "A.a", "a new object")
+  tab.press_in(css("#page"), "m")
+  expect saved(tab).figures[3].place == saved(tab).figures[2].place
+  tab
+}
+
+fn fill_the_board(tab: BrowserTab) {
+  while notices(tab).is_empty() { tab.click("Add an object") }
+  expect notices(tab) == ["The board is full. Move or erase something first."]
+  wait(1m)
+}
+
+test "a correction that saves B moves C off it, and shows that before Apply" {
+  tab = make_c_after_b()
+  before = saved(tab)
+  tab.click("Correct the drawing")
+  point(tab, "A.b", "B")
+  promised = pictured(tab)
+  expect Set.of(promised).size == 3 and tab.count(css(".caution")) == 0 and saved(tab) == before
+
+  tab.click("Apply")
+  tab.click(role(:tab, "Bookmarks"))
+  tab.click("Go to bookmark 1")
+  figures = saved(tab).figures
+  expect arrows(tab) == "A.a → C, A.b → B, x → A" and are_apart(figures)
+  expect figures[..3] == before.figures[..3] and corners(figures[1..]) == promised
+  tab.click("Undo")
+  expect saved(tab) == before
+}
+
+test "with no room for C, a correction names the two before Apply, and moves no card" {
+  tab = make_c_after_b()
+  fill_the_board(tab)
+  before = saved(tab)
+  tab.click("Correct the drawing")
+  point(tab, "A.b", "B")
+  expect tab.texts(css(".caution")) == [c_stays]
+  tab.click("Apply")
+  expect saved(tab).figures == before.figures and saved(tab).tape != before.tape
+}
+
+// C is lost, and D is then made where it was.
+fn make_d_after_losing_c() -> BrowserTab {
+  tab = open_on(Lesson.blank(""))
+  tab.click("Add a variable")
+  for slot in ["x", "A.a", "B.a"] { point(tab, slot, "a new object") }
+  tab.click("Write barrier")
+  click_times(tab, "Next", 2)
+  point(tab, "A.b", "C")
+  point(tab, "B.a", "null")
+  click_times(tab, "Next", 3)
+  point(tab, "A.b", "null")
+  copy_into(tab, "B", "A.b")
+  expect saved(tab).figures[4].place == saved(tab).figures[3].place
+  tab
+}
+
+test "a switch that saves C moves D off it" {
+  tab = make_d_after_losing_c()
+  before = saved(tab)
+  tab.click(css("#moment-0"))
+  tab.click("Write barrier")
+  click_times(tab, "Next", 10)
+  for _ in 0..2 {
+    expect moment(tab) == "10" and fated(tab, "garbage") == "C"
+    expect arrows(tab) == "A.a → B, A.b → D, x → A" and notices(tab).is_empty()
+    expect saved(tab).figures[..4] == before.figures[..4] and are_apart(saved(tab).figures)
+    tab.reload()
+  }
+}
+
+test "a replay moves D too, and the same Undo takes that back" {
+  tab = make_d_after_losing_c()
+  tab.click("Moment 6: Sweep")
+  before = saved(tab)
+  tab.click("Replay with the barrier on")
+  expect saved(tab).figures[..4] == before.figures[..4] and are_apart(saved(tab).figures)
+  tab.click("Undo")
+  expect saved(tab) == before
+}
+
+test "with no room for D, a switch or a replay names the two, even in a presentation" {
+  tab = make_d_after_losing_c()
+  fill_the_board(tab)
+  tab.click("Moment 6: Sweep")
+  control = each("Replay with the barrier on", "Write barrier")
+  if control == "Write barrier" { tab.click(css("#moment-0")) }
+  if each(false, true) { tab.click("Present") }
+  before = saved(tab)
+  tab.click(control)
+  expect notices(tab) == ["D and C overlap, and there's no room to move D."]
+  expect saved(tab).figures == before.figures
+}
