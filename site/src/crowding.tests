@@ -1,6 +1,7 @@
 // Cards that a new telling of a story brings together.
 import messages
 import test_tabs { BrowserTab, css, role, wait }
+import ./board/company { expect_room_was_made, laid_out }
 import ./board/layout { frame_of }
 import ./lesson/figure { Figure }
 import ./lesson/lesson { Lesson }
@@ -132,4 +133,49 @@ test "with no room for D, a switch or a replay names the two, even in a presenta
   tab.click(control)
   expect notices(tab) == ["D and C overlap, and there's no room to move D."]
   expect saved(tab).figures == before.figures
+}
+
+type Retelling = switch | replay | correction
+
+// Gives what the page said of it.
+fn retell(tab: BrowserTab, retelling: Retelling) -> List<Text> {
+  match retelling {
+    :switch => tab.click("Write barrier")
+    :replay => {
+      played = saved(tab).tape.timeline()
+      loss = (List
+          .filled_by(played.moments.size, n => n)
+          .first_where(n => not played.report(n).is_empty()))
+        else return []
+      tab.click(css("#moment-{loss}"))
+      tab.click("Replay with the barrier on")
+    }
+    :correction => {
+      // This saves the drawing's cycle of garbage.
+      tab.click("Correct the drawing")
+      point(tab, "N2.f1", "N7")
+      cautions = tab.texts(css(".caution"))
+      tab.click("Apply")
+      return cautions
+    }
+  }
+
+  notices(tab)
+}
+
+// The pairs in sentences such as "N9 and N7 overlap".
+fn named_in(words: Str) -> List<(Int, Int)> {
+  all = words.replace("N", "").words().list()
+  List
+    .filled_by(all.size, n => n)
+    .filter(n => all[n] == "overlap,")
+    .map(n => (all[n - 3].to_int() else panic("a name"), all[n - 1].to_int() else panic("a name")))
+}
+
+test "however a story is told again, it hides no card without a word, and moves no other" {
+  set_time_limit(120s)
+  before = laid_out(u32(each(0..12)))
+  tab = open_on(before)
+  said = retell(tab, each(Retelling.switch, Retelling.replay, Retelling.correction))
+  expect_room_was_made(before, saved(tab), named_in(said.join(" ")))
 }
