@@ -62,6 +62,7 @@
   "site/src/state/edits.Say.dropped: Your later changes were dropped. Undo brings them back.": "Suas mudanças posteriores foram descartadas. Use Desfazer para recuperá-las.",
   "site/src/state/edits.Say.full: The board is full. Move or erase something first.": "O quadro está cheio. Mova ou apague algo primeiro.",
   "site/src/state/edits.Say.out_of_reach: The program can't reach {name}. During a collection, you can only use what it can reach.": "O programa não alcança {name}. Durante uma coleta, você só pode usar o que ele alcança.",
+  "site/src/state/edits.Say.overlap: {later} and {earlier} overlap. Move one of them to see both.": "{later} e {earlier} se sobrepõem. Mova um deles para ver os dois.",
   "site/src/state/edits.Say.parted: The bookmarks keep their own drawing. For them to follow, undo this edit and choose “Correct the drawing”.": "Os marcadores mantêm o próprio desenho. Para que acompanhem a mudança, desfaça esta edição e escolha “Corrigir o desenho”.",
   "site/src/state/edits.Say.senseless: That wouldn't change anything.": "Isso não mudaria nada.",
   "site/src/state/edits.Say.understood: Got it": "Entendi",

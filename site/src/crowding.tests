@@ -12,7 +12,7 @@ import ./reading {
 with test_tabs
 with Intl = messages.English {}
 
-const c_stays = "C and B overlap, and there's no room to move C."
+const c_stays = "C and B overlap. Move one of them to see both."
 
 fn point(tab: BrowserTab, slot: Str, target: Str) {
   select(tab, slot.cut('.').0)
@@ -131,7 +131,7 @@ test "with no room for D, a switch or a replay names the two, even in a presenta
   if each(false, true) { tab.click("Present") }
   before = saved(tab)
   tab.click(control)
-  expect notices(tab) == ["D and C overlap, and there's no room to move D."]
+  expect notices(tab) == ["D and C overlap. Move one of them to see both."]
   expect saved(tab).figures == before.figures
 }
 
@@ -168,7 +168,7 @@ fn named_in(words: Str) -> List<(Int, Int)> {
   all = words.replace("N", "").words().list()
   List
     .filled_by(all.size, n => n)
-    .filter(n => all[n] == "overlap,")
+    .filter(n => all[n] == "overlap.")
     .map(n => (all[n - 3].to_int() else panic("a name"), all[n - 1].to_int() else panic("a name")))
 }
 

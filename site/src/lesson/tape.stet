@@ -224,11 +224,5 @@ pub spec fn Tape.is_but_for_copied_fields(self, other: Tape) -> Bool {
 
 // Lists every object and variable that's there at some moment.
 pub fn Tape.ids(self) -> List<Id> {
-  added = @events.filter_map(event => match event {
-    :change(:create(_, id)) | :change(:clone(_, id, _, _)) => some(id)
-    :sketch(:add_object(id)) | :sketch(:add_variable(id)) => some(id)
-    else => none
-  })
-
-  @drawing.variables + @drawing.objects + added
+  @drawing.variables + @drawing.objects + @events.filter_map(event => event.newcomer())
 }

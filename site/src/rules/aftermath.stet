@@ -31,16 +31,22 @@ pub fn Timeline.aftermath(self, now: Size) -> Aftermath {
     invariant @lists_the_recent(left.losses, n)
 
     (before, after) = (@moments[n], @moments[n + 1])
-    if before.phase == :marking and after.phase == :swept {
-      left.add_sweep(before.heap, after.heap)
-      left.losses.extend(@losses(n))
-    }
-
-    left.dangling.retain((slot, _) => after.heap.has(slot.holder) and not event.slots().has(slot))
-    if after.phase == :idle { left.tidy() }
+    if is_sweep(before, after) { left.losses.extend(@losses(n)) }
+    left.follow(before, event, after)
   }
 
   left
+}
+
+// The freed objects that are drawn at each moment.
+pub fn Timeline.ghosts(self) -> List<List<Id>> {
+  var left = Aftermath {}, ghosts: List<List<Id>> = [[]]
+  for n, event in @events {
+    left.follow(@moments[n], event, @moments[n + 1])
+    ghosts.push(left.ghosts)
+  }
+
+  ghosts
 }
 
 spec fn Timeline.lists_the_recent(self, losses: [Loss], now: Int) -> Bool {
@@ -51,6 +57,16 @@ spec fn Timeline.lists_the_recent(self, losses: [Loss], now: Int) -> Bool {
       }
     }
   }
+}
+
+fn is_sweep(before: Collector, after: Collector) -> Bool {
+  before.phase == :marking and after.phase == :swept
+}
+
+fn Aftermath.follow(edit self, before: Collector, event: Event, after: Collector) {
+  if is_sweep(before, after) { @add_sweep(before.heap, after.heap) }
+  @dangling.retain((slot, _) => after.heap.has(slot.holder) and not event.slots().has(slot))
+  if after.phase == :idle { @tidy() }
 }
 
 fn Aftermath.add_sweep(edit self, before: Heap, after: Heap) {

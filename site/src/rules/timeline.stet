@@ -20,6 +20,15 @@ pub fn Event.slots(self) -> List<Slot> {
   }
 }
 
+// The object or variable that an event makes.
+pub fn Event.newcomer(self) -> Id? {
+  match self {
+    :change(:create(_, id)) | :change(:clone(_, id, _, _)) => id
+    :sketch(:add_object(id)) | :sketch(:add_variable(id)) => id
+    else => none
+  }
+}
+
 // Event `n` leads from moment `n` to moment `n + 1`. Moment 0 is the drawing.
 pub type Timeline { pub readonly moments: List<Collector>, pub readonly events: List<Event> }
   claim @moments.size == @events.size + 1 and @moments[0].phase == :idle

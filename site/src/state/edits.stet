@@ -3,6 +3,7 @@ import messages
 import widgets/toasts
 import ../board/geometry { Point, Side }
 import ../board/layout
+import ../board/spacing { Pair, make_room }
 import ../lesson/figure { Figure, Name }
 import ../lesson/lesson { Lesson }
 import ../rules/collector { Refusal }
@@ -19,6 +20,7 @@ table Say                  | text: Literal? {
   full                     | `The board is full. Move or erase something first.`
   dropped                  | `Your later changes were dropped. Undo brings them back.`
   parted                   | `The bookmarks keep their own drawing. For them to follow, undo this edit and choose “Correct the drawing”.`
+  overlap(later: Text, earlier: Text) | `{later} and {earlier} overlap. Move one of them to see both.`
   understood               | `Got it`
 }
 
@@ -27,7 +29,7 @@ Say is translated
 pub fn act(event: Event) {
   var changed = copy desk.lesson
   changed.act(event) catch refusal { return explain(refusal) }
-  commit_branch(changed)
+  if event is :barrier(_) { commit_retold(changed) } else { commit_branch(changed) }
 }
 
 // Draws an object or a variable, at a point or wherever there's room. An object that's made for a
@@ -124,7 +126,20 @@ pub fn drop_later_moments() {
 pub fn replay_with_barrier() {
   var changed = copy desk.lesson
   changed.replay_with_barrier()
-  commit_branch(changed)
+  commit_retold(changed)
+}
+
+fn commit_retold(retold: Lesson) {
+  spacing = make_room(retold, desk.lesson)
+  if not spacing.overlaps.is_empty() {
+    toasts.show(spacing.overlaps.map(pair => words_for(pair)).join(" "), kind: :warning, duration: 10s)
+  }
+
+  commit_branch(Lesson { ..retold, figures: spacing.figures })
+}
+
+pub fn words_for(overlap: Pair) -> Text {
+  say(:overlap(desk.figures[overlap.later].name, desk.figures[overlap.earlier].name))
 }
 
 // Going another way in the past can drop what came after, which is worth a word if it was made by
