@@ -71,6 +71,22 @@ test "a correction that saves B moves C off it, and shows that before Apply" {
   expect saved(tab) == before
 }
 
+test "a moved card's outline follows it, and a new card keeps clear of both its places" {
+  tab = make_c_after_b()
+  before = saved(tab)
+  tab.click("Correct the drawing")
+  point(tab, "A.b", "B")
+  outline = "translate({pictured(tab)[2]})"
+  expect tab.attribute(css(".later-card"), "transform") == outline
+  tab.click("Add an object")
+  expect tab.attribute(css(".later-card"), "transform") == outline
+
+  point(tab, "A.b", "null")
+  tab.click("Apply")
+  figures = saved(tab).figures
+  expect figures[..4] == before.figures and are_apart(figures[3..])
+}
+
 test "with no room for C, a correction names the two before Apply, and moves no card" {
   tab = make_c_after_b()
   fill_the_board(tab)

@@ -1,10 +1,7 @@
 // Starting and ending a correction of the drawing. The desk holds it meanwhile.
-import ../lesson/correction { Outcome }
 import ../rules/paths { Id }
 import ./desk
 import ./screen { Panel }
-
-pub live outcome: Outcome? = desk.correction.map(correction => correction.outcome())
 
 // The cards that aren't in the drawing, and come later in the stories.
 pub live later_ids: List<Id> = if desk.correction is some(correction) {

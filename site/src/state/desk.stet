@@ -4,7 +4,8 @@ import storage
 import extra/undo
 import widgets/toasts
 import ../board/scene { Scene }
-import ../lesson/correction { Correction }
+import ../board/spacing { Spacing, make_room }
+import ../lesson/correction { Correction, Outcome }
 import ../lesson/examples { Example }
 import ../lesson/lesson { Lesson }
 import ../lesson/shelf { Shelf, read_shelf, salvage }
@@ -53,6 +54,10 @@ pub live timeline = @tape.timeline()
 pub live collector = @timeline.moments[@now]
 pub live has_just_swept = @collector.phase == :swept and @timeline.events[@now - 1] == :step
 pub live scene = Scene(@figures, @timeline, @now)
+
+// What applying the correction would make of the stories, and where the cards would then be.
+pub live outcome: Outcome? = @correction.map(correction => correction.outcome())
+pub live spacing: Spacing = if @outcome is some(outcome) { make_room(outcome.lesson, @saved_lesson) } else { Spacing { figures: @figures } }
 
 // Replaces the lesson, as one step that can be undone.
 pub fn commit(changed: Lesson) {
@@ -162,7 +167,7 @@ pub fn start_correction() {
 pub fn apply_correction() {
   // Another tab's change may not have been heard of yet.
   look_at_other_tabs()
-  corrected = (@correction else return).outcome().lesson
+  corrected = Lesson { ..(@outcome else return).lesson, figures: @spacing.figures }
   end_correction()
   commit(corrected)
 }

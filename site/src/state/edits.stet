@@ -69,8 +69,11 @@ pub fn new_figure(is_variable: Bool) -> Figure {
 
 fn place(figure: Figure, at: Point?) -> Figure? {
   if at is some(center) { return layout.centered(figure, center) }
-  taken = desk.scene.cards.map(card => card.id) + correcting.later_ids
-  layout.in_free_space(figure, taken.map(id => layout.frame_of(desk.figures[id])))
+
+  // A later card that a correction moves goes back if the edit that moved it is reversed.
+  taken = desk.scene.cards.map(card => card.figure)
+    + correcting.later_ids.flat_map(id => [desk.figures[id], desk.spacing.figures[id]])
+  layout.in_free_space(figure, taken.map(layout.frame_of))
 }
 
 pub fn redraw(id: Id, figure: Figure) {

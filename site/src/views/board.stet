@@ -43,7 +43,7 @@ pub view Board(window: Frame = bounds) {
       on.pointercancel={hand.cancel()}
       on.dblclick={add_object_at(board_point(event, window))}
     >
-      for id in correcting.later_ids { <LaterCard figure={desk.figures[id]}/> }
+      for id in correcting.later_ids { <LaterCard figure={desk.spacing.figures[id]}/> }
       for card in @scene.cards {
         <CardShape
           card={card}

@@ -7,7 +7,6 @@ import ../board/scene { Scene }
 import ../lesson/lesson { Bookmark }
 import ../lesson/narration { headline_at }
 import ../lesson/tape { Tape }
-import ../state/correcting
 import ../state/desk
 import ../state/slides
 
@@ -27,7 +26,7 @@ table Say             | text: Literal? {
 Say is translated
 
 pub view Bookmarks() {
-  if correcting.outcome is some(outcome) {
+  if desk.outcome is some(outcome) {
     <div class="bookmark-list" tabindex="0">
       <p class="waiting muted">{say(:waiting)}</p>
       for bookmark in outcome.lesson.bookmarks {
@@ -119,7 +118,7 @@ view Row(bookmark: Bookmark) {
 
 // A small picture of the moment at which `tape` ends.
 pub view Thumbnail(tape: Tape) {
-  live scene = Scene(desk.figures, tape.timeline(), tape.events.size)
+  live scene = Scene(desk.spacing.figures, tape.timeline(), tape.events.size)
 
   <svg class="thumbnail" viewBox="0 0 {bounds.width} {bounds.height}" aria-hidden="true">
     for arrow in @scene.arrows {

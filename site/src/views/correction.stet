@@ -7,6 +7,7 @@ import ../lesson/narration { headline, names }
 import ../rules/paths { Id }
 import ../state/correcting
 import ../state/desk
+import ../state/edits
 import ./bookmarks { Thumbnail }
 
 table Say                             | text: Literal? {
@@ -36,7 +37,7 @@ pub view CorrectionBar() {
 // The pictures are here as well as in the side panel, where the form covers them.
 pub view CorrectionOutcome() {
   correction = desk.correction else return
-  outcome = correcting.outcome else return
+  outcome = desk.outcome else return
 
   <section class="outcome" aria-label={say(:outcome)}>
     <div class="findings" role="status" tabindex="0">
@@ -46,6 +47,9 @@ pub view CorrectionOutcome() {
         <p class="caution">{say(:left_out(outcome.left_out.size, changes))}</p>
       }
       for warning in outcome.warnings { <p class="caution">{words_for(warning)}</p> }
+      for overlap in desk.spacing.overlaps key overlap {
+        <p class="caution">{edits.words_for(overlap)}</p>
+      }
       <p class="reach">
         if outcome.left_out.is_empty() { "{say(:all_kept)} " }
         if not outcome.lesson.bookmarks.is_empty() {
