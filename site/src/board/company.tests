@@ -65,7 +65,9 @@ pub fn expect_room_was_made(before: Lesson, after: Lesson, named: [(Id, Id)]) {
   pairs = Set.of(stories.flat_map(story => story.keys())).keys()
   old_cards = pairs.filter(pair => before.figures.size > pair.0 > pair.1)
   brought_together = old_cards.filter(pair => {
-    List.filled_by(stories.size, n => stories[n].has(pair) and not old_stories[n].has(pair)).has(true)
+    List
+      .filled_by(stories.size, n => stories[n].has(pair) and not old_stories[n].has(pair))
+      .has(true)
   })
 
   expect named.sorted() == brought_together.filter(pair => overlap(after, pair)).sorted()

@@ -57,7 +57,12 @@ pub live scene = Scene(@figures, @timeline, @now)
 
 // What applying the correction would make of the stories, and where the cards would then be.
 pub live outcome: Outcome? = @correction.map(correction => correction.outcome())
-pub live spacing: Spacing = if @outcome is some(outcome) { make_room(outcome.lesson, @saved_lesson) } else { Spacing { figures: @figures } }
+
+pub live spacing: Spacing = if @outcome is some(outcome) {
+  make_room(outcome.lesson, @saved_lesson)
+} else {
+  Spacing { figures: @figures }
+}
 
 // Replaces the lesson, as one step that can be undone.
 pub fn commit(changed: Lesson) {

@@ -13,15 +13,15 @@ import ./correcting
 import ./desk
 import ./screen
 
-table Say                  | text: Literal? {
-  out_of_reach(name: Text) | `The program can't reach {name}. During a collection, you can only use what it can reach.`
-  collecting               | `That has to wait until this collection is over. To make an object now, drag from an empty dot.`
-  senseless                | `That wouldn't change anything.`
-  full                     | `The board is full. Move or erase something first.`
-  dropped                  | `Your later changes were dropped. Undo brings them back.`
-  parted                   | `The bookmarks keep their own drawing. For them to follow, undo this edit and choose “Correct the drawing”.`
+table Say                             | text: Literal? {
+  out_of_reach(name: Text)            | `The program can't reach {name}. During a collection, you can only use what it can reach.`
+  collecting                          | `That has to wait until this collection is over. To make an object now, drag from an empty dot.`
+  senseless                           | `That wouldn't change anything.`
+  full                                | `The board is full. Move or erase something first.`
+  dropped                             | `Your later changes were dropped. Undo brings them back.`
+  parted                              | `The bookmarks keep their own drawing. For them to follow, undo this edit and choose “Correct the drawing”.`
   overlap(later: Text, earlier: Text) | `{later} and {earlier} overlap. Move one of them to see both.`
-  understood               | `Got it`
+  understood                          | `Got it`
 }
 
 Say is translated
@@ -135,7 +135,11 @@ pub fn replay_with_barrier() {
 fn commit_retold(retold: Lesson) {
   spacing = make_room(retold, desk.lesson)
   if not spacing.overlaps.is_empty() {
-    toasts.show(spacing.overlaps.map(pair => words_for(pair)).join(" "), kind: :warning, duration: 10s)
+    toasts.show(
+      spacing.overlaps.map(pair => words_for(pair)).join(" "),
+      kind: :warning,
+      duration: 10s,
+    )
   }
 
   commit_branch(Lesson { ..retold, figures: spacing.figures })
