@@ -91,9 +91,17 @@ pub fn centered(figure: Figure, center: Point) -> Figure {
   placed(figure, center.plus(-frame.width / 2.0, -frame.height / 2.0))
 }
 
+const ample_room = 70.0
+const least_room = 25.0
+
 // Finds a figure some room of its own, if there is any. Variables fill the board in columns from
 // the left, and objects in rows that start further in.
 pub fn in_free_space(figure: Figure, taken: [Frame]) -> Figure? {
+  claim if result is some(found) {
+    found == Figure { ..figure, place: found.place }
+      and every frame in taken { leaves_room(frame, frame_of(found)) }
+  }
+
   var corners = List<Point>()
   for row in 0..13 {
     for column in 0..25 {
@@ -107,7 +115,7 @@ pub fn in_free_space(figure: Figure, taken: [Frame]) -> Figure? {
     corners.sort_by(corner => corner.x < 240.0)
   }
 
-  for room in [70.0, 25.0] {
+  for room in [ample_room, least_room] {
     for corner in corners {
       candidate = placed(figure, corner)
       if not taken.any(frame => frame.grown(room).overlaps(frame_of(candidate))) {
@@ -117,4 +125,14 @@ pub fn in_free_space(figure: Figure, taken: [Frame]) -> Figure? {
   }
 
   none
+}
+
+pub spec fn leaves_room(frame: Frame, other: Frame) -> Bool {
+  not (frame.grown(ample_room).overlaps(other) and frame.grown(least_room).overlaps(other))
+}
+
+pub proof fn room_keeps_apart(one: Figure, other: Figure) {
+  claim if leaves_room(frame_of(one), frame_of(other)) {
+    not frame_of(one).overlaps(frame_of(other)) and not frame_of(other).overlaps(frame_of(one))
+  }
 }

@@ -41,20 +41,35 @@ fn new_clashes(retold: Lesson, before: Lesson) -> List<Pair> {
 // Moves the later card of each `movable` pair clear of all that it's paired with in `shown`.
 fn separate(figures: List<Figure>, clashes: [Pair], movable: [Pair], shown: [Pair]) -> Spacing {
   claim every pair in clashes { result.overlaps.has(pair) == pair.overlaps(result.figures) }
-  claim result.figures.size == figures.size
   claim every id, was in figures {
     now = result.figures[id]
     now == Figure { ..was, place: now.place }
       and (now == was or any pair in movable { pair.later == id })
   }
 
+  claim hides_nothing(result.figures, figures, shown)
+
   var placed = copy figures
   loop {
+    invariant hides_nothing(placed, figures, shown)
+
     var has_moved = false
     for id in Set.of(movable.map(pair => pair.later)) {
+      invariant hides_nothing(placed, figures, shown)
+
       if not movable.any(pair => pair.later == id and pair.overlaps(placed)) { continue }
       company = shown.filter_map(pair => pair.partner_of(id)).map(other => frame_of(placed[other]))
-      placed[id] = in_free_space(placed[id], company) else continue
+      found = in_free_space(placed[id], company) else continue
+      prove every pair in shown {
+        if pair.partner_of(id) is some(other) {
+          not frame_of(placed[other]).overlaps(frame_of(found))
+            and not frame_of(found).overlaps(frame_of(placed[other]))
+        }
+      } by {
+        if pair.partner_of(id) is some(other) { layout.room_keeps_apart(placed[other], found) }
+      }
+
+      placed[id] = found
       has_moved = true
     }
 
@@ -63,6 +78,15 @@ fn separate(figures: List<Figure>, clashes: [Pair], movable: [Pair], shown: [Pai
   }
 
   Spacing { overlaps: clashes.filter(pair => pair.overlaps(placed)), figures: placed }
+}
+
+// No card that has moved overlaps one that it's shown with.
+spec fn hides_nothing(now: [Figure], was: [Figure], shown: [Pair]) -> Bool {
+  now.size == was.size and every pair in shown {
+    if 0 <= pair.earlier < pair.later < was.size and pair.overlaps(now) {
+      now[pair.later] == was[pair.later] and now[pair.earlier] == was[pair.earlier]
+    }
+  }
 }
 
 fn Pair.overlaps(self, figures: [Figure]) -> Bool {
