@@ -46,3 +46,38 @@ test "the link doesn't ask after mere steps" {
   tab.click("Português")
   expect not is_in_english(tab) and moment(tab) == "2"
 }
+
+type Past = nothing | to_undo | to_redo
+type Save = succeeded | failed | failed_earlier
+type Correcting = no | begun | edited
+
+test "the link names just what would be lost, and declining changes nothing" {
+  set_time_limit(120s)
+  (past, save, correcting) = (each(Past.all), each(Save.all), each(Correcting.all))
+  tab = open_tab("/")
+  if past != :nothing { tab.click("Remove bookmark 7") }
+  if past == :to_redo { tab.click("Undo") }
+  tab.set_storage_full(save != :succeeded)
+  tab.click("Next")
+  tab.set_storage_full(false)
+  if save == :failed_earlier { tab.click("Next") }
+  if correcting != :no { tab.click("Correct the drawing") }
+  if correcting == :edited { tab.click("Add an object") }
+
+  at_stake = [
+    (correction, correcting != :no),
+    (history, past != :nothing),
+    (unsaved, save == :failed),
+  ]
+  (screen, stored) = (tab.screen(), tab.stored(:local, "gc-lessons"))
+  tab.click("Português")
+  for (words, is_at_stake) in at_stake { expect question(tab).contains(words) == is_at_stake }
+  if at_stake.any(it => it.1) {
+    tab.click(css("dialog button", text: "Cancel"))
+    expect tab.screen() == screen and tab.stored(:local, "gc-lessons") == stored
+    tab.click("Português")
+    tab.click("Change the language")
+  }
+
+  expect not is_in_english(tab) and tab.browser_messages().is_empty()
+}
