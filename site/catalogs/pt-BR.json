@@ -91,6 +91,12 @@
   "site/src/state/keys.Action.stop_presenting: Stop presenting": "Sair da apresentação",
   "site/src/state/keys.Action.switch_barrier: Switch the write barrier": "Ligar ou desligar a barreira de escrita",
   "site/src/state/keys.Action.undo: Undo": "Desfazer",
+  "site/src/state/language.Say.change: Change the language": "Mudar o idioma",
+  "site/src/state/language.Say.correction: Your open correction would be lost.": "Sua correção em andamento seria perdida.",
+  "site/src/state/language.Say.history: What you can undo or redo would be lost.": "O que você pode desfazer ou refazer seria perdido.",
+  "site/src/state/language.Say.question: Change the language?": "Mudar o idioma?",
+  "site/src/state/language.Say.reloads: That loads the page again.": "Isso recarrega a página.",
+  "site/src/state/language.Say.unsaved: The changes that couldn't be saved would be lost.": "As mudanças que não puderam ser salvas seriam perdidas.",
   "site/src/state/library.Say.changed_elsewhere: That lesson has changed in another tab, so nothing was deleted.": "Essa aula mudou em outra aba, então nada foi excluído.",
   "site/src/state/library.Say.delete: Delete": "Excluir",
   "site/src/state/library.Say.delete_detail: Its drawing, bookmarks and captions will be gone from this browser.": "O desenho, os marcadores e as legendas serão apagados deste navegador.",

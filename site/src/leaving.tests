@@ -81,3 +81,12 @@ test "the link names just what would be lost, and declining changes nothing" {
 
   expect not is_in_english(tab) and tab.browser_messages().is_empty()
 }
+
+test "the link back to English asks in Portuguese" {
+  tab = open_tab("/?lang=pt-BR")
+  tab.click("Adicionar um objeto")
+  tab.click("English")
+  expect question(tab).contains("O que você pode desfazer ou refazer seria perdido.")
+  tab.click("Mudar o idioma")
+  expect is_in_english(tab) and colors(tab) == "A B C D E F |  | "
+}

@@ -39,10 +39,16 @@ var typing_in: Text? = none
 pub var correction: Correction? = none
 var waiting_history = new_history()
 
+// Whether the lesson itself has anything to undo or redo, even while that waits for a correction.
+pub live has_history = has_steps(if @is_correcting { @waiting_history } else { @history })
+
+fn has_steps(steps: undo.History<Lesson>) -> Bool { steps.can_undo() or steps.can_redo() }
+
 fn new_history() -> undo.History<Lesson> { undo.History<Lesson>.new(max_steps: 200) }
 
 // A damaged text's sound lessons stand in for it, unless there's later work that couldn't be saved.
 pub live shelf = if @saved.has_failed { @saved.value } else { damage.salvaged else @saved.value }
+pub live has_failed_to_save = @saved.has_failed
 pub live lesson_id = @shelf.open().id
 pub live saved_lesson = @shelf.open().lesson
 pub live is_correcting = @correction is not none

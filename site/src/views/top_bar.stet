@@ -5,6 +5,7 @@ import messages
 import uploads
 import ../state/correcting
 import ../state/desk
+import ../state/language
 import ../state/library
 import ../state/screen
 import ./lesson_menu { LessonMenu }
@@ -91,10 +92,12 @@ pub view TopBar() {
 // A host that only serves files goes by the file's name, and Stet's own server by the query.
 view LanguageLink() {
   if locale.language() == "pt-BR" {
-    <a class="button ghost" lang="en" aria-label="English" href="index.html?lang=en">"EN"</a>
+    <LinkTo to="./index.html?lang=en" lang="en" aria-label="English">"EN"</LinkTo>
   } else {
-    <a class="button ghost" lang="pt-BR" aria-label="Português" href="index.pt-BR.html?lang=pt-BR">
-      "PT"
-    </a>
+    <LinkTo to="./index.pt-BR.html?lang=pt-BR" lang="pt-BR" aria-label="Português">"PT"</LinkTo>
   }
+}
+
+view LinkTo(to: Href, children: view(), ...a) {
+  <a class="button ghost" href={to} on.click={language.follow_link(event, to)} ...>children()</a>
 }
