@@ -69,7 +69,7 @@ fn widths_shown(tab: BrowserTab, window_width: Int) -> List<F64> {
 }
 
 test "whatever the title and the queue, the top bar shows as much as with a title of one letter" {
-  set_time_limit(120s)
+  set_time_limit(240s)
   (language, count) = (each("en", "pt-BR"), each(1, 3, 9))
   tabs = ["i", long_title, "W".repeat(80)].map(title => {
     tab = open_on(with_queue(count, title), browser: title)

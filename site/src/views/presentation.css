@@ -13,7 +13,20 @@
 }
 
 header { display: flex; align-items: center; gap: 0.4em 1.2em; padding: 0.35em 1.1em }
-h1 { overflow: hidden; margin: 0; color: var(--chalk); font-size: 1.2em; text-overflow: ellipsis; white-space: nowrap }
+
+/* The title only gets the room that all else can spare, and has the first claim on that. */
+h1 {
+  flex: 1000 0 0;
+  max-width: max-content;
+  margin: 0;
+  overflow: hidden;
+  color: var(--chalk);
+  font-size: 1.2em;
+  text-overflow: ellipsis;
+  white-space: nowrap;
+}
+
+header :global(.collector-status) { flex-basis: auto }
 
 .account { display: grid; flex: none; min-height: 3.7em; background: #00000038 }
 .account :global(.commentary) { min-height: 0; padding-block: 0.2em }
@@ -48,7 +61,7 @@ h1 { overflow: hidden; margin: 0; color: var(--chalk); font-size: 1.2em; text-ov
 .caption.long { --size: 1.35 }
 .caption.run-together { white-space: normal }
 
-.controls { display: flex; align-items: center; margin-right: -0.6em; color: #a9c7bc; font-size: 0.8em }
+.controls { display: flex; flex: none; align-items: center; margin-right: -0.6em; color: #a9c7bc; font-size: 0.8em }
 .controls button { color: inherit }
 .position { font-variant-numeric: tabular-nums; white-space: nowrap }
 
@@ -72,6 +85,7 @@ h1 { overflow: hidden; margin: 0; color: var(--chalk); font-size: 1.2em; text-ov
 
 @media (max-width: 52rem) and (orientation: portrait) {
   header { flex-direction: column; align-items: stretch }
+  h1 { flex: none; max-width: none }
   .account { min-height: 8.5em }
   .caption { --size: 1.3; min-height: calc(10.4em / var(--size)) }
   .caption.long { --size: 1 }
