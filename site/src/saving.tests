@@ -2,7 +2,7 @@ import json
 import test_tabs { BrowserTab, css, open_tab, role, wait }
 import ./lesson/lesson { Lesson }
 import ./lesson/shelf { read_shelf }
-import ./reading { click_times, colors, fated, moment, saved }
+import ./reading { click_times, colors, fated, moment, notices, open_on, saved }
 
 with test_tabs
 
@@ -99,6 +99,42 @@ test "a file of 1 MB opens, and one with a byte more is refused as too large" {
   open_padded(tab, "Grande", 1_000_001)
   expect tab.is_visible("Grande.json is too large to open. The limit is 1 MB.")
   expect lessons(tab) == before and tab.value("Title of the lesson") == "Cabe"
+}
+
+// Its first caption, which is showing, is "a". The second pads its file to `size` bytes.
+fn lesson_of_size(size: Int, filler: Str = "z") -> Lesson {
+  var lesson = Lesson.blank("Grande")
+  for _ in 0..2 { lesson.bookmark_again() }
+  lesson.bookmarks[0].caption = "a"
+  room = size - json.encode(lesson).size
+  each_takes = json.encode(Text(filler)).size - 2
+  lesson.bookmarks[1].caption = filler.repeat(room / each_takes) + "z".repeat(room % each_takes)
+  lesson
+}
+
+// Downloads the lesson, and says whether another browser can open that file.
+fn download_opens(tab: BrowserTab, size: Int) -> Bool {
+  choose(tab, "Download this lesson")
+  file = tab.downloads().last() else panic("there should be a download")
+  expect file.body.size == size
+  other = open_tab("/", browser: "school {size}")
+  other.add_file(file.name, "application/json", file.body)
+  other.type(css("input[type=file]"), file.name)
+  other.value("Title of the lesson") == "Grande"
+}
+
+const too_large =
+  "Grande.json is too large to open again. The limit is 1 MB. Removing bookmarks makes it smaller."
+
+test "a download of over 1 MB comes with a warning, which stays until it's dismissed" {
+  tab = open_on(lesson_of_size(1_000_000))
+  expect download_opens(tab, 1_000_000) and notices(tab).is_empty()
+  tab.type("Caption", "ã")
+  expect not download_opens(tab, 1_000_001)
+  wait(1m)
+  expect notices(tab) == [too_large]
+  tab.click("Dismiss")
+  expect notices(tab).is_empty()
 }
 
 test "two tabs share a lesson, and neither's Undo erases the other's work" {
