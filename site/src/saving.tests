@@ -137,6 +137,13 @@ test "a download of over 1 MB comes with a warning, which stays until it's dismi
   expect notices(tab).is_empty()
 }
 
+test "a download has a warning just when it can't be opened, however its letters are written" {
+  set_time_limit(120s)
+  size = each(999_999, 1_000_000, 1_000_001, 1_250_000)
+  tab = open_on(lesson_of_size(size, filler: each("z", "ã", "🗑", "\"", "\u{1}")))
+  expect download_opens(tab, size) == notices(tab).is_empty()
+}
+
 test "two tabs share a lesson, and neither's Undo erases the other's work" {
   (first, second) = (open_tab("/"), open_tab("/"))
   first.click("Add an object")
