@@ -104,6 +104,7 @@
   "site/src/state/library.Say.not_a_lesson: {name} isn't a lesson that this page can open.": "{name} não é uma aula que esta página consiga abrir.",
   "site/src/state/library.Say.too_large: {name} is too large to open. The limit is 1 MB.": "{name} é grande demais para abrir. O limite é de 1 MB.",
   "site/src/state/library.Say.untitled: Untitled lesson": "Aula sem título",
+  "site/src/state/library.Say.wont_open: {name} is too large to open again. The limit is 1 MB. Removing bookmarks makes it smaller.": "{name} é grande demais para abrir de novo. O limite é de 1 MB. Remover marcadores deixa o arquivo menor.",
   "site/src/state/slides.Say.left_behind: You left changes that weren't bookmarked. Undo brings them back.": "Você deixou mudanças sem marcador. Use Desfazer para recuperá-las.",
   "site/src/views/algorithm.Say.about: The collector, in outline. The marked lines have just run, and the program can run at each yield.": "O coletor, em linhas gerais. As linhas destacadas acabaram de rodar, e o programa pode rodar a cada yield.",
   "site/src/views/board.Say.heap: The heap": "O heap",

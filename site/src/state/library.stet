@@ -16,13 +16,15 @@ table Say                   | text: Literal? {
   changed_elsewhere         | `That lesson has changed in another tab, so nothing was deleted.`
   not_a_lesson(name: Text)  | `{name} isn't a lesson that this page can open.`
   too_large(name: Text)     | `{name} is too large to open. The limit is 1 MB.`
+  wont_open(name: Text)     | `{name} is too large to open again. The limit is 1 MB. Removing bookmarks makes it smaller.`
 }
 
 Say is translated
 
-// A long lesson's file is a small part of this, and a browser keeps about five times as much in
-// all.
+// A browser keeps about five times as much in all, so a lesson can outgrow this.
 const largest_file = 1_000_000
+
+fn is_too_large(file: File) -> Bool { Files.size(file) > largest_file }
 
 pub fn title_of(lesson: Lesson) -> Text {
   if lesson.title.is_blank() { say(:untitled) } else { lesson.title.trim() }
@@ -50,13 +52,17 @@ pub action delete_open_lesson() {
 }
 
 pub fn download() {
-  Files.download(File([json.encode(desk.saved_lesson)], "{title_of(desk.saved_lesson)}.json"))
+  file = File([json.encode(desk.saved_lesson)], "{title_of(desk.saved_lesson)}.json")
+  Files.download(file)
+  if is_too_large(file) {
+    toasts.show(say(:wont_open(Files.name(file))), kind: :warning, duration: 0s)
+  }
 }
 
 pub action open_file(file: File) {
   queue if running
 
-  if Files.size(file) > largest_file {
+  if is_too_large(file) {
     return toasts.show(say(:too_large(Files.name(file))), kind: :error)
   }
 
