@@ -88,3 +88,20 @@ test "whatever the title and the queue, the top bar shows as much as with a titl
     }
   }
 }
+
+test "the bookmarks' pictures line up, whatever the captions, in a correction too" {
+  tab = open_tab("/")
+  for (number, words) in [(1, "Oi"), (2, ""), (3, "W".repeat(280))] {
+    tab.click("Go to bookmark {number}")
+    tab.type("Caption", words)
+  }
+
+  for control in ["Go to bookmark 1", "Correct the drawing"] {
+    tab.click(control)
+    for width in [360, 1280] {
+      tab.resize(width, 800)
+      pictures = tab.bounding_boxes(css(".bookmark .thumbnail"))
+      expect pictures.size == 7 and pictures.all(box => box.x == pictures[6].x)
+    }
+  }
+}
