@@ -22,7 +22,7 @@
 .bookmark { display: flex; flex: 1; align-items: center; min-width: 0; scroll-margin: 0.6rem }
 .bookmark > .icon { flex: none; color: var(--muted-foreground) }
 
-.visit { display: flex; flex: 1; align-items: center; gap: 0.6rem; min-width: 0; padding: 0.35rem 0; text-align: start }
+.visit { display: flex; flex: 1; align-items: center; justify-content: start; gap: 0.6rem; min-width: 0; padding: 0.35rem 0; text-align: start }
 
 .summary {
   display: -webkit-box;
