@@ -1,5 +1,7 @@
 # Reviews
 
+The ticket "Keep my place, my cards and my work" settled all three bugs below, and the four points for the owner. README.md has what holds now.
+
 ## 2027-01-09, at 3b28ad4
 
 I used the built site in Chromium, with real keys and clicks. I tried copies (in a correction, on a crowded board and in Portuguese), live changes in a presentation, keys while a dialog is open, accents typed with dead keys, two tabs, a full browser, the same file twice, a file cut short, and large lessons. I also ran 56 random sessions of 120 actions each, with copies, corrections, replays, Undo and reloads, and compared the board with a collector that I wrote separately. They always agreed, none of the three rules was broken, and every lesson read back.

@@ -114,3 +114,19 @@ test "two cards that the lesson has shown together stay, and are named if a stor
   expect make_room(switched(before, true), before)
     == Spacing { figures: lesson.figures, overlaps: [Pair { later: 4, earlier: 3 }] }
 }
+
+test "a card that has no room takes what another's move leaves" {
+  card = Figure { name: "A", place: Place { x: 240, y: 40 }, fields: ["a", "b"] }
+  var figures = List<Figure>()
+  while in_free_space(card, figures.map(frame_of)) is some(found) { figures.push(found) }
+
+  // The first extra card is on card 0, and is shown with a full board. The second takes the place
+  // of card 1 there, and is on it in another story.
+  (first, second) = (Int(figures.size), Int(figures.size) + 1)
+  figures.extend([figures[0], figures[1]])
+  clashes = [Pair { later: first, earlier: 0 }, Pair { later: second, earlier: 1 }]
+  board = List.filled_by(first, id => id).filter(id => id != 1) + [second]
+  shown = pairs_with(first, board) + clashes
+  expect separate(figures, clashes, clashes[..1], shown).overlaps == clashes
+  expect separate(figures, clashes, clashes, shown).overlaps.is_empty()
+}
