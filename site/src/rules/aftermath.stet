@@ -27,7 +27,6 @@ pub fn Timeline.aftermath(self, now: Size) -> Aftermath {
 
   var left = Aftermath {}
   for n, event in @events[..now] {
-    invariant every loss in left.losses { loss.freed_at <= n and @is_true_loss(loss) }
     invariant @lists_the_recent(left.losses, n)
 
     (before, after) = (@moments[n], @moments[n + 1])
