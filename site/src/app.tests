@@ -1,5 +1,5 @@
 import test_tabs { BrowserTab, css, open_tab, role, wait }
-import ./reading { click_times, colors, fated, stroke }
+import ./reading { click_times, colors, fated, moment, stroke }
 
 with test_tabs
 
@@ -203,4 +203,18 @@ test "a replay, or a switch to on, keeps a later change, and so has nothing to s
     tab.click("Undo")
     expect tab.count("Moment 8: Draw F") == 1
   }
+}
+
+test "playing stops at a change in another tab, and when another lesson is opened" {
+  (first, second) = (open_tab("/"), open_tab("/"))
+  first.click("Play")
+  expect moment(first) == "1"
+  second.type("Title of the lesson", "Aula 3")
+  wait(1m)
+  expect first.value("Title of the lesson") == "Aula 3"
+  expect moment(first) == "1" and first.is_visible("Play")
+
+  for label in ["Play", "Lessons", "New from an example", "Cycles"] { first.click(label) }
+  wait(1m)
+  expect first.value("Title of the lesson") == "Cycles" and moment(first) == "0"
 }

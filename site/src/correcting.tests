@@ -162,3 +162,22 @@ test "a correction stops the playing, and is made and ended from the keyboard" {
   press_all(tab, ["p", "c"])
   expect not is_correcting(tab) and tab.count("Correct the drawing") == 0
 }
+
+test "a correction outlasts a no to deleting its lesson, and a yes opens the last lesson listed" {
+  tab = open_tab("/")
+  for example in ["Cycles", "Floating garbage"] {
+    for label in ["Lessons", "New from an example", example] { tab.click(label) }
+  }
+
+  for label in ["Lessons", "The lost object", "Correct the drawing", "Add an object"] {
+    tab.click(label)
+  }
+
+  for label in ["Lessons", "Delete this lesson…"] { tab.click(label) }
+  tab.click(css("dialog button", text: "Cancel"))
+  expect is_correcting(tab) and colors(tab) == "A B C D E F |  | "
+
+  for label in ["Lessons", "Delete this lesson…", "Delete"] { tab.click(label) }
+  expect tab.value("Title of the lesson") == "Floating garbage"
+  expect not is_correcting(tab) and notices(tab) == [other_lesson]
+}

@@ -147,3 +147,21 @@ test "the place follows its bookmark when another tab removes some, and stays in
   for label in ["Lessons", "New from an example", "Cycles", "Next"] { second.click(label) }
   expect slide(first) == "1 / 5"
 }
+
+test "a replay keeps the place through Undo and Redo, but not into the next presentation" {
+  fifth = "5 / 7 The sweep rightly frees the cycle. It frees C too, and leaves A.last dangling."
+  tab = open_tab("/")
+  press_all(tab, ["p", "right", "right", "right", "right"])
+  tab.click("Replay with the barrier on")
+  tab.press("ctrl+z")
+  expect slide(tab) == fifth
+  tab.press("ctrl+shift+z")
+  expect slide(tab) == "5 / 7"
+  tab.click("Previous bookmark")
+  expect slide(tab) == fifth
+
+  for label in ["Replay with the barrier on", "Stop presenting", "Present"] { tab.click(label) }
+  expect slide(tab) == "2 / 7"
+  tab.click("Next bookmark")
+  expect slide(tab).starts_with("3 / 7 The program gives A a reference to C.")
+}

@@ -1,5 +1,6 @@
 import test_tabs { css, open_tab, role }
-import ./reading { click_times, colors, fated, moment, pick, saved, select, stroke }
+import ./lesson/lesson { Lesson }
+import ./reading { click_times, colors, fated, moment, open_on, pick, saved, select, stroke }
 
 with test_tabs
 
@@ -137,4 +138,12 @@ test "a card is moved with no pointer, stays on the board, and goes back with on
   expect tab.attribute(figure, "transform") == "translate(640 20)"
   tab.click("Undo")
   expect tab.attribute(figure, "transform") == "translate(630 50)" and tab.is_disabled("Undo")
+}
+
+test "new objects' names skip I, and new variables' go round again after q" {
+  (button, names) =
+    each(("Add an object", "A B C D E F G H J"), ("Add a variable", "x y z w p q x2"))
+  tab = open_on(Lesson.blank(""))
+  click_times(tab, button, names.words().list().size)
+  expect tab.texts(css(".board .name")).join(" ") == names
 }

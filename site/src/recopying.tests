@@ -2,7 +2,9 @@
 import messages
 import test_tabs { BrowserTab, css, open_tab }
 import ./lesson/lesson { Lesson }
-import ./reading { arrows, copy_into, fields, moment, open_on, pick, saved, select, stroke }
+import ./reading {
+  arrows, click_times, copy_into, fields, moment, open_on, pick, saved, select, stroke,
+}
 
 with test_tabs
 with Intl = messages.English {}
@@ -128,4 +130,44 @@ test "a correction can't remove a field that a story's copy took a reference fro
   tab.click("Remove the last field")
   pick(tab, "A.a", "null")
   expect tab.is_disabled("Remove the last field")
+}
+
+test "a removal that's undone and redone in a correction stops the copying, until Apply is undone" {
+  tab = open_on_a_copy()
+  tab.click("Correct the drawing")
+  renew_last_field(tab, "A")
+  click_times(tab, "Undo", 2)
+  click_times(tab, "Redo", 2)
+  pick(tab, "A.b", "A")
+  tab.click("Apply")
+  expect moment(tab) == "2" and fields(tab, "B") == "a b"
+  expect arrows(tab) == "A.a → A, A.b → A, B.a → A, x → B"
+
+  tab.click("Undo")
+  tab.click("Correct the drawing")
+  apply_with_a_second_loop(tab)
+  expect arrows(tab) == "A.a → A, A.b → A, B.a → A, B.b → A, x → B"
+}
+
+test "a removal in a correction that's canceled is in no download, and stops no copying" {
+  tab = open_on_a_copy()
+  download(tab)
+  tab.click("Correct the drawing")
+  select(tab, "A")
+  tab.click("Remove the last field")
+  download(tab)
+  tab.click("Cancel")
+  download(tab)
+  files = tab.downloads()
+  expect files.size == 3
+  expect files.all(file => file.name == "Untitled lesson.json" and file.body == files[0].body)
+
+  tab.click("Correct the drawing")
+  apply_with_a_second_loop(tab)
+  expect arrows(tab) == "A.a → A, A.b → A, B.a → A, B.b → A, x → B"
+}
+
+fn download(tab: BrowserTab) {
+  tab.click("Lessons")
+  tab.click("Download this lesson")
 }

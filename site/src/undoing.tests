@@ -1,7 +1,7 @@
 import messages
-import test_tabs { BrowserTab, css, role, wait }
+import test_tabs { BrowserTab, css, open_tab, role, wait }
 import ./lesson/examples { Example }
-import ./reading { click_times, open_on, saved }
+import ./reading { click_times, moment, open_on, saved }
 
 with test_tabs
 with Intl = messages.English {}
@@ -102,4 +102,21 @@ test "no change that the teacher made goes from the lesson without a word" (deto
     expect made.all(event => kept.has(event))
       or tab.count(css(".toast"), showing: "Undo brings them back.") == 1
   }
+}
+
+test "a correction or a step ends a run of typing, which is otherwise undone whole" {
+  tab = open_tab("/")
+  title = Field.title.label
+  tab.type(title, "Aula")
+  tab.click("Correct the drawing")
+  tab.click("Cancel")
+  tab.type(title, "Aula 3")
+  tab.click("Next")
+  tab.type(title, "Aula 34")
+  for (words, number) in [("Aula 3", "1"), ("Aula", "0"), ("The lost object", "0")] {
+    tab.click("Undo")
+    expect tab.value(title) == words and moment(tab) == number
+  }
+
+  expect tab.is_disabled("Undo")
 }
