@@ -5,6 +5,7 @@ import ../lesson/lesson { Lesson }
 import ../rules/paths { Id }
 import ./desk
 import ./edits
+import ./saved
 import ./screen
 
 // A press that moves less than this is a click.
@@ -85,7 +86,7 @@ pub fn release(pointer_id: Int) {
 pub fn cancel() { @held = none }
 
 task let_go_in_another_lesson {
-  restart on desk.lesson_id
+  restart on saved.lesson_id
 
   select(none)
 }

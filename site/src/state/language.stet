@@ -3,6 +3,7 @@ import browser
 import messages
 import widgets/dialog
 import ./desk
+import ./saved
 
 table Say    | text: Literal? {
   question   | `Change the language?`
@@ -19,7 +20,7 @@ pub fn follow_link(click: PointerEvent, to: Href) {
   var losses = List<Say>()
   if desk.is_correcting { losses.push(:correction) }
   if desk.has_history { losses.push(:history) }
-  if desk.has_failed_to_save { losses.push(:unsaved) }
+  if saved.has_failed { losses.push(:unsaved) }
   if losses.is_empty() { return }
   click.prevent_default()
   ask(losses, to)

@@ -7,6 +7,7 @@ import widgets/toasts
 import ../lesson/lesson { Lesson }
 import ../lesson/shelf { read_lesson }
 import ./desk
+import ./saved
 
 table Say                   | text: Literal? {
   untitled                  | `Untitled lesson`
@@ -36,7 +37,7 @@ pub action delete_open_lesson() {
   skip if running
 
   desk.pause()
-  asked_about = copy desk.shelf.open()
+  asked_about = copy saved.shelf.open()
   is_sure = await dialog.confirm(
     say(:delete_title(title_of(asked_about.lesson))),
     detail: say(:delete_detail),
@@ -47,12 +48,12 @@ pub action delete_open_lesson() {
   if not is_sure { return }
 
   // Meanwhile another tab may have added to the lesson, or given its id to a new one.
-  if not desk.shelf.entries.has(asked_about) { return toasts.show(say(:changed_elsewhere)) }
-  desk.remove_lesson(asked_about.id)
+  if not saved.shelf.entries.has(asked_about) { return toasts.show(say(:changed_elsewhere)) }
+  saved.remove_lesson(asked_about.id)
 }
 
 pub fn download() {
-  file = File([json.encode(desk.saved_lesson)], "{title_of(desk.saved_lesson)}.json")
+  file = File([json.encode(saved.lesson)], "{title_of(saved.lesson)}.json")
   Files.download(file)
   if is_too_large(file) {
     toasts.show(say(:wont_open(Files.name(file))), kind: :warning, duration: 0s)
@@ -69,5 +70,5 @@ pub action open_file(file: File) {
   text = await Files.read_text(file)
   lesson = read_lesson(text else "")
     else return toasts.show(say(:not_a_lesson(Files.name(file))), kind: :error)
-  desk.add_lesson(lesson)
+  saved.add_lesson(lesson)
 }

@@ -5,6 +5,7 @@ import widgets/toasts
 import ../lesson/lesson { Progress, Shown }
 import ../lesson/tape { Tape }
 import ./desk
+import ./saved
 import ./screen
 
 table Say     | text: Literal? {
@@ -24,7 +25,7 @@ pub live here = desk.lesson.bookmark_here(last_shown: @last_shown)
 // The last bookmark that was shown, however the teacher came to it, and the lesson that it's in.
 var place: (Int, Shown)? = none
 
-live last_shown: Shown? = if @place is some((id, shown)) and id == desk.lesson_id {
+live last_shown: Shown? = if @place is some((id, shown)) and id == saved.lesson_id {
   shown
 } else {
   none
@@ -34,7 +35,7 @@ live last_shown: Shown? = if @place is some((id, shown)) and id == desk.lesson_i
 // has come, and in which lesson.
 var held: (Int, Progress)? = none
 
-live progress: Progress? = if @held is some((id, held)) and id == desk.lesson_id {
+live progress: Progress? = if @held is some((id, held)) and id == saved.lesson_id {
   held
 } else {
   none
@@ -43,17 +44,17 @@ live progress: Progress? = if @held is some((id, held)) and id == desk.lesson_id
 pub live done = desk.lesson.bookmarks_done(@last_shown, @progress)
 
 task hold_the_progress {
-  restart on @done, @all, desk.lesson_id, screen.is_presenting
+  restart on @done, @all, saved.lesson_id, screen.is_presenting
 
   hold(@done)
 }
 
 fn hold(count: Size) {
-  @held = if screen.is_presenting { (desk.lesson_id, desk.lesson.progress(count)) } else { none }
+  @held = if screen.is_presenting { (saved.lesson_id, desk.lesson.progress(count)) } else { none }
 }
 
 task keep_the_place {
-  restart on @here, @all, desk.lesson_id
+  restart on @here, @all, saved.lesson_id
 
   if @here is some(position) { return keep_place_at(position) }
   shown = @last_shown else {
@@ -64,7 +65,7 @@ task keep_the_place {
   if desk.lesson.position_of(shown.id) is some(position) { keep_place_at(position) }
 }
 
-fn keep_place_at(position: Size) { @place = (desk.lesson_id, desk.lesson.shown(position)) }
+fn keep_place_at(position: Size) { @place = (saved.lesson_id, desk.lesson.shown(position)) }
 
 // Bookmarks this moment, and puts the cursor in its caption.
 pub fn add() {

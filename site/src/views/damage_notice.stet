@@ -3,6 +3,7 @@ import messages
 import ../lesson/shelf { salvage }
 import ../state/damage
 import ../state/desk
+import ../state/saved
 
 table Say            | text: Literal? {
   unread(count: Int) | `{count, plural, one {One lesson couldn't be read.} other {# lessons couldn't be read.}}`
@@ -30,7 +31,7 @@ pub view DamageNotice(text: Text) {
     <button
       class="danger small"
       disabled={desk.is_correcting}
-      on.click={desk.discard_damaged(text)}
+      on.click={saved.discard_damaged(text)}
     >
       {say(:discard)}
     </button>

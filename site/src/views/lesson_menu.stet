@@ -4,8 +4,8 @@ import messages
 import widgets/menus
 import ../lesson/examples { Example }
 import ../lesson/lesson { Lesson }
-import ../state/desk
 import ../state/library
+import ../state/saved
 import ../state/screen
 
 table Say  | text: Literal? {
@@ -23,8 +23,8 @@ pub view LessonMenu() {
     view label() {
       <Icon name={icons.library_big}/><span class="wide-only">{say(:lessons)}</span>
     }
-    for entry in desk.shelf.entries {
-      <menus.RadioItem checked={entry.id == desk.lesson_id} on.click={desk.open_lesson(entry.id)}>
+    for entry in saved.shelf.entries {
+      <menus.RadioItem checked={entry.id == saved.lesson_id} on.click={saved.open_lesson(entry.id)}>
         {library.title_of(entry.lesson)}
       </menus.RadioItem>
     }
@@ -43,11 +43,11 @@ pub view LessonMenu() {
 }
 
 fn start_blank() {
-  desk.add_lesson(Lesson.blank(""))
+  saved.add_lesson(Lesson.blank(""))
   screen.show_panel(:editing)
 }
 
 fn start_example(example: Example) {
-  desk.add_lesson(example.lesson())
+  saved.add_lesson(example.lesson())
   screen.show_panel(:bookmarks)
 }
