@@ -56,8 +56,8 @@
   "site/src/lesson/narration.Say.swept: {count, plural, =0 {Nothing is gray or white, so nothing is freed.} one {Nothing is gray, so what's still white is freed: {names}.} other {Nothing is gray, so all that's still white is freed: {names}.}}": "{count, plural, =0 {Não há nada cinza nem branco, então nada é liberado.} one {Não há mais cinza, então o que continua branco é liberado: {names}.} other {Não há mais cinza, então tudo o que continua branco é liberado: {names}.}}",
   "site/src/lesson/narration.Say.unheard: The barrier is off, so the collector isn't told.": "A barreira está desligada, então o coletor não é avisado.",
   "site/src/lesson/narration.Say.watching: From now on, the collector hears of each reference that's written while it marks.": "A partir de agora, o coletor fica sabendo de cada referência escrita durante a marcação.",
-  "site/src/state/desk.Say.other_lesson: Your correction was canceled, because another lesson was opened.": "Sua correção foi cancelada porque outra aula foi aberta.",
-  "site/src/state/desk.Say.other_tab: Your correction was canceled, because of a change in another tab.": "Sua correção foi cancelada por causa de uma mudança em outra aba.",
+  "site/src/state/correcting.Interruption.other_lesson: Your correction was canceled, because another lesson was opened.": "Sua correção foi cancelada porque outra aula foi aberta.",
+  "site/src/state/correcting.Interruption.other_tab: Your correction was canceled, because of a change in another tab.": "Sua correção foi cancelada por causa de uma mudança em outra aba.",
   "site/src/state/edits.Say.collecting: That has to wait until this collection is over. To make an object now, drag from an empty dot.": "Isso precisa esperar o fim desta coleta. Para criar um objeto agora, arraste uma bolinha vazia.",
   "site/src/state/edits.Say.dropped: Your later changes were dropped. Undo brings them back.": "Suas mudanças posteriores foram descartadas. Use Desfazer para recuperá-las.",
   "site/src/state/edits.Say.full: The board is full. Move or erase something first.": "O quadro está cheio. Mova ou apague algo primeiro.",

@@ -2,8 +2,8 @@ import site
 import widgets/dialog
 import widgets/toasts
 import widgets/tooltips
+import ./state/correcting
 import ./state/damage
-import ./state/desk
 import ./state/keys
 import ./state/screen
 import ./views/board { Board }
@@ -34,10 +34,10 @@ view Editor() {
     <TopBar/>
     <main class="stage">
       for text in damage.texts { <DamageNotice text={text}/> }
-      if desk.is_correcting { <CorrectionBar/> }
+      if correcting.is_open { <CorrectionBar/> }
       <Toolbar/>
       <Board/>
-      if desk.is_correcting {
+      if correcting.is_open {
         <CorrectionOutcome/>
       } else {
         <LossReport/>

@@ -1,10 +1,29 @@
-// Starting and ending a correction of the drawing. The desk holds it meanwhile.
+// Starting, revising and ending a correction of the drawing.
+import messages
+import widgets/toasts
+import ../lesson/correction { Correction, Outcome }
+import ../lesson/lesson { Lesson }
 import ../rules/paths { Id }
 import ./desk
+import ./history
+import ./saved
 import ./screen { Panel }
 
+pub table Interruption | text: Literal? {
+  other_lesson         | `Your correction was canceled, because another lesson was opened.`
+  other_tab            | `Your correction was canceled, because of a change in another tab.`
+}
+
+Interruption is translated
+
+pub var correction: Correction? = none
+pub live is_open = @correction is not none
+
+// What applying the correction would make of the stories.
+pub live outcome: Outcome? = @correction.map(correction => correction.outcome())
+
 // The cards that aren't in the drawing, and come later in the stories.
-pub live later_ids: List<Id> = if desk.correction is some(correction) {
+pub live later_ids: List<Id> = if @correction is some(correction) {
   correction.later_ids()
 } else {
   []
@@ -14,19 +33,49 @@ pub live later_ids: List<Id> = if desk.correction is some(correction) {
 var panel_before = Panel.bookmarks
 
 pub fn start() {
+  if @is_open { return }
   @panel_before = screen.panel
-  desk.start_correction()
+  switch_to(Correction(saved.lesson))
   Window.focus("correction")
 }
 
+pub fn revise(edited: Lesson) {
+  if edit @correction is some(correction) { correction.revise(edited) }
+}
+
 pub fn apply() {
-  desk.apply_correction()
+  // Another tab's change may not have been heard of yet.
+  saved.look_at_other_tabs()
+  if @outcome is some(outcome) {
+    corrected = Lesson { ..outcome.lesson, figures: desk.spacing.figures }
+    switch_to(none)
+    history.commit(corrected)
+  }
+
   go_back()
 }
 
 pub fn cancel() {
-  desk.end_correction()
+  switch_to(none)
   go_back()
+}
+
+// Ends a correction that the teacher didn't mean to end, and tells him why.
+pub fn call_off(reason: Interruption) {
+  if not @is_open { return }
+  toasts.show(say(reason), kind: :warning)
+  switch_to(none)
+}
+
+// Whether the saved lesson is no longer the one that's being corrected.
+pub fn is_stale() -> Bool {
+  @correction is some(correction) and correction.saved != saved.lesson
+}
+
+fn switch_to(correction: Correction?) {
+  desk.settle()
+  history.forget_draft_steps()
+  @correction = correction
 }
 
 fn go_back() {

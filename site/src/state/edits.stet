@@ -11,6 +11,7 @@ import ../rules/paths { Id, Slot }
 import ../rules/timeline { Event }
 import ./correcting
 import ./desk
+import ./history
 import ./screen
 
 table Say                             | text: Literal? {
@@ -63,7 +64,7 @@ pub fn copy_into(original: Id, slot: Slot) {
 }
 
 pub fn new_figure(is_variable: Bool) -> Figure {
-  if desk.correction is some(correction) { return correction.new_figure(is_variable) }
+  if correcting.correction is some(correction) { return correction.new_figure(is_variable) }
   desk.lesson.new_figure(is_variable)
 }
 
@@ -79,51 +80,54 @@ fn place(figure: Figure, at: Point?) -> Figure? {
 pub fn redraw(id: Id, figure: Figure) {
   var changed = copy desk.lesson
   changed.figures[id] = figure
-  desk.commit(changed)
+  history.commit(changed)
 }
 
 pub fn nudge(id: Id, toward: Side) {
   var changed = copy desk.lesson
   changed.figures[id] = layout.nudged(desk.figures[id], toward)
-  desk.commit_typing("place {id}", changed)
+  history.commit_typing("place {id}", changed)
 }
 
 pub fn rename(id: Id, name: Name) {
   var changed = copy desk.lesson
   changed.figures[id] = layout.settled(Figure { ..desk.figures[id], name })
-  desk.commit_typing("name {id}", changed)
+  history.commit_typing("name {id}", changed)
 }
 
 pub fn rename_field(slot: Slot, name: Name) {
   var changed = copy desk.lesson
   changed.figures[slot.holder].fields[slot.field] = name
-  desk.commit_typing("field {slot.holder} {slot.field}", changed)
+  history.commit_typing("field {slot.holder} {slot.field}", changed)
 }
 
 pub fn add_field(id: Id) {
   var changed = copy desk.lesson
   changed.add_field(id)
   changed.figures[id] = layout.settled(changed.figures[id])
-  desk.commit(changed)
+  history.commit(changed)
 }
 
 pub fn can_remove_field(id: Id) -> Bool {
-  if desk.correction is some(correction) { return correction.can_remove_field(id) }
+  if correcting.correction is some(correction) { return correction.can_remove_field(id) }
   desk.lesson.can_remove_field(id)
 }
 
 pub fn remove_field(id: Id) {
   if not can_remove_field(id) { return }
-  if desk.correction is some(correction) { return desk.commit(correction.without_last_field(id)) }
+  if correcting.correction is some(correction) {
+    return history.commit(correction.without_last_field(id))
+  }
+
   var changed = copy desk.lesson
   changed.remove_field(id)
-  desk.commit(changed)
+  history.commit(changed)
 }
 
 pub fn drop_later_moments() {
   var changed = copy desk.lesson
   changed.drop_later_moments()
-  desk.commit(changed)
+  history.commit(changed)
 }
 
 pub fn replay_with_barrier() {
@@ -154,7 +158,7 @@ pub fn words_for(overlap: Pair) -> Text {
 fn commit_branch(changed: Lesson) {
   if changed.has_dropped_from(desk.tape) { toasts.show(say(:dropped)) }
   if changed.has_parted_from(desk.tape) and not screen.is_presenting { point_to_correcting() }
-  desk.commit(changed)
+  history.commit(changed)
 }
 
 // Only a toast that has a button can be taken away, and this one mustn't stay into a presentation.
@@ -165,7 +169,7 @@ action point_to_correcting() {
 }
 
 task stop_pointing {
-  run while screen.is_presenting or desk.is_correcting
+  run while screen.is_presenting or correcting.is_open
 
   point_to_correcting.stop()
 }

@@ -5,6 +5,7 @@ import ../lesson/lesson { Lesson }
 import ../rules/paths { Id }
 import ./desk
 import ./edits
+import ./playing
 import ./saved
 import ./screen
 
@@ -49,7 +50,7 @@ pub fn select(id: Id?) {
 pub fn press(pointer_id: Int, at: Point) {
   if @held is some(other) and other.pointer_id != pointer_id { return }
   grip = gesture.grip_at(desk.scene, at) else return select(none)
-  desk.pause()
+  playing.pause()
   @held = Drag { grip, pointer_id, origin: at, at, lesson: desk.lesson }
 }
 

@@ -7,6 +7,8 @@ import ./correcting
 import ./desk
 import ./edits
 import ./hand
+import ./history
+import ./playing
 import ./screen
 import ./slides
 
@@ -83,7 +85,7 @@ const presenting_synonyms: List<(Action, Keys)> = [
 pub live commands = commands_for(
   if screen.is_presenting {
     presenting_keys + story_keys + shared_keys
-  } else if desk.is_correcting {
+  } else if correcting.is_open {
     correcting_keys + drawing_keys + shared_keys
   } else {
     editing_keys + drawing_keys + story_keys + shared_keys
@@ -93,7 +95,7 @@ pub live commands = commands_for(
 live synonyms = commands_for(
   if screen.is_presenting {
     presenting_synonyms
-  } else if desk.is_correcting {
+  } else if correcting.is_open {
     drawing_synonyms
   } else {
     editing_synonyms + drawing_synonyms
@@ -130,7 +132,7 @@ fn run(id: Action) {
   match id {
     :next_moment => desk.go_forward()
     :previous_moment => slides.step_back()
-    :play => desk.play_or_pause()
+    :play => playing.play_or_pause()
     :next_bookmark => slides.go_forward()
     :previous_bookmark => slides.go_back()
     :first_bookmark => if not slides.all.is_empty() { slides.visit(0) }
@@ -150,8 +152,8 @@ fn run(id: Action) {
     }
     :correct => correcting.start()
     :apply => correcting.apply()
-    :undo => desk.undo()
-    :redo => desk.redo()
+    :undo => history.undo()
+    :redo => history.redo()
     :present => screen.present()
     :full_screen => screen.toggle_full_screen()
     :stop_presenting => screen.stop_presenting()

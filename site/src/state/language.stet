@@ -2,7 +2,8 @@
 import browser
 import messages
 import widgets/dialog
-import ./desk
+import ./correcting
+import ./history
 import ./saved
 
 table Say    | text: Literal? {
@@ -18,8 +19,8 @@ Say is translated
 
 pub fn follow_link(click: PointerEvent, to: Href) {
   var losses = List<Say>()
-  if desk.is_correcting { losses.push(:correction) }
-  if desk.has_history { losses.push(:history) }
+  if correcting.is_open { losses.push(:correction) }
+  if history.has_lesson_steps { losses.push(:history) }
   if saved.has_failed { losses.push(:unsaved) }
   if losses.is_empty() { return }
   click.prevent_default()

@@ -6,8 +6,10 @@ import widgets/dialog
 import widgets/toasts
 import ../lesson/lesson { Lesson }
 import ../lesson/shelf { read_lesson }
-import ./desk
+import ./history
+import ./playing
 import ./saved
+import ./desk
 
 table Say                   | text: Literal? {
   untitled                  | `Untitled lesson`
@@ -31,12 +33,14 @@ pub fn title_of(lesson: Lesson) -> Text {
   if lesson.title.is_blank() { say(:untitled) } else { lesson.title.trim() }
 }
 
-pub fn retitle(title: Str) { desk.commit_typing("title", Lesson { ..desk.lesson, title }) }
+pub fn retitle(title: Str) {
+  history.commit_typing("title", Lesson { ..desk.lesson, title })
+}
 
 pub action delete_open_lesson() {
   skip if running
 
-  desk.pause()
+  playing.pause()
   asked_about = copy saved.shelf.open()
   is_sure = await dialog.confirm(
     say(:delete_title(title_of(asked_about.lesson))),

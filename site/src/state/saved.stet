@@ -3,6 +3,7 @@ import storage
 import ../lesson/examples { Example }
 import ../lesson/lesson { Lesson }
 import ../lesson/shelf { Shelf, read_shelf, salvage }
+import ./correcting
 import ./damage
 import ./desk
 
@@ -63,9 +64,7 @@ fn look_for_damage() {
 
 pub fn look_at_other_tabs() {
   look_for_damage()
-  if desk.correction is some(correction) and correction.saved != @lesson {
-    desk.start_afresh(:other_tab)
-  }
+  if correcting.is_stale() { desk.start_afresh(:other_tab) }
 }
 
 task look_at_what_was_saved {

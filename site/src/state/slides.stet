@@ -5,6 +5,7 @@ import widgets/toasts
 import ../lesson/lesson { Progress, Shown }
 import ../lesson/tape { Tape }
 import ./desk
+import ./history
 import ./saved
 import ./screen
 
@@ -71,14 +72,14 @@ fn keep_place_at(position: Size) { @place = (saved.lesson_id, desk.lesson.shown(
 pub fn add() {
   var changed = copy desk.lesson
   changed.add_bookmark()
-  desk.commit(changed)
+  history.commit(changed)
   go_to_caption()
 }
 
 pub fn add_again() {
   var changed = copy desk.lesson
   changed.bookmark_again()
-  desk.commit(changed)
+  history.commit(changed)
   keep_place_at(changed.bookmarks.size - 1)
   go_to_caption()
 }
@@ -92,19 +93,19 @@ pub fn write_caption(id: Int, caption: Str) {
   var changed = copy desk.lesson
   edit bookmark = changed.bookmarks.first_where(bookmark => bookmark.id == id) else return
   bookmark.caption = caption
-  desk.commit_typing("caption {id}", changed)
+  history.commit_typing("caption {id}", changed)
 }
 
 pub fn remove(id: Int) {
   var changed = copy desk.lesson
   changed.bookmarks.retain(bookmark => bookmark.id != id)
-  desk.commit(changed)
+  history.commit(changed)
 }
 
 pub fn reorder(move: sortable.Move<Int>) {
   var changed = copy desk.lesson
   move.apply(edit changed.bookmarks, bookmark => bookmark.id)
-  desk.commit(changed)
+  history.commit(changed)
 }
 
 // Going to a bookmark only counts as a change if it leaves something behind.
@@ -114,7 +115,7 @@ pub fn visit(position: Size) {
   keep_place_at(position)
   if moved.remembers(desk.tape) { return desk.show(moved) }
   @left_behind.push(desk.tape)
-  desk.commit(moved)
+  history.commit(moved)
 }
 
 // A notice would spoil a recording, so it waits until the presentation is over.

@@ -7,6 +7,7 @@ import ../board/scene { Scene }
 import ../lesson/lesson { Bookmark }
 import ../lesson/narration { headline_at }
 import ../lesson/tape { Tape }
+import ../state/correcting
 import ../state/desk
 import ../state/slides
 
@@ -26,7 +27,7 @@ table Say             | text: Literal? {
 Say is translated
 
 pub view Bookmarks() {
-  if desk.outcome is some(outcome) {
+  if correcting.outcome is some(outcome) {
     <div class="bookmark-list" tabindex="0">
       <p class="waiting muted">{say(:waiting)}</p>
       for bookmark in outcome.lesson.bookmarks {

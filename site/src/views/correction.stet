@@ -36,8 +36,8 @@ pub view CorrectionBar() {
 
 // The pictures are here as well as in the side panel, where the form covers them.
 pub view CorrectionOutcome() {
-  correction = desk.correction else return
-  outcome = desk.outcome else return
+  correction = correcting.correction else return
+  outcome = correcting.outcome else return
 
   <section class="outcome" aria-label={say(:outcome)}>
     <div class="findings" role="status" tabindex="0">

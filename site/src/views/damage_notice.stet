@@ -1,8 +1,8 @@
 // Says what couldn't be read of a saved text, and offers that text as it was found.
 import messages
 import ../lesson/shelf { salvage }
+import ../state/correcting
 import ../state/damage
-import ../state/desk
 import ../state/saved
 
 table Say            | text: Literal? {
@@ -30,7 +30,7 @@ pub view DamageNotice(text: Text) {
     <button class="small" on.click={damage.download(text)}>{say(:download)}</button>
     <button
       class="danger small"
-      disabled={desk.is_correcting}
+      disabled={correcting.is_open}
       on.click={saved.discard_damaged(text)}
     >
       {say(:discard)}

@@ -2,6 +2,7 @@
 import icons { Icon }
 import messages
 import ../rules/collector { Phase }
+import ../state/correcting
 import ../state/desk
 import ../state/edits
 
@@ -35,7 +36,7 @@ pub view Status() {
         role="switch"
         aria-label={say(:barrier)}
         checked={is_on}
-        disabled={desk.is_correcting}
+        disabled={correcting.is_open}
         on.change={edits.act(:barrier(checked))}
       />
     </label>

@@ -5,6 +5,7 @@ import messages
 import uploads
 import ../state/correcting
 import ../state/desk
+import ../state/history
 import ../state/language
 import ../state/library
 import ../state/screen
@@ -49,8 +50,8 @@ pub view TopBar() {
       class="ghost icon"
       aria-label={say(:undo)}
       data-tip={say(:undo)}
-      disabled={not desk.history.can_undo()}
-      on.click={desk.undo()}
+      disabled={not history.can_undo}
+      on.click={history.undo()}
     >
       <Icon name={icons.undo_2}/>
     </button>
@@ -58,8 +59,8 @@ pub view TopBar() {
       class="ghost icon"
       aria-label={say(:redo)}
       data-tip={say(:redo)}
-      disabled={not desk.history.can_redo()}
-      on.click={desk.redo()}
+      disabled={not history.can_redo}
+      on.click={history.redo()}
     >
       <Icon name={icons.redo_2}/>
     </button>
@@ -78,12 +79,12 @@ pub view TopBar() {
       class="ghost"
       data-tip={say(:correct)}
       data-tip-keys="C"
-      disabled={desk.is_correcting}
+      disabled={correcting.is_open}
       on.click={correcting.start()}
     >
       <Icon name={icons.pencil}/>{say(:correct)}
     </button>
-    <button id="present" class="present" disabled={desk.is_correcting} on.click={screen.present()}>
+    <button id="present" class="present" disabled={correcting.is_open} on.click={screen.present()}>
       <Icon name={icons.presentation}/>{say(:present)}
     </button>
   </header>

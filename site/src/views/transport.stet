@@ -4,6 +4,7 @@ import messages
 import ../lesson/narration { actor_at, headline, headline_at }
 import ../state/desk
 import ../state/edits
+import ../state/playing
 import ../state/slides
 
 table Say                         | text: Literal? {
@@ -19,7 +20,7 @@ table Say                         | text: Literal? {
 Say is translated
 
 pub view Transport() {
-  live play_label = say(if desk.is_playing { :pause } else { :play })
+  live play_label = say(if playing.is_on { :pause } else { :play })
 
   <div class="transport">
     <button
@@ -36,9 +37,9 @@ pub view Transport() {
       class="icon"
       aria-label={@play_label}
       data-tip={@play_label}
-      on.click={desk.play_or_pause()}
+      on.click={playing.play_or_pause()}
     >
-      <Icon name={if desk.is_playing { icons.pause } else { icons.play }}/>
+      <Icon name={if playing.is_on { icons.pause } else { icons.play }}/>
     </button>
     <button class="primary next" aria-label={say(:next)} on.click={desk.go_forward()}>
       <Icon name={icons.step_forward}/>
