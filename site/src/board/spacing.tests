@@ -15,7 +15,7 @@ fn told_again(before: Lesson, seed: u32) -> Lesson {
     return retold
   }
 
-  var correction = Correction(before), draft = copy correction.draft
+  var correction = Correction(before), draft = copy correction.draft.lesson
   draft.tape.drawing = scrambled(edit rng, draft.tape.drawing, most_ids)
   draft.figures.extend(before.figures[1..5])
   if rng.chance(0.5) and [2, 7].all(id => draft.tape.drawing.has(id)) {

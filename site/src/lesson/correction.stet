@@ -2,78 +2,70 @@
 import ../rules/heap { Heap }
 import ../rules/paths { Id, Slot }
 import ../rules/timeline { Event, lands_alike, lands_level, loses_only, plays_alike }
-import ./figure { Figure }
 import ./lesson { Lesson }
+import ./reserved { Reserved }
 import ./tape { Tape }
 
-pub type Correction {
-  pub readonly saved: Lesson,
+// A correction's work so far, all of which Undo takes back together.
+pub data Draft {
+  // It has only a drawing, so it's edited as any other lesson is at moment 0.
+  lesson: Lesson,
 
-  // The saved lesson, except that its copies don't take the fields that the draft has removed.
-  pub readonly original: Lesson,
-
-  // A lesson that has only a drawing, so it's edited as any other is at moment 0.
-  pub readonly draft: Lesson,
+  // The stories' copies have to stop taking these, even if new fields have taken their places.
+  removed_fields: List<Slot> = [],
 }
-  claim @original.is_but_for_copied_fields(@saved)
-  claim if @draft.removed_fields.is_empty() { identical(@original, @saved) }
+
+pub type Correction {
+  pub readonly as_saved: Lesson,
+
+  // What gets told again: the saved lesson, but with copies that don't take the removed fields.
+  with_copies_trimmed: Lesson,
+  pub readonly draft: Draft,
+}
+  claim @with_copies_trimmed.is_but_for_copied_fields(@as_saved)
+  claim if @draft.removed_fields.is_empty() { identical(@with_copies_trimmed, @as_saved) }
 
 pub fn Correction.new(saved: Lesson) -> Correction {
-  Correction { saved, original: saved, draft: draft_of(saved) }
+  Correction {
+    as_saved: saved,
+    with_copies_trimmed: saved,
+    draft: Draft { lesson: only_drawing(saved) },
+  }
 }
 
+// `edited` is the draft's lesson after one more edit.
 pub fn Correction.revise(edit self, edited: Lesson) {
-  if edited.removed_fields != @draft.removed_fields {
-    @original = @saved
-    for removed in edited.removed_fields { @original.stop_copying(removed) }
+  var removed_fields = copy @draft.removed_fields
+  for id in 0..@draft.lesson.figures.size {
+    if @draft.lesson.last_field(id) is some(last) and last.field >= edited.figures[id].fields.size {
+      removed_fields.push(last)
+    }
   }
 
-  @draft = draft_of(edited)
+  @set_draft(Draft { lesson: only_drawing(edited), removed_fields })
 }
 
-fn draft_of(lesson: Lesson) -> Lesson {
-  Lesson {
-    title: lesson.title,
-    figures: lesson.figures,
-    tape: lesson.tape.up_to(0),
-    removed_fields: lesson.removed_fields,
-  }
-}
-
-pub fn Correction.reaches(self, tape: Tape) -> Bool { tape.drawing.is_like(@original.tape.drawing) }
-
-// Every object and variable in the stories that are reached, as they were first told. A change
-// that's left out for now may come back with the next edit, so what it makes counts too.
-fn Correction.cast(self) -> List<Id> {
-  Set.of(@original.tapes().filter(tape => @reaches(tape)).flat_map(tape => tape.ids())).keys()
-}
-
-// What's made or drawn later in those stories.
-pub fn Correction.later_ids(self) -> List<Id> {
-  @cast().filter(id => not @original.tape.drawing.has(id))
-}
-
-pub fn Correction.new_figure(self, is_variable: Bool) -> Figure {
-  @draft.new_figure(is_variable, others: @cast())
-}
-
-// The old drawing no longer holds on to a field, unless it's that of a story which isn't reached.
-pub fn Correction.can_remove_field(self, id: Id) -> Bool {
-  if not @draft.can_remove_field(id) { return false }
-  last = Slot { holder: id, field: @draft.figures[id].fields.size - 1 }
-  not @original.tapes()
-    .any(tape => if @reaches(tape) { tape.changes_use(last) } else { tape.uses(last) })
-}
-
-// The draft as it would be without an object's last field, if that can be removed.
-pub fn Correction.without_last_field(self, id: Id) -> Lesson {
-  var draft = copy @draft
-  if @can_remove_field(id) {
-    draft.remove_field(id)
-    draft.removed_fields.push(Slot { holder: id, field: draft.figures[id].fields.size })
+pub fn Correction.set_draft(edit self, draft: Draft) {
+  if draft.removed_fields != @draft.removed_fields {
+    @with_copies_trimmed = @as_saved
+    for removed in draft.removed_fields { @with_copies_trimmed.stop_copying(removed) }
   }
 
-  draft
+  @draft = draft
+}
+
+fn only_drawing(lesson: Lesson) -> Lesson {
+  Lesson { title: lesson.title, figures: lesson.figures, tape: lesson.tape.up_to(0) }
+}
+
+pub fn Correction.reaches(self, tape: Tape) -> Bool { tape.drawing.is_like(@as_saved.tape.drawing) }
+
+pub fn Correction.reserved(self) -> Reserved {
+  tapes = @with_copies_trimmed.tapes()
+  Reserved {
+    reached: tapes.filter(tape => @reaches(tape)),
+    unreached: tapes.filter(tape => not @reaches(tape)),
+  }
 }
 
 // The bookmark at `position` would report other lost objects, so its caption may turn false.
@@ -83,8 +75,9 @@ pub data Warning { key position: Size, lost_before: List<Id>, lost_after: List<I
 pub data Outcome { lesson: Lesson, left_out: List<Event> = [], warnings: List<Warning> = [] }
 
 pub fn Correction.outcome(self) -> Outcome {
-  spec before = @original
-  spec is_redrawn = @draft.tape.drawing != @original.tape.drawing
+  spec before = @with_copies_trimmed
+  spec new_drawing = @draft.lesson.tape.drawing
+  spec is_redrawn = new_drawing != before.tape.drawing
 
   claim result.lesson.bookmarks.size == before.bookmarks.size
   claim every position, was in before.bookmarks {
@@ -92,29 +85,33 @@ pub fn Correction.outcome(self) -> Outcome {
     now.id == was.id
       and now.caption == was.caption
       and if is_redrawn and @reaches(was.tape) {
-        follows(now.tape, was.tape, @draft.tape.drawing, result.left_out)
+        follows(now.tape, was.tape, new_drawing, result.left_out)
       } else {
         identical(now.tape, was.tape)
       }
   }
 
   claim if is_redrawn {
-    follows(result.lesson.tape, before.tape, @draft.tape.drawing, result.left_out)
-      and result.lesson.now
-        == before.tape.timeline().redrawn(@draft.tape.drawing).landings[before.now]
+    follows(result.lesson.tape, before.tape, new_drawing, result.left_out)
+      and result.lesson.now == before.tape.timeline().redrawn(new_drawing).landings[before.now]
   } else {
     identical(result.lesson.tape, before.tape) and result.lesson.now == before.now
   }
 
-  tidied = Lesson { ..@original, title: @draft.title, figures: @draft.figures }
-  drawing = @draft.tape.drawing
-  if drawing == @original.tape.drawing { return Outcome { lesson: tidied } }
+  tidied = Lesson {
+    ..@with_copies_trimmed,
+    title: @draft.lesson.title,
+    figures: @draft.lesson.figures,
+  }
 
-  recording = @original.tape.timeline().redrawn(drawing)
+  drawing = @draft.lesson.tape.drawing
+  if drawing == tidied.tape.drawing { return Outcome { lesson: tidied } }
+
+  recording = tidied.tape.timeline().redrawn(drawing)
   spec from_recording = recording.left_out
-  var bookmarks = copy @original.bookmarks
+  var bookmarks = copy tidied.bookmarks
   var left_out = recording.left_out, warnings = List<Warning>()
-  for position, bookmark in @original.bookmarks {
+  for position, bookmark in tidied.bookmarks {
     invariant bookmarks.size == before.bookmarks.size
     invariant every event in from_recording { left_out.has(event) }
     invariant every other, was in before.bookmarks {
@@ -139,7 +136,7 @@ pub fn Correction.outcome(self) -> Outcome {
   lesson = Lesson {
     ..tidied,
     tape: Tape.of(recording.timeline),
-    now: recording.landings[@original.now],
+    now: recording.landings[tidied.now],
     bookmarks,
   }
 
@@ -147,7 +144,7 @@ pub fn Correction.outcome(self) -> Outcome {
 }
 
 pub fn Correction.unreached_count(self) -> Size {
-  @original.bookmarks.count(bookmark => not @reaches(bookmark.tape))
+  @as_saved.bookmarks.count(bookmark => not @reaches(bookmark.tape))
 }
 
 // `tape` is `was` told again from `drawing`, and whatever that leaves out is among `named`.

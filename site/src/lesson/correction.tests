@@ -12,7 +12,7 @@ with Intl = messages.English {}
 // In "The lost object", list is number 0, and A to E are 1 to 5.
 fn lost_object_after(edits: [Event]) -> Correction {
   var correction = Correction(Example.lost_object.lesson())
-  var draft = copy correction.draft
+  var draft = copy correction.draft.lesson
   for event in edits { draft.act(event) }
   correction.revise(draft)
   correction
@@ -70,7 +70,7 @@ fn tangled(edit rng: Rng) -> Lesson {
 fn scramble(seed: u32) -> Correction {
   var rng = random.new(seed)
   var correction = Correction(tangled(edit rng))
-  var draft = copy correction.draft
+  var draft = copy correction.draft.lesson
   draft.tape.drawing = scrambled(edit rng, draft.tape.drawing, most_ids + 1)
   correction.revise(draft)
   correction
@@ -94,7 +94,7 @@ test "each bookmark keeps its place, caption, collection and phase, and its way 
   seed: u32,
 ) {
   correction = scramble(seed)
-  (before, after) = (correction.original, correction.outcome().lesson)
+  (before, after) = (correction.as_saved, correction.outcome().lesson)
   expect after.bookmarks.map(it => (it.id, it.caption))
     == before.bookmarks.map(it => (it.id, it.caption))
   (were, are) = (stories(before), stories(after))
@@ -104,7 +104,7 @@ test "each bookmark keeps its place, caption, collection and phase, and its way 
     if was.drawing.has(most_ids) {
       expect are[n] == was
     } else {
-      expect are[n].drawing == correction.draft.tape.drawing
+      expect are[n].drawing == correction.draft.lesson.tape.drawing
     }
 
     for m, other in were { expect not other.passes(was) or are[m].passes(are[n]) }
@@ -115,7 +115,7 @@ test "just the changes that go from some story are named, each once" (seed: u32)
   correction = scramble(seed)
   outcome = correction.outcome()
   var gone = Set<Event>()
-  for n, was in correction.original.tapes() {
+  for n, was in correction.as_saved.tapes() {
     kept = outcome.lesson.tapes()[n].events
     for event in was.events {
       if event != :step and kept.count(it => it == event) < was.events.count(it => it == event) {
@@ -136,7 +136,7 @@ test "just the bookmarks whose reports would have other objects are warned of" (
   correction = scramble(seed)
   outcome = correction.outcome()
   var expected = List<(Size, Set<Id>, Set<Id>)>()
-  for position, bookmark in correction.original.bookmarks {
+  for position, bookmark in correction.as_saved.bookmarks {
     (before, after) = (reported(bookmark.tape), reported(outcome.lesson.bookmarks[position].tape))
     if before != after { expected.push((position, before, after)) }
   }
@@ -155,9 +155,12 @@ test "the scrambled drawings leave changes out, and alter reports" {
 test "a field stays if a bookmark that isn't reached has it in its drawing" {
   var lesson = Example.lost_object.lesson()
   lesson.act(:change(:clear(Slot { holder: 4 })))
-  expect Correction(lesson).unreached_count() == 7 and not Correction(lesson).can_remove_field(4)
+  correction = Correction(lesson)
+  expect correction.unreached_count() == 7
+  expect not correction.draft.lesson.can_remove_field(4, reserved: correction.reserved())
 }
 
 test "a new object doesn't take the name of one that the correction has erased" {
-  expect lost_object_after([:sketch(:erase(3))]).new_figure(false).name == "F"
+  correction = lost_object_after([:sketch(:erase(3))])
+  expect correction.draft.lesson.new_figure(false, reserved: correction.reserved()).name == "F"
 }

@@ -4,6 +4,7 @@ import ../rules/heap { Heap }
 import ../rules/paths { Id, Slot, most_fields }
 import ../rules/timeline { Event }
 import ./figure { Figure, Place, unused_name }
+import ./reserved { Reserved }
 import ./tape { Tape, moment_after, switching_on_loses_nothing }
 
 part bookmarks
@@ -19,13 +20,9 @@ pub data Lesson {
   // The moment that's being shown.
   now: Size = 0,
   bookmarks: List<Bookmark> = [],
-
-  // Only a correction's draft has any, since it has no copies of its own to stop. They're kept here
-  // so that Undo takes them back.
-  removed_fields: List<Slot> = [],
 } where now <= tape.events.size
 
-pub Lesson is Json { skip removed_fields }
+pub Lesson is Json
 
 pub fn Lesson.blank(title: Str) -> Lesson {
   Lesson { title, tape: Tape { drawing: Heap(), has_barrier: true } }
@@ -164,10 +161,10 @@ pub fn Lesson.add_copy(edit self, take figure: Figure, original: Id, slot: Slot)
   @figures.push(figure)
 }
 
-// A figure that has yet to be given a place. Nothing on the tape has its name, nor do `others`.
-pub fn Lesson.new_figure(self, is_variable: Bool, others: [Id] = []) -> Figure {
+// A figure that has yet to be given a place. Its name isn't on the tape, or reserved.
+pub fn Lesson.new_figure(self, is_variable: Bool, reserved: Reserved = Reserved {}) -> Figure {
   letters = if is_variable { "xyzwpq" } else { "ABCDEFGHJKLMNPQRSTUVWXYZ" }
-  name = unused_name(letters, (@tape.ids() + others).map(id => @figures[id].name))
+  name = unused_name(letters, (@tape.ids() + reserved.ids()).map(id => @figures[id].name))
   Figure {
     name,
     place: Place { x: 0, y: 0 },
@@ -184,16 +181,22 @@ pub fn Lesson.add_field(edit self, id: Id) {
 
 pub fn Lesson.tapes(self) -> List<Tape> { [@tape] + @bookmarks.map(bookmark => bookmark.tape) }
 
-// An object has the same fields at every moment, so one that's ever used has to stay.
-pub fn Lesson.can_remove_field(self, id: Id) -> Bool {
+pub fn Lesson.last_field(self, id: Id) -> Slot? {
   count = @figures[id].fields.size
-  count > 0 and not @tapes().any(tape => tape.uses(Slot { holder: id, field: count - 1 }))
+  if count > 0 { Slot { holder: id, field: count - 1 } } else { none }
 }
 
-pub fn Lesson.remove_field(edit self, id: Id) {
-  if not @can_remove_field(id) { return }
-  @figures[id].fields.pop()
-  @stop_copying(Slot { holder: id, field: @figures[id].fields.size })
+// An object has the same fields at every moment, so one that's ever used has to stay.
+pub fn Lesson.can_remove_field(self, id: Id, reserved: Reserved = Reserved {}) -> Bool {
+  last = @last_field(id) else return false
+  not @tapes().any(tape => tape.uses(last)) and not reserved.has_field(last)
+}
+
+pub fn Lesson.remove_field(edit self, id: Id, reserved: Reserved = Reserved {}) {
+  if @can_remove_field(id, reserved: reserved) and @last_field(id) is some(last) {
+    @figures[id].fields.pop()
+    @stop_copying(last)
+  }
 }
 
 pub spec fn Lesson.is_but_for_copied_fields(self, other: Lesson) -> Bool {

@@ -205,13 +205,13 @@ test "whatever the teacher does, every moment can be told and the lesson reads b
 
 // The page offers only the edits to a drawing, and has the correction name cards and keep fields.
 fn revise(edit correction: Correction, deed: Deed) {
-  var draft = copy correction.draft
-  ids = draft.tape.ids()
+  var draft = copy correction.draft.lesson
+  (ids, reserved) = (draft.tape.ids(), correction.reserved())
   match deed {
     :forward | :go_to(_) | :flip | :bookmark | :visit(_) | :drop_later => {}
-    :add(is_variable) => _ = draft.add(correction.new_figure(is_variable))
+    :add(is_variable) => _ = draft.add(draft.new_figure(is_variable, reserved: reserved))
     :remove_field(n) => if not ids.is_empty() {
-      draft = correction.without_last_field(pick(ids, n))
+      draft.remove_field(pick(ids, n), reserved: reserved)
     }
     else => perform(edit draft, deed)
   }

@@ -1,8 +1,9 @@
 // Starting, revising and ending a correction of the drawing.
 import messages
 import widgets/toasts
-import ../lesson/correction { Correction, Outcome }
+import ../lesson/correction { Correction, Draft, Outcome }
 import ../lesson/lesson { Lesson }
+import ../lesson/reserved { Reserved }
 import ../rules/paths { Id }
 import ./desk
 import ./history
@@ -22,12 +23,10 @@ pub live is_open = @correction is not none
 // What applying the correction would make of the stories.
 pub live outcome: Outcome? = @correction.map(correction => correction.outcome())
 
+pub live reserved = @correction?.reserved() else Reserved {}
+
 // The cards that aren't in the drawing, and come later in the stories.
-pub live later_ids: List<Id> = if @correction is some(correction) {
-  correction.later_ids()
-} else {
-  []
-}
+pub live later_ids: List<Id> = @reserved.later_ids()
 
 // Editing brings up the form, so the teacher's own panel is put back afterward.
 var panel_before = Panel.bookmarks
@@ -41,6 +40,12 @@ pub fn start() {
 
 pub fn revise(edited: Lesson) {
   if edit @correction is some(correction) { correction.revise(edited) }
+}
+
+// Goes back or forward to another draft, for Undo and Redo.
+pub fn restore(draft: Draft) {
+  desk.settle()
+  if edit @correction is some(correction) { correction.set_draft(draft) }
 }
 
 pub fn apply() {
@@ -69,7 +74,7 @@ pub fn call_off(reason: Interruption) {
 
 // Whether the saved lesson is no longer the one that's being corrected.
 pub fn is_stale() -> Bool {
-  @correction is some(correction) and correction.saved != saved.lesson
+  @correction is some(correction) and correction.as_saved != saved.lesson
 }
 
 fn switch_to(correction: Correction?) {

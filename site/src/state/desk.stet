@@ -8,12 +8,7 @@ import ./playing
 import ./saved
 
 // During a correction, its draft stands in for the saved lesson.
-pub live lesson = if correcting.correction is some(correction) {
-  correction.draft
-} else {
-  saved.lesson
-}
-
+pub live lesson = correcting.correction?.draft.lesson else saved.lesson
 pub live tape = @lesson.tape
 pub live now = @lesson.now
 pub live figures = @lesson.figures

@@ -64,8 +64,7 @@ pub fn copy_into(original: Id, slot: Slot) {
 }
 
 pub fn new_figure(is_variable: Bool) -> Figure {
-  if correcting.correction is some(correction) { return correction.new_figure(is_variable) }
-  desk.lesson.new_figure(is_variable)
+  desk.lesson.new_figure(is_variable, reserved: correcting.reserved)
 }
 
 fn place(figure: Figure, at: Point?) -> Figure? {
@@ -109,19 +108,13 @@ pub fn add_field(id: Id) {
 }
 
 pub fn can_remove_field(id: Id) -> Bool {
-  if correcting.correction is some(correction) { return correction.can_remove_field(id) }
-  desk.lesson.can_remove_field(id)
+  desk.lesson.can_remove_field(id, reserved: correcting.reserved)
 }
 
 pub fn remove_field(id: Id) {
-  if not can_remove_field(id) { return }
-  if correcting.correction is some(correction) {
-    return history.commit(correction.without_last_field(id))
-  }
-
   var changed = copy desk.lesson
-  changed.remove_field(id)
-  history.commit(changed)
+  changed.remove_field(id, reserved: correcting.reserved)
+  if changed != desk.lesson { history.commit(changed) }
 }
 
 pub fn drop_later_moments() {

@@ -1,5 +1,6 @@
 // Undo and Redo. A correction has steps of its own, and the lesson's wait until it's over.
 import extra/undo
+import ../lesson/correction { Draft }
 import ../lesson/lesson { Lesson }
 import ./correcting
 import ./desk
@@ -7,7 +8,7 @@ import ./desk
 const most_steps = 200
 
 var lesson_steps = undo.History<Lesson>.new(max_steps: most_steps)
-var draft_steps = undo.History<Lesson>.new(max_steps: most_steps)
+var draft_steps = undo.History<Draft>.new(max_steps: most_steps)
 
 // Names the text that the latest change was typed into, or the card that it moved by key.
 var typing_in: Text? = none
@@ -45,10 +46,9 @@ pub fn commit_typing(field: Str, changed: Lesson) {
 pub fn end_typing() { @typing_in = none }
 
 fn record() {
-  if correcting.is_open {
-    @draft_steps.record(desk.lesson)
-  } else {
-    @lesson_steps.record(desk.lesson)
+  match correcting.correction {
+    some(correction) => @draft_steps.record(correction.draft)
+    none => @lesson_steps.record(desk.lesson)
   }
 }
 
@@ -63,14 +63,13 @@ pub fn undo() { go(:back) }
 pub fn redo() { go(:forward) }
 
 fn go(direction: Direction) {
-  var lesson = copy desk.lesson
-  has_moved = if correcting.is_open {
-    take_step(edit @draft_steps, edit lesson, direction)
+  if correcting.correction is some(correction) {
+    var draft = copy correction.draft
+    if take_step(edit @draft_steps, edit draft, direction) { correcting.restore(draft) }
   } else {
-    take_step(edit @lesson_steps, edit lesson, direction)
+    var lesson = copy desk.lesson
+    if take_step(edit @lesson_steps, edit lesson, direction) { desk.show(lesson) }
   }
-
-  if has_moved { desk.show(lesson) }
 }
 
 fn take_step<T>(edit steps: undo.History<T>, edit value: T, direction: Direction) -> Bool {

@@ -61,7 +61,7 @@ pub view CorrectionOutcome() {
       for position, bookmark in outcome.lesson.bookmarks {
         <li
           class.warned={outcome.warnings.any(warning => warning.position == position)}
-          class.unreached={not correction.reaches(correction.original.bookmarks[position].tape)}
+          class.unreached={not correction.reaches(correction.as_saved.bookmarks[position].tape)}
         >
           <b>"{position + 1}"</b>
           <Thumbnail tape={bookmark.tape}/>
