@@ -7,7 +7,7 @@ import ./figure { Figure, Place, unused_name }
 import ./reserved { Reserved }
 import ./tape { Tape, moment_after, switching_on_loses_nothing }
 
-part bookmarks
+part bookmarks, whereabouts
 
 pub data Lesson {
   title: Text,

@@ -13,6 +13,25 @@ fn sample() -> Lesson {
   lesson
 }
 
+const let_go = Event.change(:clear(Slot { holder: 1 }))
+
+// The first two bookmarks are at moments 1 and 3. The third goes back to 1, and lets B go.
+fn told_twice() -> Lesson {
+  var lesson = sample()
+  lesson.act(:step)
+  lesson.add_bookmark()
+  lesson.act(:step)
+  lesson.act(:step)
+  lesson.add_bookmark()
+  lesson.go_to(1)
+  lesson.act(let_go)
+  lesson.add_bookmark()
+  lesson
+}
+
+// No bookmark has been shown yet.
+const fresh = Whereabouts {}
+
 test "drawing takes no time, and gives each figure a name of its own" {
   lesson = sample()
   expect lesson.now == 0 and lesson.figures.map(figure => figure.name) == ["x", "A", "B"]

@@ -2,7 +2,7 @@ import messages
 import ../board/scene { Scene }
 import ./correction { Correction }
 import ./examples { Example }
-import ./lesson { Bookmark }
+import ./lesson { Bookmark, Whereabouts }
 import ./narration { account_at, headline_at }
 
 with Intl = messages.English {}
@@ -75,10 +75,10 @@ test "a file with any choice of bookmarks can be presented from end to end, both
   var opened = read_lesson(json.encode(lesson)) else panic("it's a sound lesson")
   for position in 0..opened.bookmarks.size {
     opened.visit(position)
-    last_shown = opened.shown(position)
-    expect opened.bookmark_here(last_shown: last_shown) == position
-    expect (opened.next_bookmark(last_shown: last_shown) else opened.bookmarks.size) == position + 1
-    expect Int(opened.previous_bookmark(last_shown: last_shown) else -1) == Int(position) - 1
+    whereabouts = Whereabouts {}.showing(opened, position)
+    expect whereabouts.here(opened) == position
+    expect (whereabouts.next(opened) else opened.bookmarks.size) == position + 1
+    expect Int(whereabouts.previous(opened) else -1) == Int(position) - 1
   }
 }
 

@@ -2,7 +2,7 @@
 import messages
 import extra/sortable
 import widgets/toasts
-import ../lesson/lesson { Progress, Shown }
+import ../lesson/lesson { Whereabouts }
 import ../lesson/tape { Tape }
 import ./desk
 import ./history
@@ -20,53 +20,39 @@ var left_behind: List<Tape> = []
 
 pub live all = desk.lesson.bookmarks
 
+// The teacher's whereabouts only count in the lesson whose id they're kept with.
+var kept: (Int, Whereabouts)? = none
+
+live whereabouts = if @kept is some((id, kept)) and id == saved.lesson_id {
+  kept
+} else {
+  Whereabouts {}
+}
+
 // The position in `all` of this moment's bookmark.
-pub live here = desk.lesson.bookmark_here(last_shown: @last_shown)
+pub live here = @whereabouts.here(desk.lesson)
 
-// The last bookmark that was shown, however the teacher came to it, and the lesson that it's in.
-var place: (Int, Shown)? = none
+// The number on a presentation's counter.
+pub live place = @whereabouts.place(desk.lesson)
 
-live last_shown: Shown? = if @place is some((id, shown)) and id == saved.lesson_id {
-  shown
-} else {
-  none
-}
+task keep_up {
+  restart on @here, @place, @all, saved.lesson_id, screen.is_presenting
 
-// A live change can lead away from every bookmark's story, so a presentation remembers how far it
-// has come, and in which lesson.
-var held: (Int, Progress)? = none
-
-live progress: Progress? = if @held is some((id, held)) and id == saved.lesson_id {
-  held
-} else {
-  none
-}
-
-pub live done = desk.lesson.bookmarks_done(@last_shown, @progress)
-
-task hold_the_progress {
-  restart on @done, @all, saved.lesson_id, screen.is_presenting
-
-  hold(@done)
-}
-
-fn hold(count: Size) {
-  @held = if screen.is_presenting { (saved.lesson_id, desk.lesson.progress(count)) } else { none }
-}
-
-task keep_the_place {
-  restart on @here, @all, saved.lesson_id
-
-  if @here is some(position) { return keep_place_at(position) }
-  shown = @last_shown else {
-    @place = none
-    return
+  latest = match @here {
+    some(position) => @whereabouts.showing(desk.lesson, position)
+    none => @whereabouts.refreshed(desk.lesson)
   }
 
-  if desk.lesson.position_of(shown.id) is some(position) { keep_place_at(position) }
+  keep(holding(latest, @place))
 }
 
-fn keep_place_at(position: Size) { @place = (saved.lesson_id, desk.lesson.shown(position)) }
+fn keep(whereabouts: Whereabouts) { @kept = (saved.lesson_id, whereabouts) }
+
+// Only a presentation holds its place.
+fn holding(whereabouts: Whereabouts, place: Size) -> Whereabouts {
+  if screen.is_presenting { return whereabouts.holding(desk.lesson, place) }
+  Whereabouts { ..whereabouts, held_place: :not_held }
+}
 
 // Bookmarks this moment, and puts the cursor in its caption.
 pub fn add() {
@@ -80,7 +66,7 @@ pub fn add_again() {
   var changed = copy desk.lesson
   changed.bookmark_again()
   history.commit(changed)
-  keep_place_at(changed.bookmarks.size - 1)
+  keep(@whereabouts.showing(desk.lesson, changed.bookmarks.size - 1))
   go_to_caption()
 }
 
@@ -112,7 +98,7 @@ pub fn reorder(move: sortable.Move<Int>) {
 pub fn visit(position: Size) {
   var moved = copy desk.lesson
   moved.visit(position)
-  keep_place_at(position)
+  keep(@whereabouts.showing(desk.lesson, position))
   if moved.remembers(desk.tape) { return desk.show(moved) }
   @left_behind.push(desk.tape)
   history.commit(moved)
@@ -129,17 +115,17 @@ task mention_what_was_left {
 // A lesson with no bookmarks is presented a step at a time.
 pub fn go_forward() {
   if @all.is_empty() { return desk.go_forward() }
-  visit(desk.lesson.next_bookmark(last_shown: @last_shown, progress: @progress) else return)
+  visit(@whereabouts.next(desk.lesson) else return)
 }
 
 pub fn go_back() {
-  if @all.is_empty() { return desk.go_to(desk.now - 1) }
-  visit(desk.lesson.previous_bookmark(last_shown: @last_shown, progress: @progress) else return)
+  if @all.is_empty() { return step_back() }
+  visit(@whereabouts.previous(desk.lesson) else return)
 }
 
 // One step back from a bookmark is just before it in the list.
 pub fn step_back() {
   left = copy @here
   desk.go_to(desk.now - 1)
-  if left is some(position) and @here is none { hold(position) }
+  if left is some(position) and @here is none { keep(holding(@whereabouts, position)) }
 }

@@ -65,7 +65,7 @@ view Controls() {
       <Icon name={icons.chevron_left}/>
     </button>
     if not slides.all.is_empty() {
-      <span class="position">{say(:position(slides.done, slides.all.size))}</span>
+      <span class="position">{say(:position(slides.place, slides.all.size))}</span>
     }
     <button class="ghost icon" aria-label={say(:next)} on.click={slides.go_forward()}>
       <Icon name={icons.chevron_right}/>

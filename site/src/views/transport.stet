@@ -29,7 +29,7 @@ pub view Transport() {
       data-tip={say(:back)}
       data-tip-keys="←"
       disabled={desk.now == 0}
-      on.click={desk.go_to(desk.now - 1)}
+      on.click={slides.step_back()}
     >
       <Icon name={icons.step_back}/>
     </button>
