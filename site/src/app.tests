@@ -1,5 +1,6 @@
 import test_tabs { BrowserTab, css, open_tab, role, wait }
-import ./reading { click_times, colors, fated, moment, stroke }
+import ./acting { click_times, start_example }
+import ./reading { colors, fated, moment, report, stroke }
 
 with test_tabs
 
@@ -26,7 +27,7 @@ test "a lost object is traced to its change, which is a click away" {
   click_times(tab, "Next", 5)
   expect tab.count(css(".losses")) == 0
   tab.click("Next")
-  expect tab.texts(css(".losses li")) == [
+  expect report(tab) == [
     "C was freed while still reachable. Hidden by B.next = null (moment 4). The collector never saw A.last = C (moment 3).",
   ]
   tab.click("B.next = null (moment 4)")
@@ -214,7 +215,8 @@ test "playing stops at a change in another tab, and when another lesson is opene
   expect first.value("Title of the lesson") == "Aula 3"
   expect moment(first) == "1" and first.is_visible("Play")
 
-  for label in ["Play", "Lessons", "New from an example", "Cycles"] { first.click(label) }
+  first.click("Play")
+  start_example(first, "Cycles")
   wait(1m)
   expect first.value("Title of the lesson") == "Cycles" and moment(first) == "0"
 }

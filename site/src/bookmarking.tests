@@ -1,5 +1,6 @@
 import test_tabs { BrowserTab, css, open_tab }
-import ./reading { click_times, colors, fated, moment, pick, select, stroke }
+import ./acting { click_times, set_slot }
+import ./reading { colors, fated, moment, stroke }
 
 with test_tabs
 
@@ -50,8 +51,7 @@ test "bookmarks are put in order from the keyboard" {
 
 test "leaving a drawing that isn't bookmarked says so, and can be undone" {
   tab = open_tab("/")
-  select(tab, "C")
-  pick(tab, "C.next", "D")
+  set_slot(tab, "C.next", "D")
   tab.click(css("[role=tab]", text: "Bookmarks"))
   tab.click("Go to bookmark 2")
   expect stroke(tab, "C.next → D") is none and tab.has_text(css(".toast"), "weren't bookmarked")

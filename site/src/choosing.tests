@@ -1,6 +1,7 @@
 // The form's lists of what a slot can point at.
 import test_tabs { BrowserTab, css }
-import ./reading { open_on, saved, select }
+import ./acting { open_on, select }
+import ./reading { saved }
 import ./stories { point, steps, story }
 
 with test_tabs

@@ -4,10 +4,8 @@ import test_tabs { BrowserTab, css, open_tab, role }
 import ./board/layout { frame_of }
 import ./lesson/examples { Example }
 import ./lesson/lesson { Lesson }
-import ./reading {
-  arrows, click_times, colors, copy_into, fated, fields, moment, notices, open_on, pick, press_all,
-  saved, select, stroke,
-}
+import ./acting { click_times, copy_into, download_and_open_elsewhere, open_on, pick, select }
+import ./reading { arrows, colors, fated, fields, moment, notices, saved, stroke }
 
 with test_tabs
 with Intl = messages.English {}
@@ -91,11 +89,7 @@ test "a copy that's made during a collection is born black, and outlives its ori
   expect fated(tab, "freed") == "D E" and tab.count(css(".losses")) == 0
   expect next_steps(tab, 6).last() == "Sweep" and fated(tab, "freed") == "A"
 
-  tab.click("Lessons")
-  tab.click("Download this lesson")
-  other = open_tab("/", browser: "school")
-  other.add_file("aula.json", "application/json", tab.downloads()[0].body)
-  other.type(css("input[type=file]"), "aula.json")
+  other = download_and_open_elsewhere(tab)
   lesson = saved(tab)
   tab.reload()
   for opened in [tab, other] {

@@ -4,7 +4,8 @@ import messages
 import test_tabs { BrowserTab, css, open_tab, wait }
 import ./lesson/examples { Example }
 import ./lesson/shelf { Shelf }
-import ./reading { colors, moment, notices, open_on, pick, press_all, saved, select, stroke }
+import ./acting { choose, open_file, open_on, pick, press_all, select, start_example }
+import ./reading { colors, moment, notices, saved, stroke }
 
 with test_tabs
 with Intl = messages.English {}
@@ -114,16 +115,12 @@ type Leaving = listed | blank | file | deleting
 test "opening another lesson cancels a correction, and says so" {
   leaving = each(Leaving.listed, Leaving.blank, Leaving.file, Leaving.deleting)
   tab = open_on(Example.cycles.lesson())
-  tab.click("Lessons")
-  tab.click("New from an example")
-  tab.click("The lost object")
+  start_example(tab, "The lost object")
   start_by_erasing(tab, "D")
   if leaving == :file {
-    tab.add_file("aula.json", "application/json", json.encode(Example.cycles.lesson()).bytes)
-    tab.type(css("input[type=file]"), "aula.json")
+    open_file(tab, "aula.json", json.encode(Example.cycles.lesson()).bytes)
   } else {
-    tab.click("Lessons")
-    tab.click(match leaving {
+    choose(tab, match leaving {
       :listed => "Cycles"
       :blank => "New blank lesson"
       else => "Delete this lesson…"
@@ -134,16 +131,14 @@ test "opening another lesson cancels a correction, and says so" {
   expect not is_correcting(tab) and tab.is_visible(other_lesson) and tab.is_disabled("Undo")
   expect colors(tab) == if leaving == :blank { " |  | " } else { "Ana Bia Eco X Y Z |  | " }
   if leaving == :deleting { return }
-  tab.click("Lessons")
-  tab.click("The lost object")
+  choose(tab, "The lost object")
   expect saved(tab) == Example.lost_object.lesson()
 }
 
 test "a download during a correction is of the saved lesson" {
   tab = open_tab("/")
   start_by_erasing(tab, "D")
-  tab.click("Lessons")
-  tab.click("Download this lesson")
+  choose(tab, "Download this lesson")
   expect tab.downloads()[0].body == json.encode(Example.lost_object.lesson()).bytes
   expect is_correcting(tab)
 }
@@ -165,19 +160,16 @@ test "a correction stops the playing, and is made and ended from the keyboard" {
 
 test "a correction outlasts a no to deleting its lesson, and a yes opens the last lesson listed" {
   tab = open_tab("/")
-  for example in ["Cycles", "Floating garbage"] {
-    for label in ["Lessons", "New from an example", example] { tab.click(label) }
-  }
-
-  for label in ["Lessons", "The lost object", "Correct the drawing", "Add an object"] {
-    tab.click(label)
-  }
-
-  for label in ["Lessons", "Delete this lesson…"] { tab.click(label) }
+  for example in ["Cycles", "Floating garbage"] { start_example(tab, example) }
+  choose(tab, "The lost object")
+  tab.click("Correct the drawing")
+  tab.click("Add an object")
+  choose(tab, "Delete this lesson…")
   tab.click(css("dialog button", text: "Cancel"))
   expect is_correcting(tab) and colors(tab) == "A B C D E F |  | "
 
-  for label in ["Lessons", "Delete this lesson…", "Delete"] { tab.click(label) }
+  choose(tab, "Delete this lesson…")
+  tab.click("Delete")
   expect tab.value("Title of the lesson") == "Floating garbage"
   expect not is_correcting(tab) and notices(tab) == [other_lesson]
 }

@@ -5,19 +5,13 @@ import ./board/company { expect_room_was_made, laid_out }
 import ./board/layout { frame_of }
 import ./lesson/figure { Figure }
 import ./lesson/lesson { Lesson }
-import ./reading {
-  arrows, click_times, copy_into, fated, moment, notices, open_on, pick, saved, select,
-}
+import ./acting { bookmark, click_times, copy_into, open_on, set_slot }
+import ./reading { arrows, fated, moment, notices, saved, warnings }
 
 with test_tabs
 with Intl = messages.English {}
 
 const c_stays = "C and B overlap. Move one of them to see both."
-
-fn point(tab: BrowserTab, slot: Str, target: Str) {
-  select(tab, slot.cut('.').0)
-  pick(tab, slot, target)
-}
 
 fn are_apart(figures: [Figure]) -> Bool {
   frames = figures.map(frame_of)
@@ -38,11 +32,11 @@ fn corners(figures: [Figure]) -> List<Text> { figures.map(it => "{it.place.x} {i
 fn make_c_after_b() -> BrowserTab {
   tab = open_on(Lesson.blank(""))
   tab.click("Add a variable")
-  point(tab, "x", "a new object")
+  set_slot(tab, "x", "a new object")
   tab.click("Add an object")
   click_times(tab, "Next", 4)
-  point(tab, "A.a", "a new object")
-  tab.press_in(css("#page"), "m")
+  set_slot(tab, "A.a", "a new object")
+  bookmark(tab)
   expect saved(tab).figures[3].place == saved(tab).figures[2].place
   tab
 }
@@ -57,9 +51,9 @@ test "a correction that saves B moves C off it, and shows that before Apply" {
   tab = make_c_after_b()
   before = saved(tab)
   tab.click("Correct the drawing")
-  point(tab, "A.b", "B")
+  set_slot(tab, "A.b", "B")
   promised = pictured(tab)
-  expect Set.of(promised).size == 3 and tab.count(css(".caution")) == 0 and saved(tab) == before
+  expect Set.of(promised).size == 3 and warnings(tab).is_empty() and saved(tab) == before
 
   tab.click("Apply")
   tab.click(role(:tab, "Bookmarks"))
@@ -75,13 +69,13 @@ test "a moved card's outline follows it, and a new card keeps clear of both its 
   tab = make_c_after_b()
   before = saved(tab)
   tab.click("Correct the drawing")
-  point(tab, "A.b", "B")
+  set_slot(tab, "A.b", "B")
   outline = "translate({pictured(tab)[2]})"
   expect tab.attribute(css(".later-card"), "transform") == outline
   tab.click("Add an object")
   expect tab.attribute(css(".later-card"), "transform") == outline
 
-  point(tab, "A.b", "null")
+  set_slot(tab, "A.b", "null")
   tab.click("Apply")
   figures = saved(tab).figures
   expect figures[..4] == before.figures and are_apart(figures[3..])
@@ -92,8 +86,8 @@ test "with no room for C, a correction names the two before Apply, and moves no 
   fill_the_board(tab)
   before = saved(tab)
   tab.click("Correct the drawing")
-  point(tab, "A.b", "B")
-  expect tab.texts(css(".caution")) == [c_stays]
+  set_slot(tab, "A.b", "B")
+  expect warnings(tab) == [c_stays]
   tab.click("Apply")
   expect saved(tab).figures == before.figures and saved(tab).tape != before.tape
 }
@@ -102,13 +96,13 @@ test "with no room for C, a correction names the two before Apply, and moves no 
 fn make_d_after_losing_c() -> BrowserTab {
   tab = open_on(Lesson.blank(""))
   tab.click("Add a variable")
-  for slot in ["x", "A.a", "B.a"] { point(tab, slot, "a new object") }
+  for slot in ["x", "A.a", "B.a"] { set_slot(tab, slot, "a new object") }
   tab.click("Write barrier")
   click_times(tab, "Next", 2)
-  point(tab, "A.b", "C")
-  point(tab, "B.a", "null")
+  set_slot(tab, "A.b", "C")
+  set_slot(tab, "B.a", "null")
   click_times(tab, "Next", 3)
-  point(tab, "A.b", "null")
+  set_slot(tab, "A.b", "null")
   copy_into(tab, "B", "A.b")
   expect saved(tab).figures[4].place == saved(tab).figures[3].place
   tab
@@ -169,8 +163,8 @@ fn retell(tab: BrowserTab, retelling: Retelling) -> List<Text> {
     :correction => {
       // This saves the drawing's cycle of garbage.
       tab.click("Correct the drawing")
-      point(tab, "N2.f1", "N7")
-      cautions = tab.texts(css(".caution"))
+      set_slot(tab, "N2.f1", "N7")
+      cautions = warnings(tab)
       tab.click("Apply")
       return cautions
     }

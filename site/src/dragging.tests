@@ -1,7 +1,6 @@
 import test_tabs { BrowserTab, css, open_tab }
-import ./reading {
-  card, click_times, colors, dot, fated, grab, head, point_at_empty_space, saved, select, stroke,
-}
+import ./acting { click_times, grab, hover_over_empty_space, select }
+import ./reading { card, colors, dot, fated, head, report, saved, stroke }
 
 with test_tabs
 
@@ -14,7 +13,7 @@ test "a reference that's moved by hand is lost without the barrier, and traced t
   tab.pointer_up()
   expect stroke(tab, "A.last → C") == "missed" and stroke(tab, "B.next → C") is none
   click_times(tab, "Next", 2)
-  expect tab.texts(css(".losses li"))
+  expect report(tab)
     == ["C was freed while still reachable. Hidden by A.last = B.next; B.next = null (moment 3)."]
 }
 
@@ -29,12 +28,12 @@ test "with the barrier on, the same move shades its object" {
 test "empty space makes an object for an empty dot, and clears an arrow" {
   tab = open_tab("/")
   grab(tab, dot("C.next"))
-  point_at_empty_space(tab)
+  hover_over_empty_space(tab)
   tab.pointer_up()
   expect stroke(tab, "C.next → F") == "plain"
   tab.click("Undo")
   grab(tab, head("A.next"))
-  point_at_empty_space(tab)
+  hover_over_empty_space(tab)
   tab.pointer_up()
   expect fated(tab, "garbage") == "B C D E"
   tab.click("Undo")
@@ -72,7 +71,7 @@ test "a card that's moved stays moved at every moment" {
   figure = css(".board [data-name=E]")
   before = tab.attribute(figure, "transform")
   grab(tab, card("E"))
-  point_at_empty_space(tab)
+  hover_over_empty_space(tab)
   tab.pointer_up()
   after = tab.attribute(figure, "transform")
   click_times(tab, "Next", 3)
@@ -110,7 +109,7 @@ fn by_pointer(tab: BrowserTab, gesture: Gesture) {
   match gesture {
     :point | :repoint => tab.hover(card("D"))
     :move => tab.hover(dot("A.last"))
-    :clear | :create | :place => point_at_empty_space(tab)
+    :clear | :create | :place => hover_over_empty_space(tab)
   }
 
   tab.pointer_up()

@@ -4,7 +4,8 @@ import test_tabs { BoundingBox, BrowserTab, css, open_tab }
 import ./lesson/figure { Figure, Name, Place }
 import ./lesson/lesson { Lesson }
 import ./rules/paths { Slot }
-import ./reading { open_on, position, saved }
+import ./acting { open_on }
+import ./reading { position, saved }
 
 with test_tabs
 with Intl = messages.English {}

@@ -5,16 +5,18 @@ import ./board/layout { frame_of }
 import ./lesson/examples { Example }
 import ./lesson/lesson { Lesson }
 import ./lesson/narration { headline_at }
-import ./reading {
-  caption, card, click_times, colors, dot, fated, grab, moment, notices, open_on, pick, position,
-  press_all, saved, select, stroke,
+import ./acting {
+  bookmark, click_times, download_and_open_elsewhere, grab, open_on, pick, press_all, select,
+  set_slot,
 }
-import ./stories { story, steps }
+import ./reading {
+  caption, card, colors, dot, fated, moment, notices, position, saved, stroke, warnings,
+}
+import ./stories { steps, story }
 
 with test_tabs
 with Intl = messages.English {}
 
-fn warnings(tab: BrowserTab) -> List<Text> { tab.texts(css(".outcome .caution")) }
 fn reach(tab: BrowserTab) -> Text { tab.texts(css(".outcome .reach")).join("") }
 
 fn moments(tab: BrowserTab) -> List<Int> {
@@ -32,11 +34,6 @@ fn recording(tab: BrowserTab) -> List<Text> {
   )
 }
 
-fn point(tab: BrowserTab, holder: Str, slot: Str, target: Str) {
-  select(tab, holder)
-  pick(tab, slot, target)
-}
-
 const loses_nothing = "Bookmark 5 would lose nothing where it lost C. Check its caption."
 
 test "an object that's put at the head of the list is scanned first in both stories" {
@@ -46,10 +43,10 @@ test "an object that's put at the head of the list is scanned first in both stor
   tab.click("Correct the drawing")
   expect warnings(tab).is_empty()
     and reach(tab) == "Every change is kept. Every bookmark is reached."
-  point(tab, "list", "list", "a new object")
+  set_slot(tab, "list", "a new object")
   expect warnings(tab) == ["A.last = C and B.next = null would be left out.", loses_nothing]
   expect reach(tab) == "Every bookmark is reached."
-  point(tab, "F", "F.a", "A")
+  set_slot(tab, "F.a", "A")
   expect warnings(tab).is_empty()
 
   tab.click("Apply")
@@ -77,7 +74,7 @@ test "an object that's put at the head of the list is scanned first in both stor
 test "an object that's put at the end of the list is lost with C, and the pictures show it" {
   tab = open_tab("/")
   tab.click("Correct the drawing")
-  point(tab, "C", "C.next", "a new object")
+  set_slot(tab, "C.next", "a new object")
   expect warnings(tab) == ["Bookmark 5 would lose C and F where it lost C. Check its caption."]
   expect tab.texts(css(".pictures .warned")) == ["5"]
   expect tab.count(css(".pictures rect")) == 7 * 7
@@ -133,11 +130,7 @@ test "erasing C brings two bookmarks together, and all seven are still presented
   tab.reload()
   expect_every_slide(tab)
 
-  tab.click("Lessons")
-  tab.click("Download this lesson")
-  other = open_tab("/", browser: "school")
-  other.add_file("aula.json", "application/json", tab.downloads()[0].body)
-  other.type(css("input[type=file]"), "aula.json")
+  other = download_and_open_elsewhere(tab)
   expect moments(other) == [0, 2, 2, 3, 5, 3, 6]
   expect_every_slide(other)
 }
@@ -147,7 +140,7 @@ test "an erasing that's left out is named, even if it comes after the moment tha
   lesson.go_to(0)
   tab = open_on(lesson)
   tab.click("Correct the drawing")
-  point(tab, "A", "A.a", "null")
+  set_slot(tab, "A.a", "null")
   expect warnings(tab) == ["Erase B would be left out."] and reach(tab) == ""
 }
 
@@ -167,7 +160,7 @@ test "a new card takes neither the name nor the place of one that's made later" 
   expect moments(tab) == [0, 3, 4, 8, 14] and tab.count(css(".later-card")) == 0
   tab.click("Correct the drawing")
   expect tab.texts(css(".later-card text")) == ["E", "comes later"]
-  point(tab, "C", "C.left", "a new object")
+  set_slot(tab, "C.left", "a new object")
   expect colors(tab) == "A B C D F |  | " and warnings(tab).is_empty()
   tab.click("Apply")
   [.., e, f] = saved(tab).figures else panic("both are kept")
@@ -185,9 +178,9 @@ test "the board fills up around a card that only a bookmark's story makes" {
   tab.click("Correct the drawing")
 
   // The change that makes E is left out meanwhile.
-  point(tab, "A", "A.right", "null")
+  set_slot(tab, "A.right", "null")
   while tab.count(css(".toast")) == 0 { tab.click("Add an object") }
-  point(tab, "A", "A.right", "C")
+  set_slot(tab, "A.right", "C")
   tab.click("Apply")
   figures = saved(tab).figures
   expect figures.size > 8
@@ -199,7 +192,7 @@ test "the board fills up around a card that only a bookmark's story makes" {
 test "a correction can remove a field that only the old drawing used, and not one that a change does" {
   tab = open_tab("/")
   tab.click("Correct the drawing")
-  point(tab, "list", "list", "null")
+  set_slot(tab, "list", "null")
   select(tab, "A")
   expect tab.is_disabled("Remove the last field")
   select(tab, "D")
@@ -212,8 +205,6 @@ test "a correction can remove a field that only the old drawing used, and not on
 
 const parted = "The bookmarks keep their own drawing. For them to follow, undo this edit and choose “Correct the drawing”."
 
-fn bookmark(tab: BrowserTab) { tab.press_in(css("#page"), "m") }
-
 test "a drawing is built up slide by slide, and a correction reaches the slides that share it" {
   tab = open_on(Lesson.blank(""))
   tab.click("Add a variable")
@@ -223,7 +214,7 @@ test "a drawing is built up slide by slide, and a correction reaches the slides 
   tab.click("Add an object")
   expect notices(tab) == ["{parted} Got it"]
   wait(1m)
-  point(tab, "A", "A.a", "B")
+  set_slot(tab, "A.a", "B")
   expect notices(tab).is_empty()
   bookmark(tab)
   tab.click("Write barrier")
@@ -231,7 +222,7 @@ test "a drawing is built up slide by slide, and a correction reaches the slides 
   bookmark(tab)
 
   tab.click("Correct the drawing")
-  point(tab, "B", "B.a", "a new object")
+  set_slot(tab, "B.a", "a new object")
   expect reach(tab)
     == "Every change is kept. One bookmark isn't reached, since it starts from another drawing."
   expect tab.texts(css(".pictures .unreached")) == ["1"] and notices(tab).is_empty()
@@ -249,7 +240,7 @@ test "nothing points to correcting in a presentation, or for a name or a later c
   select(tab, "B")
   tab.type("Name", "Bia")
   tab.click("Next")
-  point(tab, "C", "C.next", "A")
+  set_slot(tab, "C.next", "A")
   expect notices(tab).is_empty()
   tab.click("Undo")
   press_all(tab, ["escape", "p", "home"])

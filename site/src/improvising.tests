@@ -4,21 +4,19 @@ import random
 import test_tabs { BrowserTab, css, open_tab, wait }
 import ./lesson/examples { Example }
 import ./lesson/lesson { Lesson }
-import ./reading { arrows, caption, card, dot, open_on, pick, position, press_all, saved, select }
+import ./acting { bookmark, open_on, press_all, set_slot, start_example }
+import ./reading { arrows, caption, card, dot, position, saved, slide }
 
 with test_tabs
 with Intl = messages.English {}
-
-fn slide(tab: BrowserTab) -> Text { "{position(tab)} {caption(tab)}".trim() }
 
 // A list that grows by one object with each of four slides, all at moment 0.
 fn build_up_a_list() -> BrowserTab {
   tab = open_on(Lesson.blank(""))
   tab.click("Add a variable")
-  for (holder, slot) in [("x", "x"), ("A", "A.a"), ("B", "B.a"), ("C", "C.a")] {
-    select(tab, holder)
-    pick(tab, slot, "a new object")
-    tab.press_in(css("#page"), "m")
+  for slot in ["x", "A.a", "B.a", "C.a"] {
+    set_slot(tab, slot, "a new object")
+    bookmark(tab)
     tab.type("Caption", "Set {slot}")
   }
 
@@ -144,7 +142,8 @@ test "the place follows its bookmark when another tab removes some, and stays in
   expect slide(first) == "5 / 6"
   second.click("Remove bookmark 5")
   expect slide(first) == "4 / 5"
-  for label in ["Lessons", "New from an example", "Cycles", "Next"] { second.click(label) }
+  start_example(second, "Cycles")
+  second.click("Next")
   expect slide(first) == "1 / 5"
 }
 

@@ -1,6 +1,7 @@
 import test_tabs { css, open_tab, role }
 import ./lesson/lesson { Lesson }
-import ./reading { click_times, colors, fated, moment, open_on, pick, saved, select, stroke }
+import ./acting { click_times, open_on, pick, select, set_slot }
+import ./reading { colors, fated, moment, saved, stroke }
 
 with test_tabs
 
@@ -10,8 +11,7 @@ test "a heap is drawn and changed with no pointer" {
   tab.type("Name", "ring")
   pick(tab, "ring", "D")
   expect stroke(tab, "ring → D") == "plain" and fated(tab, "garbage") == ""
-  select(tab, "C")
-  pick(tab, "C.next", "a new object")
+  set_slot(tab, "C.next", "a new object")
   tab.click("Move the reference in C.next")
   tab.click("Move to A.last")
   expect stroke(tab, "A.last → F") == "plain" and stroke(tab, "C.next → F") is none
@@ -45,8 +45,7 @@ test "a new name that begins as the old one did can be undone" {
 test "a choice that's refused goes back to what's true, and says why" {
   tab = open_tab("/")
   tab.click("Next")
-  select(tab, "B")
-  pick(tab, "B.next", "E")
+  set_slot(tab, "B.next", "E")
   expect tab.texts("What B.next points at") == ["C"]
     and tab.has_text(css(".toast"), "can't reach E")
   tab.click("Erase B")
@@ -68,8 +67,7 @@ test "a dangling reference can be cleared, which lays its ghost" {
   tab = open_tab("/")
   click_times(tab, "Next", 7)
   expect fated(tab, "lost") == "C" and fated(tab, "freed") == ""
-  select(tab, "A")
-  pick(tab, "A.last", "C (freed)")
+  set_slot(tab, "A.last", "C (freed)")
   expect tab.texts("What A.last points at") == ["C (freed)"] and moment(tab) == "7"
   pick(tab, "A.last", "null")
   expect fated(tab, "lost") == "" and tab.count(css(".losses")) == 0
@@ -78,8 +76,7 @@ test "a dangling reference can be cleared, which lays its ghost" {
 test "a change in the past says that it has dropped later ones, and Undo brings them back" {
   tab = open_tab("/")
   tab.click("Next")
-  select(tab, "C")
-  pick(tab, "C.next", "A")
+  set_slot(tab, "C.next", "A")
   tab.click("Back")
   expect tab.count(css(".toast")) == 0
   pick(tab, "C.next", "B")

@@ -1,7 +1,8 @@
 // The language link loads the page again, so it asks first if that would lose anything.
 import messages
 import test_tabs { BrowserTab, css, open_tab, role }
-import ./reading { click_times, colors, moment }
+import ./acting { click_times }
+import ./reading { colors, moment }
 
 with test_tabs
 with Intl = messages.English {}

@@ -5,33 +5,22 @@ import ./lesson/figure { Figure, Place }
 import ./lesson/lesson { Lesson }
 import ./lesson/shelf { Shelf }
 import ./lesson/tape { Tape }
-import ./rules/heaps { heap_of }
 import ./rules/sessions { most_ids, session }
 import ./rules/timeline { Event }
-import ./reading { click_times, colors, fated, moment, open_on, saved }
-import ./stories { clear, point, steps, story }
 import ./rules/paths { Field, Id }
+import ./acting { click_times, open_on }
+import ./reading { colors, fated, moment, report, saved }
+import ./stories { clear, point, steps, story }
 
 with test_tabs
 
 // x holds A, which holds B, which holds C and D, and C holds E. They're numbered from 0 in that
 // order. At moment 2 only A has been scanned. Then come `changes`, and the collector runs on.
 fn open_at_sweep(changes: [Event]) -> BrowserTab {
-  names = ["x", "A", "B", "C", "D", "E"]
-  figures = List.filled_by(names.size, id => Figure {
-    name: names[id],
-    place: Place { x: 20 + 195 * id, y: 100 },
-    is_variable: id == 0,
-    fields: if id == 0 { [] } else { ["a", "b", "c", "d"] },
-  })
-
-  drawing = heap_of([0], [1, 2, 3, 4, 5], [(0, 0, 1), (1, 0, 2), (2, 0, 3), (2, 1, 4), (3, 0, 5)])
-  var tape = Tape { drawing, has_barrier: false, events: List.filled(2, Event.step) + changes }
-  while tape.timeline().moments[tape.events.size].phase == :marking { tape.events.push(:step) }
-  open_on(Lesson { title: "Tangled", figures, tape, now: tape.events.size })
+  var lesson = story("ABCDE", [(1, 0, 2), (2, 0, 3), (2, 1, 4), (3, 0, 5)], steps(2) + changes)
+  while lesson.tape.timeline().moments[lesson.now].phase == :marking { lesson.go_forward() }
+  open_on(lesson)
 }
-
-fn report(tab: BrowserTab) -> List<Text> { tab.texts(css(".losses li")) }
 
 // A takes C and then D, and B lets go of D and then C.
 const two_culprits: List<Event> = [point(1, 1, 3), point(1, 2, 4), clear(2, 1), clear(2, 0)]

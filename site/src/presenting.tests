@@ -2,10 +2,8 @@ import messages
 import random
 import test_tabs { css, open_tab }
 import ./lesson/examples { Example }
-import ./reading {
-  caption, card, click_times, colors, fated, grab, head, moment, open_on, position, press_all,
-  stroke,
-}
+import ./acting { click_times, grab, open_on, press_all }
+import ./reading { caption, card, colors, fated, head, moment, position, stroke }
 
 with test_tabs
 with Intl = messages.English {}

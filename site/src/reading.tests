@@ -1,15 +1,7 @@
-// Reading the board back, for the page's tests.
-import json
-import test_tabs { BrowserTab, css, open_tab, role }
+// Reading the page back, for its tests. Nothing here changes it.
+import test_tabs { BrowserTab, css }
 import ./lesson/lesson { Lesson }
-import ./lesson/shelf { Shelf, read_shelf }
-
-pub fn open_on(lesson: Lesson, browser: Str = "tab") -> BrowserTab {
-  tab = open_tab("/", browser: browser)
-  tab.store(:local, "gc-lessons", json.encode(Shelf.of(lesson)))
-  tab.reload()
-  tab
-}
+import ./lesson/shelf { read_shelf }
 
 // The open lesson, as the browser has it.
 pub fn saved(tab: BrowserTab) -> Lesson {
@@ -41,35 +33,6 @@ pub fn dot(slot: Str) -> Text { css(".board [data-slot='{slot}'] .handle") }
 pub fn head(slot: Str) -> Text { css(".board [data-head='{slot}']") }
 pub fn card(name: Str) -> Text { css(".board [data-name='{name}'] .name") }
 
-// Presses the pointer on the middle of something, and holds it down.
-pub fn grab(tab: BrowserTab, target: Str) {
-  tab.hover(target)
-  tab.pointer_down()
-}
-
-// Moves the pointer to a part of the first lesson's board that has nothing on it.
-pub fn point_at_empty_space(tab: BrowserTab) {
-  box = tab.bounding_box(card("C"))
-  tab.point_at(card("C"), box.width / 2.0, box.height * 7.0)
-}
-
-pub fn select(tab: BrowserTab, name: Str) {
-  tab.press_in(css(".board [data-name='{name}']"), "enter")
-}
-
-// Opens the form's list for a slot such as "A.next", and clicks a choice.
-pub fn pick(tab: BrowserTab, slot: Str, choice: Str) {
-  tab.click("What {slot} points at")
-  tab.click(role(:option, choice))
-}
-
-// Copies an object into a slot such as "A.next", from its form.
-pub fn copy_into(tab: BrowserTab, original: Str, slot: Str) {
-  select(tab, original)
-  tab.click("Copy into…")
-  tab.click(role(:menuitem, slot))
-}
-
 // Every arrow on the board, as in "A.next → B, list → A".
 pub fn arrows(tab: BrowserTab) -> Text {
   List
@@ -87,17 +50,18 @@ pub fn fields(tab: BrowserTab, name: Str) -> Text {
 
 pub fn moment(tab: BrowserTab) -> Text { tab.texts(css(".beads [aria-current=step]")).join(" ") }
 
-pub fn click_times(tab: BrowserTab, label: Str, count: Int) {
-  for _ in 0..count { tab.click(label) }
-}
-
-pub fn press_all(tab: BrowserTab, keys: [Str]) {
-  for key in keys { tab.press(key) }
-}
-
 // A presentation's caption, and its place, as in "2 / 7".
 pub fn caption(tab: BrowserTab) -> Text { tab.texts(css(".caption")).join("") }
 pub fn position(tab: BrowserTab) -> Text { tab.texts(css(".position")).join("") }
+
+// Both of those, as in "2 / 7 Black is finished".
+pub fn slide(tab: BrowserTab) -> Text { "{position(tab)} {caption(tab)}".trim() }
+
+// The report's line for each change that lost something.
+pub fn report(tab: BrowserTab) -> List<Text> { tab.texts(css(".losses li")) }
+
+// What a correction cautions against before Apply.
+pub fn warnings(tab: BrowserTab) -> List<Text> { tab.texts(css(".outcome .caution")) }
 
 // Each without the button that dismisses it.
 pub fn notices(tab: BrowserTab) -> List<Text> {

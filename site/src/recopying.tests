@@ -2,16 +2,11 @@
 import messages
 import test_tabs { BrowserTab, css, open_tab }
 import ./lesson/lesson { Lesson }
-import ./reading {
-  arrows, click_times, copy_into, fields, moment, open_on, pick, saved, select, stroke,
-}
+import ./acting { bookmark, choose, click_times, copy_into, open_on, pick, select, set_slot }
+import ./reading { arrows, fields, moment, saved, stroke, warnings }
 
 with test_tabs
 with Intl = messages.English {}
-
-fn warnings(tab: BrowserTab) -> List<Text> { tab.texts(css(".outcome .caution")) }
-
-fn bookmark(tab: BrowserTab) { tab.press_in(css("#page"), "m") }
 
 test "a corrected story's copy takes what the original now holds, but not a field added since" {
   tab = open_tab("/")
@@ -19,8 +14,7 @@ test "a corrected story's copy takes what the original now holds, but not a fiel
   copy_into(tab, "A", "list")
   bookmark(tab)
   tab.click("Correct the drawing")
-  select(tab, "A")
-  pick(tab, "A.last", "B")
+  set_slot(tab, "A.last", "B")
   tab.click("Add a field")
   pick(tab, "A.a", "B")
   expect warnings(tab).is_empty()
@@ -71,8 +65,7 @@ fn open_on_a_copy() -> BrowserTab {
   tab = open_on(Lesson.blank(""))
   tab.click("Add a variable")
   pick(tab, "x", "a new object")
-  select(tab, "A")
-  pick(tab, "A.a", "A")
+  set_slot(tab, "A.a", "A")
   tab.click("Next")
   copy_into(tab, "A", "x")
   bookmark(tab)
@@ -86,8 +79,7 @@ fn renew_last_field(tab: BrowserTab, name: Str) {
 }
 
 fn apply_with_a_second_loop(tab: BrowserTab) {
-  select(tab, "A")
-  pick(tab, "A.b", "A")
+  set_slot(tab, "A.b", "A")
   tab.click("Apply")
   tab.reload()
   expect saved(tab).bookmarks[0].tape == saved(tab).tape
@@ -151,13 +143,13 @@ test "a removal that's undone and redone in a correction stops the copying, unti
 
 test "a removal in a correction that's canceled is in no download, and stops no copying" {
   tab = open_on_a_copy()
-  download(tab)
+  choose(tab, "Download this lesson")
   tab.click("Correct the drawing")
   select(tab, "A")
   tab.click("Remove the last field")
-  download(tab)
+  choose(tab, "Download this lesson")
   tab.click("Cancel")
-  download(tab)
+  choose(tab, "Download this lesson")
   files = tab.downloads()
   expect files.size == 3
   expect files.all(file => file.name == "Untitled lesson.json" and file.body == files[0].body)
@@ -165,9 +157,4 @@ test "a removal in a correction that's canceled is in no download, and stops no 
   tab.click("Correct the drawing")
   apply_with_a_second_loop(tab)
   expect arrows(tab) == "A.a → A, A.b → A, B.a → A, B.b → A, x → B"
-}
-
-fn download(tab: BrowserTab) {
-  tab.click("Lessons")
-  tab.click("Download this lesson")
 }

@@ -2,6 +2,7 @@
 import json
 import test_tabs { BrowserTab, css, open_blank_tab, open_tab, role }
 import ./lesson/lesson { Lesson }
+import ./acting { choose }
 import ./stories { steps, story }
 
 with test_tabs
@@ -179,8 +180,7 @@ test "lessons that an earlier version of the page set aside come back, just once
   tab.store(:local, "gc-lessons.unread", wrong_moment())
   tab.visit("/")
   expect tab.value(title) == "Aula 4" and listed(tab) == ["Aula 4", "Aula 3", "Aula 1"]
-  tab.click("Lessons")
-  tab.click("Aula 1")
+  choose(tab, "Aula 1")
   tab.type(title, "Nova")
   tab.reload()
   expect listed(tab) == ["Aula 4", "Aula 3", "Nova"] and downloaded(tab) == wrong_moment()

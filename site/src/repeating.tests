@@ -1,9 +1,10 @@
 // Several bookmarks on one moment.
 import messages
-import test_tabs { BrowserTab, css, open_tab }
+import test_tabs { css, open_tab }
 import ./lesson/examples { Example }
 import ./lesson/lesson { Bookmark, Lesson }
-import ./reading { caption, open_on, position, press_all, saved }
+import ./acting { choose, open_on, press_all, start_example }
+import ./reading { saved, slide }
 
 with test_tabs
 with Intl = messages.English {}
@@ -20,8 +21,6 @@ fn repeats() -> Lesson {
 
   lesson
 }
-
-fn slide(tab: BrowserTab) -> Text { "{position(tab)} {caption(tab)}" }
 
 test "a presentation goes through all of a moment's bookmarks, both ways" {
   tab = open_on(repeats())
@@ -58,12 +57,9 @@ test "what was shown in one lesson doesn't choose the bookmark in another" {
   var lesson = repeats()
   lesson.visit(0)
   tab = open_on(lesson)
-  tab.click("Lessons")
-  tab.click("New from an example")
-  tab.click("Cycles")
+  start_example(tab, "Cycles")
   tab.click("Go to bookmark 5")
-  tab.click("Lessons")
-  tab.click("The lost object")
+  choose(tab, "The lost object")
   expect tab.value("Caption") == "a"
 }
 

@@ -2,7 +2,8 @@
 import test_tabs { BrowserTab, css }
 import ./rules/paths { Slot }
 import ./rules/timeline { Event }
-import ./reading { click_times, colors, fated, open_on, pick, saved, select }
+import ./acting { click_times, open_on, set_slot }
+import ./reading { colors, fated, saved }
 import ./stories { clear, point, steps, story }
 
 with test_tabs
@@ -19,8 +20,7 @@ test "a replay keeps what was drawn after the collection" {
   events = steps(2) + [point(1, 1, 3), clear(2, 0)] + steps(3)
   tab = open_on(story("ABC", [(1, 0, 2), (2, 0, 3)], events))
   tab.click("Add an object")
-  select(tab, "B")
-  pick(tab, "B.b", "D")
+  set_slot(tab, "B.b", "D")
   tab.click("Moment 6: Sweep")
   tab.click("Replay with the barrier on")
   expect told(tab) == [

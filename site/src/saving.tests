@@ -2,14 +2,12 @@ import json
 import test_tabs { BrowserTab, css, open_tab, role, wait }
 import ./lesson/lesson { Lesson }
 import ./lesson/shelf { read_shelf }
-import ./reading { click_times, colors, fated, moment, notices, open_on, saved }
+import ./acting {
+  choose, click_times, download_and_open_elsewhere, open_file, open_on, start_example,
+}
+import ./reading { colors, fated, moment, notices, saved }
 
 with test_tabs
-
-fn choose(tab: BrowserTab, item: Str) {
-  tab.click("Lessons")
-  tab.click(item)
-}
 
 test "a lesson is as it was left after a reload" {
   tab = open_tab("/")
@@ -36,8 +34,7 @@ test "a new lesson leaves the others alone, and so does its Undo" {
 
 test "Undo can't bring in another lesson, after going to one or deleting one" {
   tab = open_tab("/")
-  choose(tab, "New from an example")
-  tab.click("Cycles")
+  start_example(tab, "Cycles")
   tab.click("Add an object")
   expect colors(tab) == "A Ana Bia Eco X Y Z |  | " and not tab.is_disabled("Undo")
   choose(tab, "The lost object")
@@ -72,23 +69,20 @@ test "a downloaded lesson opens in another browser, and a file that isn't one is
   tab = open_tab("/")
   tab.click("Go to bookmark 5")
   tab.type("Title of the lesson", "Aula 3")
-  choose(tab, "Download this lesson")
+  other = download_and_open_elsewhere(tab)
   [file] = tab.downloads() else panic("there should be one download")
   expect file.name == "Aula 3.json"
-
-  other = open_tab("/", browser: "school")
-  other.add_file("notes.json", "application/json", "[1, 2]".bytes)
-  other.type(css("input[type=file]"), "notes.json")
-  expect other.is_visible("notes.json isn't a lesson that this page can open.")
-  other.add_file(file.name, "application/json", file.body)
-  other.type(css("input[type=file]"), file.name)
   expect fated(other, "lost") == "C" and other.count(css(".bookmark")) == 7
+
+  open_file(tab, "notes.json", "[1, 2]".bytes)
+  expect tab.is_visible("notes.json isn't a lesson that this page can open.")
+  open_file(tab, file.name, file.body)
+  expect lessons(tab) == [saved(other), saved(other)]
 }
 
 fn open_padded(tab: BrowserTab, title: Str, size: Int) {
   text = json.encode(Lesson.blank(title)).pad_end(size)
-  tab.add_file("{title}.json", "application/json", text.bytes)
-  tab.type(css("input[type=file]"), "{title}.json")
+  open_file(tab, "{title}.json", text.bytes)
 }
 
 test "a file of 1 MB opens, and one with a byte more is refused as too large" {
@@ -114,12 +108,8 @@ fn lesson_of_size(size: Int, filler: Str = "z") -> Lesson {
 
 // Downloads the lesson, and says whether another browser can open that file.
 fn download_opens(tab: BrowserTab, size: Int) -> Bool {
-  choose(tab, "Download this lesson")
-  file = tab.downloads().last() else panic("there should be a download")
-  expect file.body.size == size
-  other = open_tab("/", browser: "school {size}")
-  other.add_file(file.name, "application/json", file.body)
-  other.type(css("input[type=file]"), file.name)
+  other = download_and_open_elsewhere(tab, browser: "school {size}")
+  expect tab.downloads().last()?.body.size == size
   other.value("Title of the lesson") == "Grande"
 }
 

@@ -1,7 +1,8 @@
 import messages
 import test_tabs { BrowserTab, css, open_tab, role, wait }
 import ./lesson/examples { Example }
-import ./reading { click_times, moment, open_on, saved }
+import ./acting { bookmark, click_times, open_on }
+import ./reading { moment, saved }
 
 with test_tabs
 with Intl = messages.English {}
@@ -43,7 +44,7 @@ fn perform(tab: BrowserTab, deed: Edit) {
       if tab.is_enabled("Add a field") { tab.click("Add a field") }
     }
     :switch_barrier => tab.click("Write barrier")
-    :bookmark => tab.press_in(css("#page"), "m")
+    :bookmark => bookmark(tab)
     :step => tab.click("Next")
   }
 }
