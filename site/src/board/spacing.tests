@@ -2,7 +2,7 @@ import random
 import ../lesson/correction { Correction }
 import ../lesson/figure { Place }
 import ../rules/paths { Slot }
-import ../stories { clear, point, steps, story }
+import ../page_tests/stories { clear, point, steps, story }
 import ../rules/sessions { most_ids, scrambled }
 import ./company { expect_room_was_made, laid_out }
 

@@ -1,7 +1,7 @@
 // What a copy takes when its story is told again, and how its fields part from the original's.
 import messages
 import test_tabs { BrowserTab, css, open_tab }
-import ./lesson/lesson { Lesson }
+import ../lesson/lesson { Lesson }
 import ./acting { bookmark, choose, click_times, copy_into, open_on, pick, select, set_slot }
 import ./reading { arrows, fields, moment, saved, stroke, warnings }
 

@@ -1,6 +1,7 @@
+// Undo and Redo, and the notices that point to them.
 import messages
 import test_tabs { BrowserTab, css, open_tab, role, wait }
-import ./lesson/examples { Example }
+import ../lesson/examples { Example }
 import ./acting { bookmark, click_times, open_on }
 import ./reading { moment, saved }
 

@@ -2,8 +2,8 @@
 import json
 import messages
 import test_tabs { BrowserTab, css, open_tab, wait }
-import ./lesson/examples { Example }
-import ./lesson/shelf { Shelf }
+import ../lesson/examples { Example }
+import ../lesson/shelf { Shelf }
 import ./acting { choose, open_file, open_on, pick, press_all, select, start_example }
 import ./reading { colors, moment, notices, saved, stroke }
 

@@ -1,7 +1,8 @@
+// Presenting a lesson, and the keys in both views.
 import messages
 import random
 import test_tabs { css, open_tab }
-import ./lesson/examples { Example }
+import ../lesson/examples { Example }
 import ./acting { click_times, grab, open_on, press_all }
 import ./reading { caption, card, colors, fated, head, moment, position, stroke }
 

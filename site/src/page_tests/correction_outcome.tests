@@ -1,10 +1,10 @@
 // How a lesson follows a correction, and what the page says of that beforehand.
 import messages
 import test_tabs { BrowserTab, css, open_tab, role, wait }
-import ./board/layout { frame_of }
-import ./lesson/examples { Example }
-import ./lesson/lesson { Lesson }
-import ./lesson/narration { headline_at }
+import ../board/layout { frame_of }
+import ../lesson/examples { Example }
+import ../lesson/lesson { Lesson }
+import ../lesson/narration { headline_at }
 import ./acting {
   bookmark, click_times, download_and_open_elsewhere, grab, open_on, pick, press_all, select,
   set_slot,

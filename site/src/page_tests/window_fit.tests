@@ -1,9 +1,9 @@
 // Long and short words mustn't push other things out of place.
 import messages
 import test_tabs { BoundingBox, BrowserTab, css, open_tab }
-import ./lesson/figure { Figure, Name, Place }
-import ./lesson/lesson { Lesson }
-import ./rules/paths { Slot }
+import ../lesson/figure { Figure, Name, Place }
+import ../lesson/lesson { Lesson }
+import ../rules/paths { Slot }
 import ./acting { open_on }
 import ./reading { position, saved }
 

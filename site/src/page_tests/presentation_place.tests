@@ -2,8 +2,8 @@
 import messages
 import random
 import test_tabs { BrowserTab, css, open_tab, wait }
-import ./lesson/examples { Example }
-import ./lesson/lesson { Lesson }
+import ../lesson/examples { Example }
+import ../lesson/lesson { Lesson }
 import ./acting { bookmark, open_on, press_all, set_slot, start_example }
 import ./reading { arrows, caption, card, dot, position, saved, slide }
 

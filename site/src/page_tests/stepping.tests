@@ -1,3 +1,4 @@
+// Stepping and playing through a lesson.
 import test_tabs { BrowserTab, css, open_tab, role, wait }
 import ./acting { click_times, start_example }
 import ./reading { colors, fated, moment, report, stroke }

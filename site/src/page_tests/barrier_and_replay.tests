@@ -1,7 +1,7 @@
 // Telling a story again, with the barrier the other way.
 import test_tabs { BrowserTab, css }
-import ./rules/paths { Slot }
-import ./rules/timeline { Event }
+import ../rules/paths { Slot }
+import ../rules/timeline { Event }
 import ./acting { click_times, open_on, set_slot }
 import ./reading { colors, fated, saved }
 import ./stories { clear, point, steps, story }

@@ -1,5 +1,6 @@
+// Changing the heap from the form beside the board.
 import test_tabs { css, open_tab, role }
-import ./lesson/lesson { Lesson }
+import ../lesson/lesson { Lesson }
 import ./acting { click_times, open_on, pick, select, set_slot }
 import ./reading { colors, fated, moment, saved, stroke }
 

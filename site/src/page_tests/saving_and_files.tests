@@ -1,7 +1,8 @@
+// Saving lessons, sharing them between tabs, and downloading and opening their files.
 import json
 import test_tabs { BrowserTab, css, open_tab, role, wait }
-import ./lesson/lesson { Lesson }
-import ./lesson/shelf { read_shelf }
+import ../lesson/lesson { Lesson }
+import ../lesson/shelf { read_shelf }
 import ./acting {
   choose, click_times, download_and_open_elsewhere, open_file, open_on, start_example,
 }

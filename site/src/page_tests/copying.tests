@@ -1,9 +1,9 @@
 // Copying an object from its form.
 import messages
 import test_tabs { BrowserTab, css, open_tab, role }
-import ./board/layout { frame_of }
-import ./lesson/examples { Example }
-import ./lesson/lesson { Lesson }
+import ../board/layout { frame_of }
+import ../lesson/examples { Example }
+import ../lesson/lesson { Lesson }
 import ./acting { click_times, copy_into, download_and_open_elsewhere, open_on, pick, select }
 import ./reading { arrows, colors, fated, fields, moment, notices, saved, stroke }
 

@@ -1,3 +1,4 @@
+// Making, captioning, ordering and going to bookmarks.
 import test_tabs { BrowserTab, css, open_tab }
 import ./acting { click_times, set_slot }
 import ./reading { colors, fated, moment, stroke }

@@ -1,13 +1,13 @@
 // The report on lost objects, for stories that are more tangled than the first lesson's.
 import json
 import test_tabs { BrowserTab, css }
-import ./lesson/figure { Figure, Place }
-import ./lesson/lesson { Lesson }
-import ./lesson/shelf { Shelf }
-import ./lesson/tape { Tape }
-import ./rules/sessions { most_ids, session }
-import ./rules/timeline { Event }
-import ./rules/paths { Field, Id }
+import ../lesson/figure { Figure, Place }
+import ../lesson/lesson { Lesson }
+import ../lesson/shelf { Shelf }
+import ../lesson/tape { Tape }
+import ../rules/sessions { most_ids, session }
+import ../rules/timeline { Event }
+import ../rules/paths { Field, Id }
 import ./acting { click_times, open_on }
 import ./reading { colors, fated, moment, report, saved }
 import ./stories { clear, point, steps, story }

@@ -1,8 +1,8 @@
 // Several bookmarks on one moment.
 import messages
 import test_tabs { css, open_tab }
-import ./lesson/examples { Example }
-import ./lesson/lesson { Bookmark, Lesson }
+import ../lesson/examples { Example }
+import ../lesson/lesson { Bookmark, Lesson }
 import ./acting { choose, open_on, press_all, start_example }
 import ./reading { saved, slide }
 

@@ -1,3 +1,4 @@
+// Changing the heap by dragging, and doing the same by keyboard.
 import test_tabs { BrowserTab, css, open_tab }
 import ./acting { click_times, grab, hover_over_empty_space, select }
 import ./reading { card, colors, dot, fated, head, report, saved, stroke }

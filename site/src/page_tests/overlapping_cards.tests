@@ -1,10 +1,10 @@
 // Cards that a new telling of a story brings together.
 import messages
 import test_tabs { BrowserTab, css, role, wait }
-import ./board/company { expect_room_was_made, laid_out }
-import ./board/layout { frame_of }
-import ./lesson/figure { Figure }
-import ./lesson/lesson { Lesson }
+import ../board/company { expect_room_was_made, laid_out }
+import ../board/layout { frame_of }
+import ../lesson/figure { Figure }
+import ../lesson/lesson { Lesson }
 import ./acting { bookmark, click_times, copy_into, open_on, set_slot }
 import ./reading { arrows, fated, moment, notices, saved, warnings }
 

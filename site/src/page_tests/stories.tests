@@ -1,10 +1,10 @@
 // Lessons for the page's tests to start from.
-import ./lesson/figure { Figure, Name, Place }
-import ./lesson/lesson { Lesson }
-import ./lesson/tape { Tape }
-import ./rules/heaps { heap_of }
-import ./rules/paths { Field, Id, Slot }
-import ./rules/timeline { Event }
+import ../lesson/figure { Figure, Name, Place }
+import ../lesson/lesson { Lesson }
+import ../lesson/tape { Tape }
+import ../rules/heaps { heap_of }
+import ../rules/paths { Field, Id, Slot }
+import ../rules/timeline { Event }
 
 pub fn point(holder: Id, field: Field, target: Id) -> Event {
   :change(:point(Slot { holder, field }, target))

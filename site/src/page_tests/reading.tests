@@ -1,7 +1,7 @@
 // Reading the page back, for its tests. Nothing here changes it.
 import test_tabs { BrowserTab, css }
-import ./lesson/lesson { Lesson }
-import ./lesson/shelf { read_shelf }
+import ../lesson/lesson { Lesson }
+import ../lesson/shelf { read_shelf }
 
 // The open lesson, as the browser has it.
 pub fn saved(tab: BrowserTab) -> Lesson {

@@ -1,8 +1,8 @@
 // Doing what the teacher does, for the page's tests.
 import json
 import test_tabs { BrowserTab, css, open_tab, role }
-import ./lesson/lesson { Lesson }
-import ./lesson/shelf { Shelf }
+import ../lesson/lesson { Lesson }
+import ../lesson/shelf { Shelf }
 import ./reading { card }
 
 pub fn open_on(lesson: Lesson, browser: Str = "tab") -> BrowserTab {

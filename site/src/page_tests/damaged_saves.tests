@@ -1,7 +1,7 @@
 // Opening the page when what the browser has saved is damaged.
 import json
 import test_tabs { BrowserTab, css, open_blank_tab, open_tab, role }
-import ./lesson/lesson { Lesson }
+import ../lesson/lesson { Lesson }
 import ./acting { choose }
 import ./stories { steps, story }
 
