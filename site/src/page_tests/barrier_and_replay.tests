@@ -1,9 +1,9 @@
-// Telling a story again, with the barrier the other way.
-import test_tabs { BrowserTab, css }
+// Switching the barrier, and telling a story again with it the other way.
+import test_tabs { BrowserTab, css, open_tab }
 import ../rules/paths { Slot }
 import ../rules/timeline { Event }
 import ./acting { click_times, open_on, set_slot }
-import ./reading { colors, fated, saved }
+import ./reading { colors, fated, saved, stroke }
 import ./stories { clear, point, steps, story }
 
 with test_tabs
@@ -65,4 +65,77 @@ test "switching the barrier off drops a change to what would be freed by then, a
   expect saved(tab).bookmarks == lesson.bookmarks
   tab.click("Undo")
   expect saved(tab).tape == lesson.tape
+}
+
+test "replaying with the barrier on makes the same changes, and keeps C" {
+  tab = open_tab("/")
+  click_times(tab, "Next", 6)
+  tab.click("Replay with the barrier on")
+  expect tab.is_checked("Write barrier") and colors(tab) == "C D E | B | A"
+  click_times(tab, "Next", 2)
+  expect tab.texts(css(".queue li")) == ["B", "C"] and stroke(tab, "B.next → C") is none
+  click_times(tab, "Next", 3)
+  expect colors(tab) == " |  | A B C" and tab.count(css(".losses")) == 0
+}
+
+test "a replay can be undone" {
+  tab = open_tab("/")
+  click_times(tab, "Next", 6)
+  tab.click("Replay with the barrier on")
+  tab.click("Undo")
+  expect fated(tab, "lost") == "C" and barrier(tab) == "off"
+}
+
+// What the barrier's label says, which its switch has to agree with.
+fn barrier(tab: BrowserTab) -> Text {
+  word = tab.texts(css(".barrier b")).join("")
+  expect tab.is_checked("Write barrier") == (word == "on")
+  word
+}
+
+test "the switch and its key turn the barrier both ways, and Undo turns it back" {
+  tab = open_tab("/")
+  click_times(tab, "Next", 2)
+  for word in ["on", "off"] {
+    tab.click("Write barrier")
+    expect barrier(tab) == word and tab.texts(css(".commentary strong")) == ["Barrier {word}"]
+  }
+
+  tab.press("escape")
+  for word in ["on", "off"] {
+    tab.press("b")
+    expect barrier(tab) == word and tab.texts(css(".commentary strong")) == ["Barrier {word}"]
+  }
+
+  for word in ["on", "off", "on", "off"] {
+    tab.click("Undo")
+    expect barrier(tab) == word
+  }
+
+  expect tab.is_disabled("Undo")
+}
+
+test "the barrier stays on through later collections and a reload" {
+  tab = open_tab("/")
+  tab.click("Write barrier")
+  for _ in 0..10 {
+    tab.click("Next")
+    expect barrier(tab) == "on"
+  }
+
+  tab.reload()
+  expect barrier(tab) == "on" and colors(tab) == " | B C | A"
+}
+
+test "a replay, or a switch to on, keeps a later change, and so has nothing to say" {
+  for control in ["Replay with the barrier on", "Write barrier"] {
+    tab = open_tab("/", browser: control)
+    click_times(tab, "Next", 7)
+    tab.click("Add an object")
+    if control == "Write barrier" { tab.click("Moment 2: Scan A") }
+    tab.click(control)
+    expect tab.count("Moment 10: Draw F") == 1 and tab.count(css(".toast")) == 0
+    tab.click("Undo")
+    expect tab.count("Moment 8: Draw F") == 1
+  }
 }

@@ -1,44 +1,15 @@
 // Several bookmarks on one moment.
 import messages
 import test_tabs { css, open_tab }
-import ../lesson/examples { Example }
-import ../lesson/lesson { Bookmark, Lesson }
 import ./acting { choose, open_on, press_all, start_example }
 import ./reading { saved, slide }
+import ./stories { repeated_bookmarks }
 
 with test_tabs
 with Intl = messages.English {}
 
-// Its bookmarks are at moments 2, 3, 2, 4 and 2, and are captioned "a" to "e".
-fn repeats() -> Lesson {
-  var lesson = Example.lost_object.lesson()
-  slides = copy lesson.bookmarks
-  lesson.bookmarks = List.filled_by(5, id => Bookmark {
-    id,
-    tape: slides[[1, 2, 1, 3, 1][id]].tape,
-    caption: "abcde"[id..id + 1],
-  })
-
-  lesson
-}
-
-test "a presentation goes through all of a moment's bookmarks, both ways" {
-  tab = open_on(repeats())
-  tab.press("p")
-  slides = ["1 / 5 a", "2 / 5 b", "3 / 5 c", "4 / 5 d", "5 / 5 e"]
-  for expected in slides {
-    tab.press("right")
-    expect slide(tab) == expected
-  }
-
-  for expected in slides.reversed() {
-    expect slide(tab) == expected
-    tab.press("left")
-  }
-}
-
 test "stepping onto a moment shows its bookmark that's nearest to the last shown" {
-  tab = open_on(repeats())
+  tab = open_on(repeated_bookmarks())
   press_all(tab, ["right", "right"])
   expect tab.value("Caption") == "a"
   tab.click("Go to bookmark 4")
@@ -54,7 +25,7 @@ test "stepping onto a moment shows its bookmark that's nearest to the last shown
 }
 
 test "what was shown in one lesson doesn't choose the bookmark in another" {
-  var lesson = repeats()
+  var lesson = repeated_bookmarks()
   lesson.visit(0)
   tab = open_on(lesson)
   start_example(tab, "Cycles")
@@ -91,9 +62,9 @@ test "a moment is bookmarked again, and each of the two has its own caption and 
 }
 
 test "M at a moment with several bookmarks adds none, and goes to the caption that's showing" {
-  tab = open_on(repeats())
+  tab = open_on(repeated_bookmarks())
   tab.click("Go to bookmark 3")
   tab.press("m")
   expect tab.is_focused("Caption") and tab.value("Caption") == "c"
-  expect saved(tab).bookmarks == repeats().bookmarks and tab.is_disabled("Undo")
+  expect saved(tab).bookmarks == repeated_bookmarks().bookmarks and tab.is_disabled("Undo")
 }

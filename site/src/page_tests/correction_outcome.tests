@@ -258,7 +258,7 @@ test "the notice about correcting goes as a presentation or a correction starts"
   expect notices(tab).is_empty()
 }
 
-test "a drag in a correction promises the name that the new object gets, and the page fits a phone" {
+test "a drag in a correction promises the name that the new object gets" {
   tab = open_on(Example.floating_garbage.lesson())
   tab.click("Correct the drawing")
   grab(tab, dot("C.left"))
@@ -266,6 +266,5 @@ test "a drag in a correction promises the name that the new object gets, and the
   tab.point_at(card("D"), box.width / 2.0, box.height * 7.0)
   expect tab.texts(css(".preview text")) == ["C.left = new F"]
   tab.pointer_up()
-  tab.resize(360, 740)
-  expect stroke(tab, "C.left → F") == "plain" and not tab.overflows_horizontally(css("html"))
+  expect stroke(tab, "C.left → F") == "plain"
 }

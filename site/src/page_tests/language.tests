@@ -1,4 +1,4 @@
-// The language link loads the page again, so it asks first if that would lose anything.
+// Changing the language. Its link loads the page again, so it asks first if anything would be lost.
 import messages
 import test_tabs { BrowserTab, css, open_tab, role }
 import ./acting { click_times }
@@ -90,4 +90,16 @@ test "the link back to English asks in Portuguese" {
   expect question(tab).contains("O que você pode desfazer ou refazer seria perdido.")
   tab.click("Mudar o idioma")
   expect is_in_english(tab) and colors(tab) == "A B C D E F |  | "
+}
+
+test "the page and its example are in Portuguese too" {
+  tab = open_tab("/")
+  tab.click("Português")
+  expect tab.value("Título da aula") == "O objeto perdido"
+  click_times(tab, "Avançar", 6)
+  expect tab.texts(css(".commentary span"))
+    == ["Não há mais cinza, então tudo o que continua branco é liberado: C, D e E."]
+  expect tab.has_text(css(".losses"), "Quem escondeu foi B.next = null (momento 4)")
+  tab.click("English")
+  expect tab.has_text(css(".losses"), "Hidden by B.next = null (moment 4)")
 }

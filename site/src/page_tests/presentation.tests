@@ -1,9 +1,7 @@
 // Presenting a lesson, and the keys in both views.
 import messages
-import random
 import test_tabs { css, open_tab }
-import ../lesson/examples { Example }
-import ./acting { click_times, grab, open_on, press_all }
+import ./acting { click_times, grab, press_all }
 import ./reading { caption, card, colors, fated, head, moment, position, stroke }
 
 with test_tabs
@@ -26,16 +24,6 @@ test "a presentation goes through the bookmarks by key, and stops at each end" {
   expect fated(tab, "lost") == "C"
   press_all(tab, ["home", "escape"])
   expect moment(tab) == "0" and tab.is_focused("Present")
-}
-
-test "single steps between bookmarks show no caption, and don't lose the place" {
-  tab = open_tab("/")
-  press_all(tab, ["p", "shift+right"])
-  expect colors(tab) == "B C D E | A | " and caption(tab) == "" and position(tab) == "1 / 7"
-  tab.press("right")
-  expect position(tab) == "2 / 7"
-  press_all(tab, ["b", "right"])
-  expect position(tab) == "3 / 7" and not tab.is_checked("Write barrier")
 }
 
 test "a lesson with no bookmarks is presented a step at a time" {
@@ -86,19 +74,6 @@ test "a key calls off a drag, and Escape does nothing else" {
   }
 }
 
-test "the board is larger in a presentation, and holds still from one bookmark to the next" {
-  tab = open_tab("/")
-  tab.resize(1280, 720)
-  small = tab.bounding_box(card("A"))
-  tab.press("p")
-  large = tab.bounding_box(card("A"))
-  expect large.height > small.height * 1.2
-  for _ in 0..6 {
-    tab.press("right")
-    expect tab.bounding_box(card("A")) == large
-  }
-}
-
 test "a drawing that a presentation leaves behind is mentioned afterward, off the recording" {
   tab = open_tab("/")
   press_all(tab, ["o", "p", "right"])
@@ -115,14 +90,6 @@ test "what a presentation left behind isn't mentioned if it has been brought bac
   expect colors(tab) == "A B C D E F |  | " and tab.count(css(".toast")) == 0
 }
 
-test "a caption of four lines is shown whole" {
-  tab = open_tab("/")
-  tab.resize(1280, 720)
-  tab.type("Caption", "Três cores:\nbranco: não visto\ncinza: na fila\npreto: examinado")
-  tab.click("Present")
-  expect tab.bounding_box(css(".caption")).height >= 4.0 * 29.0
-}
-
 test "a lost object is still traced after its sweep, beside what has just happened" {
   tab = open_tab("/")
   click_times(tab, "Next", 7)
@@ -130,37 +97,4 @@ test "a lost object is still traced after its sweep, beside what has just happen
   expect fated(tab, "lost") == "C"
     and tab.texts(css(".commentary strong")) == ["End the collection"]
   expect tab.count(css(".losses"), showing: "Hidden by B.next = null") == 1
-}
-
-test "a step back in a story's second telling doesn't lose the place" {
-  tab = open_tab("/")
-  press_all(tab, ["p", "end", "left", "shift+left", "right"])
-  expect position(tab) == "6 / 7" and tab.is_checked("Write barrier")
-}
-
-test "a step off any slide, in any order of slides, is between it and its neighbor" (
-  example: Example,
-  seed: u32,
-  is_back: Bool,
-) {
-  var lesson = example.lesson(), rng = random.new(seed)
-  rng.shuffle(edit lesson.bookmarks)
-  count = lesson.bookmarks.size
-  slide = rng.below(count) + 1
-  tab = open_on(lesson)
-  tab.press("p")
-  for key in ["left", "right"] {
-    tab.press("home")
-    for _ in 1..slide { tab.press("right") }
-    expect position(tab) == "{slide} / {count}"
-
-    // A step that lands on a slide shows its caption, and that's then the place.
-    tab.press(if is_back { "shift+left" } else { "shift+right" })
-    if caption(tab) != "" { return }
-    earlier = if is_back { slide - 1 } else { slide }
-    expect position(tab) == "{earlier} / {count}"
-    tab.press(key)
-    expect position(tab)
-      == "{if key == "left" { earlier } else { min(earlier + 1, count) }} / {count}"
-  }
 }

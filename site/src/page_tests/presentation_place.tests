@@ -1,11 +1,12 @@
-// Keeping the place in a presentation, whatever is changed live.
+// The place in a presentation, through single steps, live changes and changes in another tab.
 import messages
 import random
 import test_tabs { BrowserTab, css, open_tab, wait }
 import ../lesson/examples { Example }
 import ../lesson/lesson { Lesson }
 import ./acting { bookmark, open_on, press_all, set_slot, start_example }
-import ./reading { arrows, caption, card, dot, position, saved, slide }
+import ./reading { arrows, caption, card, colors, dot, position, saved, slide }
+import ./stories { repeated_bookmarks }
 
 with test_tabs
 with Intl = messages.English {}
@@ -163,4 +164,62 @@ test "a replay keeps the place through Undo and Redo, but not into the next pres
   expect slide(tab) == "2 / 7"
   tab.click("Next bookmark")
   expect slide(tab).starts_with("3 / 7 The program gives A a reference to C.")
+}
+
+test "single steps between bookmarks show no caption, and don't lose the place" {
+  tab = open_tab("/")
+  press_all(tab, ["p", "shift+right"])
+  expect colors(tab) == "B C D E | A | " and caption(tab) == "" and position(tab) == "1 / 7"
+  tab.press("right")
+  expect position(tab) == "2 / 7"
+  press_all(tab, ["b", "right"])
+  expect position(tab) == "3 / 7" and not tab.is_checked("Write barrier")
+}
+
+test "a step back in a story's second telling doesn't lose the place" {
+  tab = open_tab("/")
+  press_all(tab, ["p", "end", "left", "shift+left", "right"])
+  expect position(tab) == "6 / 7" and tab.is_checked("Write barrier")
+}
+
+test "a step off any slide, in any order of slides, is between it and its neighbor" (
+  example: Example,
+  seed: u32,
+  is_back: Bool,
+) {
+  var lesson = example.lesson(), rng = random.new(seed)
+  rng.shuffle(edit lesson.bookmarks)
+  count = lesson.bookmarks.size
+  slide = rng.below(count) + 1
+  tab = open_on(lesson)
+  tab.press("p")
+  for key in ["left", "right"] {
+    tab.press("home")
+    for _ in 1..slide { tab.press("right") }
+    expect position(tab) == "{slide} / {count}"
+
+    // A step that lands on a slide shows its caption, and that's then the place.
+    tab.press(if is_back { "shift+left" } else { "shift+right" })
+    if caption(tab) != "" { return }
+    earlier = if is_back { slide - 1 } else { slide }
+    expect position(tab) == "{earlier} / {count}"
+    tab.press(key)
+    expect position(tab)
+      == "{if key == "left" { earlier } else { min(earlier + 1, count) }} / {count}"
+  }
+}
+
+test "a presentation goes through all of a moment's bookmarks, both ways" {
+  tab = open_on(repeated_bookmarks())
+  tab.press("p")
+  slides = ["1 / 5 a", "2 / 5 b", "3 / 5 c", "4 / 5 d", "5 / 5 e"]
+  for expected in slides {
+    tab.press("right")
+    expect slide(tab) == expected
+  }
+
+  for expected in slides.reversed() {
+    expect slide(tab) == expected
+    tab.press("left")
+  }
 }

@@ -1,6 +1,7 @@
 // Lessons for the page's tests to start from.
+import ../lesson/examples { Example }
 import ../lesson/figure { Figure, Name, Place }
-import ../lesson/lesson { Lesson }
+import ../lesson/lesson { Bookmark, Lesson }
 import ../lesson/tape { Tape }
 import ../rules/heaps { heap_of }
 import ../rules/paths { Field, Id, Slot }
@@ -33,4 +34,25 @@ pub fn story(
   var drawing = heap_of([0], List.filled_by(letters.size, n => n + 1), references)
   drawing.point(Slot { holder: 0 }, 1)
   Lesson { title: "Story", figures, tape: Tape { drawing, has_barrier, events }, now: events.size }
+}
+
+// Its bookmarks are at moments 2, 3, 2, 4 and 2, and are captioned "a" to "e".
+pub fn repeated_bookmarks() -> Lesson {
+  var lesson = Example.lost_object.lesson()
+  slides = copy lesson.bookmarks
+  lesson.bookmarks = List.filled_by(5, id => Bookmark {
+    id,
+    tape: slides[[1, 2, 1, 3, 1][id]].tape,
+    caption: "abcde"[id..id + 1],
+  })
+
+  lesson
+}
+
+// x holds A, which holds B, which holds C and D, and C holds E. They're numbered from 0 in that
+// order. At moment 2 only A has been scanned. Then come `changes`, and the collector runs on.
+pub fn swept_after(changes: [Event]) -> Lesson {
+  var lesson = story("ABCDE", [(1, 0, 2), (2, 0, 3), (2, 1, 4), (3, 0, 5)], steps(2) + changes)
+  while lesson.tape.timeline().moments[lesson.now].phase == :marking { lesson.go_forward() }
+  lesson
 }
