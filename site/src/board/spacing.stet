@@ -47,15 +47,15 @@ fn separate(figures: List<Figure>, clashes: [Pair], movable: [Pair], shown: [Pai
       and (now == was or any pair in movable { pair.later == id })
   }
 
-  claim hides_nothing(result.figures, figures, shown)
+  claim moved_cards_are_clear(result.figures, figures, shown)
 
   var placed = copy figures
   loop {
-    invariant hides_nothing(placed, figures, shown)
+    invariant moved_cards_are_clear(placed, figures, shown)
 
     var has_moved = false
     for id in Set.of(movable.map(pair => pair.later)) {
-      invariant hides_nothing(placed, figures, shown)
+      invariant moved_cards_are_clear(placed, figures, shown)
 
       if not movable.any(pair => pair.later == id and pair.overlaps(placed)) { continue }
       company = shown.filter_map(pair => pair.partner_of(id)).map(other => frame_of(placed[other]))
@@ -81,7 +81,7 @@ fn separate(figures: List<Figure>, clashes: [Pair], movable: [Pair], shown: [Pai
 }
 
 // No card that has moved overlaps one that it's shown with.
-spec fn hides_nothing(now: [Figure], was: [Figure], shown: [Pair]) -> Bool {
+spec fn moved_cards_are_clear(now: [Figure], was: [Figure], shown: [Pair]) -> Bool {
   now.size == was.size and every pair in shown {
     if 0 <= pair.earlier < pair.later < was.size and pair.overlaps(now) {
       now[pair.later] == was[pair.later] and now[pair.earlier] == was[pair.earlier]

@@ -77,23 +77,24 @@ pub data Outcome { lesson: Lesson, left_out: List<Event> = [], warnings: List<Wa
 pub fn Correction.outcome(self) -> Outcome {
   spec before = @with_copies_trimmed
   spec new_drawing = @draft.lesson.tape.drawing
-  spec is_redrawn = new_drawing != before.tape.drawing
+  spec is_drawing_changed = new_drawing != before.tape.drawing
 
   claim result.lesson.bookmarks.size == before.bookmarks.size
   claim every position, was in before.bookmarks {
     now = result.lesson.bookmarks[position]
     now.id == was.id
       and now.caption == was.caption
-      and if is_redrawn and @reaches(was.tape) {
-        follows(now.tape, was.tape, new_drawing, result.left_out)
+      and if is_drawing_changed and @reaches(was.tape) {
+        is_corrected_story(now.tape, was.tape, new_drawing, result.left_out)
       } else {
         identical(now.tape, was.tape)
       }
   }
 
-  claim if is_redrawn {
-    follows(result.lesson.tape, before.tape, new_drawing, result.left_out)
-      and result.lesson.now == before.tape.timeline().redrawn(new_drawing).landings[before.now]
+  claim if is_drawing_changed {
+    is_corrected_story(result.lesson.tape, before.tape, new_drawing, result.left_out)
+      and result.lesson.now
+        == before.tape.timeline().retold_after_correction(new_drawing).landings[before.now]
   } else {
     identical(result.lesson.tape, before.tape) and result.lesson.now == before.now
   }
@@ -107,7 +108,7 @@ pub fn Correction.outcome(self) -> Outcome {
   drawing = @draft.lesson.tape.drawing
   if drawing == tidied.tape.drawing { return Outcome { lesson: tidied } }
 
-  recording = tidied.tape.timeline().redrawn(drawing)
+  recording = tidied.tape.timeline().retold_after_correction(drawing)
   spec from_recording = recording.left_out
   var bookmarks = copy tidied.bookmarks
   var left_out = recording.left_out, warnings = List<Warning>()
@@ -118,7 +119,7 @@ pub fn Correction.outcome(self) -> Outcome {
       bookmarks[other].id == was.id
         and bookmarks[other].caption == was.caption
         and if other < position and @reaches(was.tape) {
-          follows(bookmarks[other].tape, was.tape, drawing, left_out)
+          is_corrected_story(bookmarks[other].tape, was.tape, drawing, left_out)
         } else {
           identical(bookmarks[other].tape, was.tape)
         }
@@ -126,7 +127,7 @@ pub fn Correction.outcome(self) -> Outcome {
 
     if not @reaches(bookmark.tape) { continue }
     first = bookmark.tape.timeline()
-    second = first.redrawn(drawing)
+    second = first.retold_after_correction(drawing)
     bookmarks[position].tape = Tape.of(second.timeline)
     left_out.extend(second.left_out)
     (lost_before, lost_after) = (first.lost_at_end(), second.timeline.lost_at_end())
@@ -148,8 +149,8 @@ pub fn Correction.unreached_count(self) -> Size {
 }
 
 // `tape` is `was` told again from `drawing`, and whatever that leaves out is among `named`.
-spec fn follows(tape: Tape, was: Tape, drawing: Heap, named: [Event]) -> Bool {
-  told = was.timeline().redrawn(drawing)
+spec fn is_corrected_story(tape: Tape, was: Tape, drawing: Heap, named: [Event]) -> Bool {
+  told = was.timeline().retold_after_correction(drawing)
   identical(tape, Tape.of(told.timeline)) and every event in told.left_out { named.has(event) }
 }
 
@@ -157,13 +158,13 @@ spec fn follows(tape: Tape, was: Tape, drawing: Heap, named: [Event]) -> Bool {
 // phase as before. Nothing that the teacher did has gone from it without being named.
 pub proof fn a_story_holds(tape: Tape, was: Tape, drawing: Heap, named: [Event]) {
   spec first = was.timeline()
-  spec told = first.redrawn(drawing)
+  spec told = first.retold_after_correction(drawing)
   spec second = tape.timeline()
 
   require was.timeline() returns _
-    and first.redrawn(drawing) returns _
+    and first.retold_after_correction(drawing) returns _
     and tape.timeline() returns _
-  require follows(tape, was, drawing, named)
+  require is_corrected_story(tape, was, drawing, named)
 
   claim identical(tape.drawing, drawing) and tape.has_barrier == was.has_barrier
   claim second.events == tape.events
@@ -186,14 +187,21 @@ pub proof fn stays_on_the_way(
   spec begun = was_near.timeline()
   spec whole = was_far.timeline()
 
-  require was_near.timeline() returns _ and begun.redrawn(drawing) returns _
-  require was_far.timeline() returns _ and whole.redrawn(drawing) returns _
+  require was_near.timeline() returns _ and begun.retold_after_correction(drawing) returns _
+  require was_far.timeline() returns _ and whole.retold_after_correction(drawing) returns _
   require was_far.passes(was_near) and identical(was_far.drawing, was_near.drawing)
   require begun.events == was_near.events and whole.events == was_far.events
-  require follows(near, was_near, drawing, named) and follows(far, was_far, drawing, named)
+  require is_corrected_story(near, was_near, drawing, named)
+    and is_corrected_story(far, was_far, drawing, named)
 
   claim far.passes(near)
 
   plays_alike(begun, whole, begun.events.size)
-  lands_alike(begun, whole, begun.redrawn(drawing), whole.redrawn(drawing), begun.events.size)
+  lands_alike(
+    begun,
+    whole,
+    begun.retold_after_correction(drawing),
+    whole.retold_after_correction(drawing),
+    begun.events.size,
+  )
 }

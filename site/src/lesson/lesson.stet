@@ -93,7 +93,7 @@ pub fn Lesson.replay_with_barrier(edit self) {
   }
 
   claim culprits.is_empty() or @tape.loses_nothing_after(@now)
-  claim culprits.is_empty() or @tape.retells(old @tape, true)
+  claim culprits.is_empty() or @tape.retells_after_switch(old @tape, true)
 
   writes = @tape.timeline().report(@now).flat_map(culprit => culprit.missed_writes)
   first = writes.min() else return

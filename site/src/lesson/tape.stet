@@ -63,7 +63,7 @@ pub fn Tape.branch(self, moment: Size, event: Event) -> Tape {
     }
   }
 
-  claim if succeeds and event is :barrier(is_on) { result.retells(self, is_on) }
+  claim if succeeds and event is :barrier(is_on) { result.retells_after_switch(self, is_on) }
 
   var branch = @up_to(moment)
   after = timeline.apply(branch.timeline().moments[moment], event)
@@ -73,23 +73,23 @@ pub fn Tape.branch(self, moment: Size, event: Event) -> Tape {
     branch.events.push(event)
   }
 
-  if event is :barrier(is_on) { branch.retelling(self, moment, is_on) } else { branch }
+  if event is :barrier(is_on) { branch.retold_after_switch(self, moment, is_on) } else { branch }
 }
 
 // This tape ends with a switch at `moment` of `earlier`. Adds the changes that came after that.
-fn Tape.retelling(self, earlier: Tape, moment: Size, is_on: Bool) -> Tape {
+fn Tape.retold_after_switch(self, earlier: Tape, moment: Size, is_on: Bool) -> Tape {
   proved require @records(:barrier(is_on), moment, earlier)
   proved require @events.size == moment_after(moment, :barrier(is_on))
   claim identical(result, Tape { ..self, events: result.events })
     and result.events.starts_with(@events)
   claim every kept in result.events[@events.size..] { kept is not :barrier(_) }
-  claim result.retells(earlier, is_on)
+  claim result.retells_after_switch(earlier, is_on)
 
   first = earlier.timeline()
   if moment > first.events.size { panic("the moment exists") }
   var second = @timeline()
   proof branches_off(first, second, moment, is_on, @events)
-  second.retell(first, moment)
+  second.retell_after_switch(first, moment)
   spec whole = second
   retold = Tape { ..self, events: second.events }
   kept = retold.up_to(max(retold.handmade().events.size, @events.size))
@@ -102,7 +102,7 @@ fn Tape.retelling(self, earlier: Tape, moment: Size, is_on: Bool) -> Tape {
 
 // This tape plays to its end, and has the changes of `earlier` in their order, collections and
 // phases, as far as it goes. With the barrier on, it has them all.
-pub spec fn Tape.retells(self, earlier: Tape, has_barrier: Bool) -> Bool {
+pub spec fn Tape.retells_after_switch(self, earlier: Tape, has_barrier: Bool) -> Bool {
   opaque
   if earlier.timeline() returns first and @timeline() returns second {
     second.events == @events

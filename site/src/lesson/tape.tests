@@ -26,6 +26,18 @@ test "switching the barrier keeps the later changes" {
   expect story().branch(3, :barrier(true)).events == [:step, :step, hide, :barrier(true)]
 }
 
+test "a switch to off doesn't scan on to an object that only the barrier had found" {
+  drawing = heap_of([0], [1, 2, 3, 4], [(0, 0, 1), (1, 0, 2), (2, 0, 3), (3, 0, 4)])
+  take_last = Event.change(:point(Slot { holder: 1, field: 1 }, 4))
+  let_go = Event.change(:clear(Slot { holder: 3 }))
+
+  // The barrier shades 4, which is then scanned before 3.
+  events = [Event.step, :step, take_last, :step, :step, let_go]
+  switched = Tape { drawing, has_barrier: true, events }.branch(0, :barrier(false))
+  expect switched.events == [:step, :step, take_last, :step, let_go]
+  expect switched.timeline().moments[5].hidden() == [4]
+}
+
 test "a tape passes through its own moments, and no other's" {
   expect story().passes(story().up_to(2)) and story().passes(story())
   expect not story().up_to(2).passes(story())

@@ -19,8 +19,8 @@ pub spec fn Timeline.is_level_with(self, at: Int, first: Timeline, n: Int) -> Bo
 }
 
 // Every moment lands in its own collection and phase.
-pub proof fn lands_level(first: Timeline, told: Redrawn, n: Size) {
-  require told.retells(first) and n <= first.events.size
+pub proof fn lands_level(first: Timeline, told: CorrectedStory, n: Size) {
+  require told.retells_after_correction(first) and n <= first.events.size
   claim told.timeline.is_level_with(told.landings[n], first, n)
 
   decreases n
@@ -55,8 +55,14 @@ proof fn never_overtakes(first: Timeline, n: Size, second: Timeline, from: Size,
 }
 
 // Two stories that agree as far as moment `n` still agree as far as where that lands.
-pub proof fn lands_alike(one: Timeline, other: Timeline, told: Redrawn, also: Redrawn, n: Size) {
-  require told.retells(one) and also.retells(other)
+pub proof fn lands_alike(
+  one: Timeline,
+  other: Timeline,
+  told: CorrectedStory,
+  also: CorrectedStory,
+  n: Size,
+) {
+  require told.retells_after_correction(one) and also.retells_after_correction(other)
   require identical(told.timeline.moments[0], also.timeline.moments[0])
   require n <= one.events.size and n <= other.events.size
   require every k in 0..n { one.events[k] == other.events[k] }

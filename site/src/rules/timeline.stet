@@ -4,7 +4,15 @@ import ./collector { Change, Collector, Sketch, hides_no_more }
 import ./heap { Heap }
 import ./paths { Id, Links, Slot }
 
-part blame, missed, aftermath, report, retelling, outline, following, redrawing, landing
+part blame
+part missed
+part aftermath
+part report
+part after_switch
+part outline
+part never_refused
+part after_correction
+part landing
 
 pub type Event = step | barrier(is_on: Bool) | change(Change) | sketch(Sketch)
 pub Event is Json
@@ -35,7 +43,9 @@ pub type Timeline { pub readonly moments: List<Collector>, pub readonly events: 
   claim every n, event in @events {
     can_happen(@moments[n], event) and comes_of(@moments[n], event, @moments[n + 1])
   }
-  claim every n, event in @events { follows(@moments[n], event, @moments[n + 1]) }
+  claim every n, event in @events {
+    tracks_hidden_and_doomed(@moments[n], event, @moments[n + 1])
+  }
 
 // Each moment is the very one that `apply` gives, down to the order of its gray objects.
 pub spec fn Timeline.is_played(self) -> Bool {
@@ -83,7 +93,7 @@ pub spec fn comes_of(before: Collector, event: Event, after: Collector) -> Bool 
 }
 
 // What an event means for the objects that are hidden or doomed, which the rules' proofs rest on.
-spec fn follows(before: Collector, event: Event, after: Collector) -> Bool {
+spec fn tracks_hidden_and_doomed(before: Collector, event: Event, after: Collector) -> Bool {
   (event is :change(_) or hides_no_more(before, after))
     and (every id: Id {
       if is_wrongly_freed(before, event, after, id) { before.hides(id) }
@@ -104,7 +114,7 @@ spec fn follows(before: Collector, event: Event, after: Collector) -> Bool {
 pub fn apply(before: Collector, event: Event) -> Collector {
   claim succeeds == can_happen(before, event)
   claim if succeeds {
-    comes_of(before, event, result) and follows(before, event, result)
+    comes_of(before, event, result) and tracks_hidden_and_doomed(before, event, result)
   }
 
   claim if event is :step | :barrier(_) { never fails }

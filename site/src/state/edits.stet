@@ -76,7 +76,7 @@ fn place(figure: Figure, at: Point?) -> Figure? {
   layout.in_free_space(figure, taken.map(layout.frame_of))
 }
 
-pub fn redraw(id: Id, figure: Figure) {
+pub fn move_card(id: Id, figure: Figure) {
   var changed = copy desk.lesson
   changed.figures[id] = figure
   history.commit(changed)

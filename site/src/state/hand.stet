@@ -78,7 +78,7 @@ pub fn release(pointer_id: Int) {
   cancel()
   match outcome {
     :nothing => {}
-    :place(id, figure) => edits.redraw(id, figure)
+    :place(id, figure) => edits.move_card(id, figure)
     :change(change) => edits.act(:change(change))
     :create(slot, at) => edits.add(false, at: at, slot: slot)
   }

@@ -2,13 +2,13 @@
 part of timeline
 
 // Moment `n` of the first telling has become moment `landings[n]` of this one.
-pub data Redrawn { timeline: Timeline, landings: List<Size>, left_out: List<Event> }
+pub data CorrectedStory { timeline: Timeline, landings: List<Size>, left_out: List<Event> }
 
 // The teacher's changes and switches come in their old order, without those that are now refused.
 // Each old step becomes as many steps as it takes to catch up with it.
-pub fn Timeline.redrawn(self, drawing: Heap) -> Redrawn {
+pub fn Timeline.retold_after_correction(self, drawing: Heap) -> CorrectedStory {
   claim identical(result.timeline.moments[0], Collector(drawing, @moments[0].has_barrier))
-  claim result.retells(self)
+  claim result.retells_after_correction(self)
   claim loses_only(result.left_out, @events, result.timeline.events)
 
   var second = Timeline(drawing, @moments[0].has_barrier, [])
@@ -20,7 +20,7 @@ pub fn Timeline.redrawn(self, drawing: Heap) -> Redrawn {
     invariant loses_only(left_out, @events[..n], second.events)
 
     if event == :step {
-      second.step_until_level_with(@moments[n + 1])
+      second.catch_up_after_correction(@moments[n + 1])
     } else {
       second.add(event) catch _ { left_out.push(event) }
     }
@@ -28,10 +28,17 @@ pub fn Timeline.redrawn(self, drawing: Heap) -> Redrawn {
     landings.push(second.events.size)
   }
 
-  Redrawn { timeline: second, landings, left_out }
+  CorrectedStory { timeline: second, landings, left_out }
 }
 
-fn Timeline.step_until_level_with(edit self, goal: Collector) {
+// Steps until the collector is in the phase of `goal`, and has nothing left to scan that's black
+// there.
+//
+// Unlike `catch_up_after_switch`, it also goes after white objects that a gray one leads to. A
+// correction can put new objects on the way to an old one, which is then still white. Stopping at
+// the gray ones would have the teacher's next change come before the scan that it was meant to
+// follow.
+fn Timeline.catch_up_after_correction(edit self, goal: Collector) {
   spec from = (old @events).size
 
   proved require @is_played()
@@ -51,7 +58,7 @@ spec fn Timeline.is_longer(self, earlier: Timeline) -> Bool {
 }
 
 // Each event of `first` has become what the rule says, and there's nothing else.
-pub spec fn Redrawn.retells(self, first: Timeline) -> Bool {
+pub spec fn CorrectedStory.retells_after_correction(self, first: Timeline) -> Bool {
   @timeline.is_played()
     and @landings.size == first.moments.size
     and @landings[0] == 0

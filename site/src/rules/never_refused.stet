@@ -32,7 +32,7 @@ proof fn switched_on(first: Timeline, n: Size, second: Collector) {
   collector.switching_on_covers(first.moments[n], second)
 }
 
-proof fn can_follow(first: Timeline, n: Size, second: Collector) {
+proof fn next_event_is_allowed(first: Timeline, n: Size, second: Collector) {
   require n < first.events.size and first.reuses_no_id() and first.is_covered_at(n, second)
   claim can_happen(second, first.events[n])
   claim if first.events[n] is :barrier(_) { first.is_covered_at(n + 1, second) }
@@ -45,7 +45,7 @@ proof fn can_follow(first: Timeline, n: Size, second: Collector) {
   }
 }
 
-proof fn following_covers(first: Timeline, n: Size, second: Collector, after: Collector) {
+proof fn changing_covers(first: Timeline, n: Size, second: Collector, after: Collector) {
   require n < first.events.size and first.is_covered_at(n, second)
   require first.events[n] is :change(_) | :sketch(_)
   require can_happen(second, first.events[n]) and comes_of(second, first.events[n], after)

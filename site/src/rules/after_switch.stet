@@ -1,4 +1,4 @@
-// Telling a story a second time, after a switch of the barrier.
+// Telling a story a second time, after a switch of the barrier. A replay is such a switch.
 part of timeline
 
 // This has all the events of `earlier`, and no switch after them.
@@ -10,7 +10,7 @@ spec fn Timeline.goes_on_from(self, earlier: Timeline) -> Bool {
 
 // Goes on with the changes that `first` has after moment `from`, until one can't be made. The
 // barrier decides how many scans there are, so a step of the first telling isn't simply repeated.
-pub fn Timeline.retell(edit self, first: Timeline, from: Size) {
+pub fn Timeline.retell_after_switch(edit self, first: Timeline, from: Size) {
   spec keeps_all = first.reuses_no_id() and first.is_covered_at(from, (old self).last())
 
   proved require from <= first.events.size and @last().phase == first.moments[from].phase
@@ -27,16 +27,16 @@ pub fn Timeline.retell(edit self, first: Timeline, from: Size) {
     spec before = @last()
     proof outline_grows(first, n, first.events.size)
     proof {
-      if keeps_all { can_follow(first, n, before) }
+      if keeps_all { next_event_is_allowed(first, n, before) }
     }
 
     match first.events[n] {
       :barrier(_) => {}
-      :step => @catch_up_with(first, n)
+      :step => @catch_up_after_switch(first, n)
       :change(_) | :sketch(_) => {
         @tell(first.events[n]) catch _ { return }
         proof {
-          if keeps_all { following_covers(first, n, before, @last()) }
+          if keeps_all { changing_covers(first, n, before, @last()) }
         }
       }
     }
@@ -45,7 +45,11 @@ pub fn Timeline.retell(edit self, first: Timeline, from: Size) {
 
 // Matches step `n` of the first telling. It steps until the collector is in the phase which that
 // led to, and nothing is gray that had been scanned by then.
-fn Timeline.catch_up_with(edit self, first: Timeline, n: Size) {
+//
+// Unlike `catch_up_after_correction`, it doesn't go after white objects. The drawing is the same,
+// so one that's white here, and had been scanned there, was found thanks to the barrier. To scan on
+// to it would save the very object that switching the barrier off is meant to lose.
+fn Timeline.catch_up_after_switch(edit self, first: Timeline, n: Size) {
   spec was_covered = first.is_covered_at(n, (old self).last())
 
   proved require n < first.events.size and first.events[n] == :step

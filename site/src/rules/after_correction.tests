@@ -10,26 +10,28 @@ const unlink = Event.change(:clear(Slot { holder: 1 }))
 
 test "a scan waits for the new objects that are on the way to it" {
   longer = heap_of([0], [1, 2, 3, 4], [(0, 0, 3), (3, 0, 4), (4, 0, 1), (1, 0, 2)])
-  told = Timeline(pair(), false, [:step, :step, unlink, :step, :step]).redrawn(longer)
+  told =
+    Timeline(pair(), false, [:step, :step, unlink, :step, :step]).retold_after_correction(longer)
   expect told.landings == [0, 1, 4, 5, 6, 7] and told.left_out.is_empty()
 }
 
 test "a new object that's not on the way waits for the sweep" {
   longer = heap_of([0], [1, 2, 3], [(0, 0, 1), (1, 0, 2), (2, 0, 3)])
-  told = Timeline(pair(), false, [:step, :step, :step, :step, :step]).redrawn(longer)
+  told =
+    Timeline(pair(), false, [:step, :step, :step, :step, :step]).retold_after_correction(longer)
   expect told.landings == [0, 1, 2, 3, 5, 6]
 }
 
 test "a change that's refused is left out, and the rest go on" {
   first = Timeline(pair(), false, [:step, :step, unlink, :barrier(true), :step, :step])
-  told = first.redrawn(heap_of([0], [2], [(0, 0, 2)]))
+  told = first.retold_after_correction(heap_of([0], [2], [(0, 0, 2)]))
   expect told.timeline.events == [:step, :barrier(true), :step, :step]
   expect told.landings == [0, 1, 1, 1, 2, 3, 4] and told.left_out == [unlink]
 }
 
 test "from the same drawing, a story is told just as it was" (seed: u32) {
   first = session(seed)
-  told = first.redrawn(first.moments[0].heap)
+  told = first.retold_after_correction(first.moments[0].heap)
   expect told.timeline == first and told.left_out.is_empty()
   expect told.landings == List.filled_by(first.moments.size, n => n)
 }
@@ -48,7 +50,9 @@ fn is_left_to_scan(now: Collector, id: Id, hops: Int) -> Bool {
   }
 }
 
-test "a story is told from another drawing as the ticket's own words say" (seed: u32) {
+test "from another drawing, each old step goes on until nothing that it had scanned is left to scan" (
+  seed: u32,
+) {
   first = session(seed)
   var rng = random.new(seed)
   drawing = scrambled(edit rng, first.moments[0].heap, most_ids)
@@ -81,7 +85,7 @@ test "a story is told from another drawing as the ticket's own words say" (seed:
     landings.push(events.size)
   }
 
-  told = first.redrawn(drawing)
+  told = first.retold_after_correction(drawing)
   expect told.timeline == Timeline(drawing, false, events)
   expect told.landings == landings and told.left_out == left_out
 }
