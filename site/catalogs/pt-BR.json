@@ -62,7 +62,6 @@
   "site/src/state/edits.Say.dropped: Your later changes were dropped. Undo brings them back.": "Suas mudanças posteriores foram descartadas. Use Desfazer para recuperá-las.",
   "site/src/state/edits.Say.full: The board is full. Move or erase something first.": "O quadro está cheio. Mova ou apague algo primeiro.",
   "site/src/state/edits.Say.out_of_reach: The program can't reach {name}. During a collection, you can only use what it can reach.": "O programa não alcança {name}. Durante uma coleta, você só pode usar o que ele alcança.",
-  "site/src/state/edits.Say.overlap: {later} and {earlier} overlap. Move one of them to see both.": "{later} e {earlier} se sobrepõem. Mova um deles para ver os dois.",
   "site/src/state/edits.Say.parted: The bookmarks keep their own drawing. For them to follow, undo this edit and choose “Correct the drawing”.": "Os marcadores mantêm o próprio desenho. Para que acompanhem a mudança, desfaça esta edição e escolha “Corrigir o desenho”.",
   "site/src/state/edits.Say.senseless: That wouldn't change anything.": "Isso não mudaria nada.",
   "site/src/state/edits.Say.understood: Got it": "Entendi",
@@ -105,6 +104,7 @@
   "site/src/state/library.Say.too_large: {name} is too large to open. The limit is 1 MB.": "{name} é grande demais para abrir. O limite é de 1 MB.",
   "site/src/state/library.Say.untitled: Untitled lesson": "Aula sem título",
   "site/src/state/library.Say.wont_open: {name} is too large to open again. The limit is 1 MB. Removing bookmarks makes it smaller.": "{name} é grande demais para abrir de novo. O limite é de 1 MB. Remover marcadores deixa o arquivo menor.",
+  "site/src/state/room.Say.overlap: {later} and {earlier} overlap. Move one of them to see both.": "{later} e {earlier} se sobrepõem. Mova um deles para ver os dois.",
   "site/src/state/slides.Say.left_behind: You left changes that weren't bookmarked. Undo brings them back.": "Você deixou mudanças sem marcador. Use Desfazer para recuperá-las.",
   "site/src/views/algorithm.Say.about: The collector, in outline. The marked lines have just run, and the program can run at each yield.": "O coletor, em linhas gerais. As linhas destacadas acabaram de rodar, e o programa pode rodar a cada yield.",
   "site/src/views/board.Say.heap: The heap": "O heap",

@@ -1,12 +1,14 @@
 // Starting, revising and ending a correction of the drawing.
 import messages
 import widgets/toasts
-import ../lesson/correction { Correction, Draft, Outcome }
+import ../lesson/correction { Correction, Draft, Warning }
+import ../lesson/figure { Figure }
 import ../lesson/lesson { Lesson }
 import ../lesson/reserved { Reserved }
-import ../rules/paths { Id }
+import ../rules/timeline { Event }
 import ./desk
 import ./history
+import ./room
 import ./saved
 import ./screen { Panel }
 
@@ -20,13 +22,42 @@ Interruption is translated
 pub var correction: Correction? = none
 pub live is_open = @correction is not none
 
-// What applying the correction would make of the stories.
-pub live outcome: Outcome? = @correction.map(correction => correction.outcome())
+// What Apply would save, with room made for it, and what the teacher has to be told first.
+pub data Forecast {
+  lesson: Lesson,
+  left_out: List<Event>,
+  warnings: List<Warning>,
+  overlaps: List<Text>,
+}
+
+pub live forecast: Forecast? = @correction.map(correction => forecast_for(correction))
+
+fn forecast_for(correction: Correction) -> Forecast {
+  outcome = correction.outcome()
+  spaced = room.make_for(outcome.lesson)
+  Forecast {
+    lesson: spaced.lesson,
+    left_out: outcome.left_out,
+    warnings: outcome.warnings,
+    overlaps: spaced.overlaps,
+  }
+}
 
 pub live reserved = @correction?.reserved() else Reserved {}
 
-// The cards that aren't in the drawing, and come later in the stories.
-pub live later_ids: List<Id> = @reserved.later_ids()
+live later_ids = @reserved.later_ids()
+
+// The cards that aren't in the drawing and come later in the stories, where Apply would put them.
+pub live later_cards: List<Figure> = if @forecast is some(forecast) {
+  @later_ids.map(id => forecast.lesson.figures[id])
+} else {
+  []
+}
+
+// A later card goes back if the edit that moved it is reversed, so it needs both its places.
+pub fn cards_to_keep_clear() -> List<Figure> {
+  @later_cards + @later_ids.map(id => desk.figures[id])
+}
 
 // Editing brings up the form, so the teacher's own panel is put back afterward.
 var panel_before = Panel.bookmarks
@@ -51,10 +82,9 @@ pub fn restore(draft: Draft) {
 pub fn apply() {
   // Another tab's change may not have been heard of yet.
   saved.look_at_other_tabs()
-  if @outcome is some(outcome) {
-    corrected = Lesson { ..outcome.lesson, figures: desk.spacing.figures }
+  if @forecast is some(forecast) {
     switch_to(none)
-    history.commit(corrected)
+    history.commit(forecast.lesson)
   }
 
   go_back()

@@ -1,6 +1,5 @@
 // The lesson that's on the board, and the way through its moments.
 import ../board/scene { Scene }
-import ../board/spacing { Spacing, make_room }
 import ../lesson/lesson { Lesson }
 import ./correcting { Interruption }
 import ./history
@@ -16,13 +15,6 @@ pub live timeline = @tape.timeline()
 pub live collector = @timeline.moments[@now]
 pub live has_just_swept = @collector.phase == :swept and @timeline.events[@now - 1] == :step
 pub live scene = Scene(@figures, @timeline, @now)
-
-// Where the cards would be once a correction was applied.
-pub live spacing: Spacing = if correcting.outcome is some(outcome) {
-  make_room(outcome.lesson, saved.lesson)
-} else {
-  Spacing { figures: @figures }
-}
 
 // Replaces the lesson, and records no step for Undo. `history.commit` does both.
 pub fn show(changed: Lesson) {

@@ -3,7 +3,6 @@ import messages
 import widgets/toasts
 import ../board/geometry { Point, Side }
 import ../board/layout
-import ../board/spacing { Pair, make_room }
 import ../lesson/figure { Figure, Name }
 import ../lesson/lesson { Lesson }
 import ../rules/collector { Refusal }
@@ -12,17 +11,17 @@ import ../rules/timeline { Event }
 import ./correcting
 import ./desk
 import ./history
+import ./room
 import ./screen
 
-table Say                             | text: Literal? {
-  out_of_reach(name: Text)            | `The program can't reach {name}. During a collection, you can only use what it can reach.`
-  collecting                          | `That has to wait until this collection is over. To make an object now, drag from an empty dot.`
-  senseless                           | `That wouldn't change anything.`
-  full                                | `The board is full. Move or erase something first.`
-  dropped                             | `Your later changes were dropped. Undo brings them back.`
-  parted                              | `The bookmarks keep their own drawing. For them to follow, undo this edit and choose “Correct the drawing”.`
-  overlap(later: Text, earlier: Text) | `{later} and {earlier} overlap. Move one of them to see both.`
-  understood                          | `Got it`
+table Say                  | text: Literal? {
+  out_of_reach(name: Text) | `The program can't reach {name}. During a collection, you can only use what it can reach.`
+  collecting               | `That has to wait until this collection is over. To make an object now, drag from an empty dot.`
+  senseless                | `That wouldn't change anything.`
+  full                     | `The board is full. Move or erase something first.`
+  dropped                  | `Your later changes were dropped. Undo brings them back.`
+  parted                   | `The bookmarks keep their own drawing. For them to follow, undo this edit and choose “Correct the drawing”.`
+  understood               | `Got it`
 }
 
 Say is translated
@@ -36,13 +35,25 @@ pub fn act(event: Event) {
 // Draws an object or a variable, at a point or wherever there's room. An object that's made for a
 // slot is the program's doing, and so can be made during a collection.
 pub fn add(is_variable: Bool, at: Point? = none, slot: Slot? = none) -> ignorable Id? {
-  figure = place(new_figure(is_variable), at) else {
+  add_card(new_figure(is_variable), at, (edit lesson, figure) => _ = lesson.add(figure, slot: slot))
+}
+
+pub fn copy_into(original: Id, slot: Slot) {
+  unplaced = Figure { ..new_figure(false), fields: desk.figures[original].fields }
+  _ = add_card(unplaced, none, (edit lesson, figure) => lesson.add_copy(figure, original, slot))
+}
+
+// Places a new card, and has `add_to` put it in the lesson. Gives its id, or else tells the teacher
+// why there's no such card.
+fn add_card(unplaced: Figure, at: Point?, add_to: fn(edit Lesson, Figure) fails Refusal) -> Id? {
+  figure = place(unplaced, at) else {
     toasts.show(say(:full), kind: :warning)
     return none
   }
 
   var changed = copy desk.lesson
-  id = changed.add(figure, slot: slot) catch refusal {
+  id = changed.figures.size
+  add_to(edit changed, figure) catch refusal {
     explain(refusal)
     return none
   }
@@ -51,28 +62,13 @@ pub fn add(is_variable: Bool, at: Point? = none, slot: Slot? = none) -> ignorabl
   id
 }
 
-pub fn copy_into(original: Id, slot: Slot) {
-  unplaced = Figure { ..new_figure(false), fields: desk.figures[original].fields }
-  figure = place(unplaced, none) else {
-    toasts.show(say(:full), kind: :warning)
-    return
-  }
-
-  var changed = copy desk.lesson
-  changed.add_copy(figure, original, slot) catch refusal { return explain(refusal) }
-  commit_branch(changed)
-}
-
 pub fn new_figure(is_variable: Bool) -> Figure {
   desk.lesson.new_figure(is_variable, reserved: correcting.reserved)
 }
 
 fn place(figure: Figure, at: Point?) -> Figure? {
   if at is some(center) { return layout.centered(figure, center) }
-
-  // A later card that a correction moves goes back if the edit that moved it is reversed.
-  taken = desk.scene.cards.map(card => card.figure)
-    + correcting.later_ids.flat_map(id => [desk.figures[id], desk.spacing.figures[id]])
+  taken = desk.scene.cards.map(card => card.figure) + correcting.cards_to_keep_clear()
   layout.in_free_space(figure, taken.map(layout.frame_of))
 }
 
@@ -130,20 +126,12 @@ pub fn replay_with_barrier() {
 }
 
 fn commit_retold(retold: Lesson) {
-  spacing = make_room(retold, desk.lesson)
-  if not spacing.overlaps.is_empty() {
-    toasts.show(
-      spacing.overlaps.map(pair => words_for(pair)).join(" "),
-      kind: :warning,
-      duration: 10s,
-    )
+  spaced = room.make_for(retold)
+  if not spaced.overlaps.is_empty() {
+    toasts.show(spaced.overlaps.join(" "), kind: :warning, duration: 10s)
   }
 
-  commit_branch(Lesson { ..retold, figures: spacing.figures })
-}
-
-pub fn words_for(overlap: Pair) -> Text {
-  say(:overlap(desk.figures[overlap.later].name, desk.figures[overlap.earlier].name))
+  commit_branch(spaced.lesson)
 }
 
 // Going another way in the past can drop what came after, which is worth a word if it was made by

@@ -43,7 +43,7 @@ pub view Board(window: Frame = bounds) {
       on.pointercancel={hand.cancel()}
       on.dblclick={add_object_at(board_point(event, window))}
     >
-      for id in correcting.later_ids { <LaterCard figure={desk.spacing.figures[id]}/> }
+      for n, figure in correcting.later_cards key n { <LaterCard figure={figure}/> }
       for card in @scene.cards {
         <CardShape
           card={card}

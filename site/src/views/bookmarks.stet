@@ -4,6 +4,7 @@ import messages
 import extra/sortable { Sortable }
 import ../board/layout { bounds, frame_of }
 import ../board/scene { Scene }
+import ../lesson/figure { Figure }
 import ../lesson/lesson { Bookmark }
 import ../lesson/narration { headline_at }
 import ../lesson/tape { Tape }
@@ -27,13 +28,13 @@ table Say             | text: Literal? {
 Say is translated
 
 pub view Bookmarks() {
-  if correcting.outcome is some(outcome) {
+  if correcting.forecast is some(forecast) {
     <div class="bookmark-list" tabindex="0">
       <p class="waiting muted">{say(:waiting)}</p>
-      for bookmark in outcome.lesson.bookmarks {
+      for bookmark in forecast.lesson.bookmarks {
         <div class="bookmark">
           <div class="visit">
-            <Thumbnail tape={bookmark.tape}/>
+            <Thumbnail figures={forecast.lesson.figures} tape={bookmark.tape}/>
             <span class="summary">{summary(bookmark)}</span>
           </div>
         </div>
@@ -104,7 +105,7 @@ view Row(bookmark: Bookmark) {
       aria-current={if @is_here { "true" } else { "false" }}
       on.click={slides.visit(@position)}
     >
-      <Thumbnail tape={bookmark.tape}/>
+      <Thumbnail figures={desk.figures} tape={bookmark.tape}/>
       <span class="summary">{summary(bookmark)}</span>
     </button>
     <button
@@ -118,8 +119,8 @@ view Row(bookmark: Bookmark) {
 }
 
 // A small picture of the moment at which `tape` ends.
-pub view Thumbnail(tape: Tape) {
-  live scene = Scene(desk.spacing.figures, tape.timeline(), tape.events.size)
+pub view Thumbnail(figures: List<Figure>, tape: Tape) {
+  live scene = Scene(figures, tape.timeline(), tape.events.size)
 
   <svg class="thumbnail" viewBox="0 0 {bounds.width} {bounds.height}" aria-hidden="true">
     for arrow in @scene.arrows {

@@ -7,7 +7,6 @@ import ../lesson/narration { headline, names }
 import ../rules/paths { Id }
 import ../state/correcting
 import ../state/desk
-import ../state/edits
 import ./bookmarks { Thumbnail }
 
 table Say                             | text: Literal? {
@@ -37,34 +36,32 @@ pub view CorrectionBar() {
 // The pictures are here as well as in the side panel, where the form covers them.
 pub view CorrectionOutcome() {
   correction = correcting.correction else return
-  outcome = correcting.outcome else return
+  forecast = correcting.forecast else return
 
   <section class="outcome" aria-label={say(:outcome)}>
     <div class="findings" role="status" tabindex="0">
-      if not outcome.left_out.is_empty() {
+      if not forecast.left_out.is_empty() {
         changes =
-          locale.list(outcome.left_out.map(event => headline(desk.figures, desk.collector, event)))
-        <p class="caution">{say(:left_out(outcome.left_out.size, changes))}</p>
+          locale.list(forecast.left_out.map(event => headline(desk.figures, desk.collector, event)))
+        <p class="caution">{say(:left_out(forecast.left_out.size, changes))}</p>
       }
-      for warning in outcome.warnings { <p class="caution">{words_for(warning)}</p> }
-      for overlap in desk.spacing.overlaps key overlap {
-        <p class="caution">{edits.words_for(overlap)}</p>
-      }
+      for warning in forecast.warnings { <p class="caution">{words_for(warning)}</p> }
+      for n, overlap in forecast.overlaps key n { <p class="caution">{overlap}</p> }
       <p class="reach">
-        if outcome.left_out.is_empty() { "{say(:all_kept)} " }
-        if not outcome.lesson.bookmarks.is_empty() {
+        if forecast.left_out.is_empty() { "{say(:all_kept)} " }
+        if not forecast.lesson.bookmarks.is_empty() {
           {say(:unreached(correction.unreached_count()))}
         }
       </p>
     </div>
     <ol class="pictures" aria-hidden="true" tabindex="-1">
-      for position, bookmark in outcome.lesson.bookmarks {
+      for position, bookmark in forecast.lesson.bookmarks {
         <li
-          class.warned={outcome.warnings.any(warning => warning.position == position)}
+          class.warned={forecast.warnings.any(warning => warning.position == position)}
           class.unreached={not correction.reaches(correction.as_saved.bookmarks[position].tape)}
         >
           <b>"{position + 1}"</b>
-          <Thumbnail tape={bookmark.tape}/>
+          <Thumbnail figures={forecast.lesson.figures} tape={bookmark.tape}/>
         </li>
       }
     </ol>
