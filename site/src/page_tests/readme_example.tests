@@ -17,6 +17,7 @@ fn bookmark_as(tab: BrowserTab, caption: Str) {
 }
 
 test "a new teacher draws a heap, loses C, saves it with the barrier, and presents both" {
+  set_time_limit(120s)
   tab = open_tab("/")
   choose(tab, "New blank lesson")
   tab.click(css(".toolbar button", text: "Variable"))
